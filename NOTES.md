@@ -1,0 +1,22 @@
+# Notes
+
+## Open questions
+- **Does confirming one cause end the search for others?** Here it doesn't. The other inputs of a
+  confirmed OR gate stay open until they're settled, since two things may have gone wrong.
+- **What ends a conflict?** No number of further results outvotes a finding. The board sets one
+  aside, with a reason, and it stays in the evidence.
+- **What if two needed tests would each destroy a part that the other needs?** Both are withheld, as
+  the spec says, and would be for good. So in such a deadlock, and only there, the board may waive
+  one test's need for its parts. That test then no longer counts as needed, but isn't withdrawn.
+- **Who may have an account?** Anyone who can reach the server. They see an investigation only once
+  its board has put them on the team.
+
+## Rules that must always hold
+1. An unclear result never closes a branch.
+2. Conflicting results reopen a cause, and every branch whose closing rested on it.
+3. No branch is closed without evidence, so the true explanation is never lost while the findings
+   are right.
+4. Nobody is handed a test that destroys a part while a needed test still requires that part intact.
+5. A job is withdrawn only when it bears on no open cause.
+6. Two engineers never hold the same test, and only its holder reports it.
+7. A reported finding is never lost or rewritten, and nobody outside the team sees or changes it.
