@@ -1,0 +1,32 @@
+// These tests break each rule in `State.rules` on purpose. The routes never do, so nothing else
+// would notice if a rule were weakened or removed.
+
+fn found(edit state: State, id: Str) {
+  state.investigations.put(id, Private(id, Investigation { title: "Antenna", founder_id: "ann" }))
+}
+
+fn sample_state() -> State {
+  var state = State {}
+  found(edit state, "antenna")
+  state
+}
+
+// Returns the rule that `user_id` would break by making this edit to the sample.
+fn broken_rule(user_id: Str, make_edit: fn(edit State)) -> Text? {
+  before = sample_state()
+  var after = copy before, tx = saved_state.fake_tx(user_id, Moment.epoch())
+  make_edit(edit after)
+  saved_state.run_rules(before, after, edit tx)
+  tx.broken_rule.map(rule => "{rule}")
+}
+
+test "an investigation is kept" {
+  expect broken_rule("ann", state => state.investigations.remove("antenna"))
+    == "an investigation is kept"
+}
+
+test "a member opens at most 100 investigations" {
+  expect broken_rule("ann", state => for i in 0..99 { found(edit state, "{i}") }) is none
+  expect broken_rule("ann", state => for i in 0..100 { found(edit state, "{i}") })
+    == "You have opened too many investigations."
+}
