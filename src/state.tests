@@ -5,9 +5,15 @@ fn found(edit state: State, id: Str) {
   state.investigations.put(id, Private(id, Investigation { title: "Antenna", founder_id: "ann" }))
 }
 
+fn seat(edit state: State, name: Str, role: Role) {
+  state.seats.put(("antenna", name), Seat { name, role })
+}
+
 fn sample_state() -> State {
   var state = State {}
   found(edit state, "antenna")
+  seat(edit state, "ann", :board)
+  seat(edit state, "bo", :engineer)
   state
 }
 
@@ -29,4 +35,16 @@ test "a member opens at most 100 investigations" {
   expect broken_rule("ann", state => for i in 0..99 { found(edit state, "{i}") }) is none
   expect broken_rule("ann", state => for i in 0..100 { found(edit state, "{i}") })
     == "You have opened too many investigations."
+}
+
+test "only the board changes the team" {
+  expect broken_rule("ann", state => seat(edit state, "bo", :board)) is none
+  expect broken_rule(each("bo", "eve", ""), state => seat(edit state, "bo", :board))
+    == "only the board changes the team"
+}
+
+test "a team has at most 500 members" {
+  expect broken_rule("ann", state => for i in 0..498 { seat(edit state, "{i}", :engineer) }) is none
+  expect broken_rule("ann", state => for i in 0..499 { seat(edit state, "{i}", :engineer) })
+    == "The team is full."
 }

@@ -1,0 +1,39 @@
+// Who may do what. Handlers look inside rows only through a Viewer.
+import error
+import server/http
+import server/private_rows { Private, Reader }
+import server/saved_state { Tx }
+import ./state { Role, State }
+
+// A member of one investigation's team.
+pub check Viewer { reader: Reader, role: Role }
+
+pub fn viewer_for(state: State, caller: http.SignedIn<Text>, investigation_id: Str) -> Viewer {
+  claim if succeeds { state.seats.has((result.reader.owner, caller.id)) }
+
+  // Outsiders get 404, as if the investigation didn't exist.
+  seat = error.found(state.seats.get((investigation_id, caller.id)))
+  Viewer { reader: private_rows.read_as(investigation_id), role: seat.role }
+}
+
+// Like `viewer_for`, inside a change. Anyone on the team may do an engineer's work.
+pub fn writer_for(state: State, tx: Tx, investigation_id: Str) -> Viewer {
+  claim if succeeds { state.seats.has((result.reader.owner, tx.user_id)) }
+
+  seat = error.found(state.seats.get((investigation_id, tx.user_id)))
+  Viewer { reader: private_rows.read_as(investigation_id), role: seat.role }
+}
+
+pub fn board_member_for(state: State, tx: Tx, investigation_id: Str) -> Viewer {
+  viewer = writer_for(state, tx, investigation_id)
+  if viewer.role is not :board {
+    fail error.forbidden("Only the board may do that.", code: "board_only")
+  }
+
+  viewer
+}
+
+// Returns what a lookup found, or fails with 404.
+pub fn Viewer.read<T: Copy + Owned>(self, row: Private<T>?) -> T {
+  error.found(error.found(row).read(@reader))
+}
