@@ -12,6 +12,7 @@ import server/saved_state
 import ./access
 import ./routes/accounts
 import ./routes/investigations
+import ./routes/trees
 import ./state { database }
 
 // An investigation's rows are only opened for a member of its team.
@@ -20,6 +21,7 @@ claim never uses private_rows.read_as except [access.viewer_for, access.writer_f
 fn add_routes(edit router: http.Router<Text>) {
   accounts.add_routes(edit router)
   investigations.add_routes(edit router)
+  trees.add_routes(edit router)
   router.health("/healthz", () => true)
 }
 

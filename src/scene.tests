@@ -1,6 +1,7 @@
 // Steps that the scenes share. A scene runs the real server on a simulated network, disk and clock.
 import json
 import server/scenarios { TestClient, anonymous, as_user }
+import ./core/samples
 import ./main
 
 pub fn with_server(scene: fn()) { scenarios.run(main.main, scene) }
@@ -26,3 +27,5 @@ pub fn new_team() -> Team {
 
   Team { path, ann, bo, cy }
 }
+
+pub fn drawing(text: Str) -> Text { json.object().put("nodes", samples.sketch(text)).finish() }

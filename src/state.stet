@@ -3,6 +3,7 @@ import json { Json }
 import server/private_rows { Private }
 import server/saved_state { Tx }
 import server/store
+import ./core/tree { Tree }
 import ./words { Title }
 
 const max_investigations_founded = 100
@@ -35,6 +36,7 @@ pub type State {
     store.Table(),
   // By investigation and member.
   pub seats: store.Table<(Text, Text), Seat, store.InMemory, SeatIndexes> = store.Table(),
+  pub trees: store.Table<Text, Private<Tree>> = store.Table(),
 }
 
 pub State is store.Tables
@@ -50,7 +52,7 @@ pub State is saved_state.Stored {
 
   fn rules(before: State, after: State, edit tx: Tx) {
     // A new table won't compile until it's listed here.
-    State { investigations, seats } = after
+    State { investigations, seats, trees } = after
 
     tx.guard_rule(
       "an investigation is kept",
@@ -62,6 +64,14 @@ pub State is saved_state.Stored {
       seats.all_changes(before.seats, ((id, _), _, _) => {
         before.is_on_board(id, tx.user_id) or not before.investigations.has(id)
       }),
+    )
+
+    tx.guard_rule(
+      "only the board draws the tree",
+      trees.all_changes(
+        before.trees,
+        (id, _, new) => new is not none and before.is_on_board(id, tx.user_id),
+      ),
     )
 
     // A request may break the rules from here on, and then gets 409 with the message.

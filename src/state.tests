@@ -1,5 +1,6 @@
 // These tests break each rule in `State.rules` on purpose. The routes never do, so nothing else
 // would notice if a rule were weakened or removed.
+import ./core/samples
 
 fn found(edit state: State, id: Str) {
   state.investigations.put(id, Private(id, Investigation { title: "Antenna", founder_id: "ann" }))
@@ -47,4 +48,11 @@ test "a team has at most 500 members" {
   expect broken_rule("ann", state => for i in 0..498 { seat(edit state, "{i}", :engineer) }) is none
   expect broken_rule("ann", state => for i in 0..499 { seat(edit state, "{i}", :engineer) })
     == "The team is full."
+}
+
+test "only the board draws the tree" {
+  row = Private("antenna", Tree(samples.sketch(samples.antenna)))
+  expect broken_rule("ann", state => state.trees.put("antenna", row)) is none
+  expect broken_rule("bo", state => state.trees.put("antenna", row))
+    == "only the board draws the tree"
 }
