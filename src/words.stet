@@ -8,3 +8,6 @@ pub type Title = Text
 pub type Name = Text
   where 1 <= it.size <= 64 and it.bytes.all(byte => byte is 'a'..='z' | '0'..='9' | '-'),
     "must be 1 to 64 lower-case letters, digits or hyphens"
+
+pub type Note = Text where it.size <= 1_000, "must have at most 1,000 bytes"
+pub type Reason = Note where not it.is_blank(), "can't be blank"

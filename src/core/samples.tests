@@ -1,4 +1,5 @@
 // Sample data for the tests.
+import ./evidence { Finding, Outcome }
 import ./tree { DrawnNode, Kind }
 import ../words { Name }
 
@@ -20,3 +21,14 @@ pub fn sketch(text: Str) -> List<DrawnNode> {
 // The antenna stays folded if its hinge seized, its cable snagged, or both release bolts failed.
 pub const antenna =
   "stuck or hinge cable release; release and primary backup; hinge; cable; primary; backup"
+
+// Reads findings such as "hinge:excluded cable:unclear".
+pub fn findings(text: Str) -> List<Finding> {
+  text.words().map(word => {
+    (cause, outcome) = word.cut(':')
+    Finding {
+      cause: name(cause),
+      outcome: Outcome.from_name(outcome else "") else panic("not an outcome"),
+    }
+  })
+}

@@ -1,0 +1,187 @@
+// Carries findings up the tree, and works out which causes are still open.
+import json { Json }
+import ./evidence { Finding, causes_found, was_found }
+import ./tree { Node, Tree }
+
+// Only a cause can be disputed. The gates above it treat it as unresolved.
+pub type Verdict = confirmed | excluded | disputed | unresolved
+pub Verdict is Json
+
+pub fn Verdict.is_closed(self) -> Bool { self is :confirmed | :excluded }
+
+table cause_verdict(is_confirmed: Bool, is_excluded: Bool) -> Verdict {
+  true  | true  => :disputed
+  true  | false => :confirmed
+  false | true  => :excluded
+  false | false => :unresolved
+}
+
+// One input that's `decisive` settles a gate. Otherwise it takes all of them to be `unanimous`.
+fn gate_verdict(
+  inputs: [Size],
+  verdicts: [Verdict],
+  decisive: Verdict,
+  unanimous: Verdict,
+) -> Verdict {
+  if inputs.any(input => verdicts[input] == decisive) { return decisive }
+  if inputs.all(input => verdicts[input] == unanimous) { unanimous } else { :unresolved }
+}
+
+spec fn is_confirmed(node: Node, findings: [Finding], verdicts: [Verdict]) -> Bool {
+  match node.kind {
+    :cause =>
+      was_found(findings, node.name, :confirmed) and not was_found(findings, node.name, :excluded)
+    :and_gate => every input in node.inputs { verdicts.get(input) == :confirmed }
+    :or_gate => any input in node.inputs { verdicts.get(input) == :confirmed }
+  }
+}
+
+spec fn is_excluded(node: Node, findings: [Finding], verdicts: [Verdict]) -> Bool {
+  match node.kind {
+    :cause =>
+      was_found(findings, node.name, :excluded) and not was_found(findings, node.name, :confirmed)
+    :and_gate => any input in node.inputs { verdicts.get(input) == :excluded }
+    :or_gate => every input in node.inputs { verdicts.get(input) == :excluded }
+  }
+}
+
+pub spec fn follow_from(tree: Tree, findings: [Finding], verdicts: [Verdict]) -> Bool {
+  verdicts.size == tree.nodes.size and every at in 0..verdicts.size {
+    (verdicts[at] == :confirmed) == is_confirmed(tree.nodes[at], findings, verdicts)
+      and (verdicts[at] == :excluded) == is_excluded(tree.nodes[at], findings, verdicts)
+  }
+}
+
+// Returns a verdict for each node.
+pub fn carry_upward(tree: Tree, findings: [Finding]) -> List<Verdict> {
+  claim follow_from(tree, findings, result)
+
+  confirmed = causes_found(findings, :confirmed)
+  excluded = causes_found(findings, :excluded)
+  var verdicts = List<Verdict>()
+  for node in tree.nodes {
+    verdicts.push(match node.kind {
+      :cause => cause_verdict(confirmed.has(node.name), excluded.has(node.name))
+      :and_gate => gate_verdict(node.inputs, verdicts, decisive: :excluded, unanimous: :confirmed)
+      :or_gate => gate_verdict(node.inputs, verdicts, decisive: :confirmed, unanimous: :excluded)
+    })
+  }
+
+  verdicts
+}
+
+// `happened` says of each node whether it really did. It has to agree with the gates, and with each
+// finding that's clear, isn't contradicted and isn't set aside.
+spec fn is_possible_world(tree: Tree, findings: [Finding], happened: [Bool]) -> Bool {
+  happened.size == tree.nodes.size and every at, node in tree.nodes {
+    match node.kind {
+      :cause => was_found(findings, node.name, :confirmed)
+          == was_found(findings, node.name, :excluded)
+        or happened[at] == was_found(findings, node.name, :confirmed)
+      :and_gate => happened[at] == every input in node.inputs { happened[input] }
+      :or_gate => happened[at] == any input in node.inputs { happened[input] }
+    }
+  }
+}
+
+// The board is never told that what happened is ruled out, or that what didn't is confirmed.
+pub proof fn verdicts_are_true(
+  tree: Tree,
+  findings: [Finding],
+  verdicts: [Verdict],
+  happened: [Bool],
+  count: Size,
+) {
+  require follow_from(tree, findings, verdicts), is_possible_world(tree, findings, happened)
+  require count <= verdicts.size
+  claim every at in 0..count {
+    verdicts[at] != if happened[at] { Verdict.excluded } else { Verdict.confirmed }
+  }
+
+  if count > 0 {
+    verdicts_are_true(tree, findings, verdicts, happened, count - 1)
+  }
+}
+
+// The same nodes are closed, in the same way, as if no unclear result had ever come in.
+pub proof fn unclear_results_change_nothing(
+  tree: Tree,
+  findings: [Finding],
+  verdicts: [Verdict],
+  without: [Verdict],
+  count: Size,
+) {
+  require follow_from(tree, findings, verdicts)
+  require follow_from(tree, findings.filter(finding => finding.outcome is not :unclear), without)
+  require count <= verdicts.size
+  claim every at in 0..count {
+    if verdicts[at].is_closed() or without[at].is_closed() { verdicts[at] == without[at] }
+  }
+
+  if count > 0 {
+    unclear_results_change_nothing(tree, findings, verdicts, without, count - 1)
+  }
+}
+
+// A node is live if some path from it to the top meets nothing that's excluded.
+pub spec fn are_live(tree: Tree, verdicts: [Verdict], is_live: [Bool]) -> Bool {
+  is_live.size == tree.nodes.size and every at in 0..is_live.size {
+    is_live[at]
+      == (verdicts.get(at) != :excluded
+        and (at == is_live.size - 1
+          or any gate in 0..is_live.size { is_live[gate] and tree.nodes[gate].inputs.has(at) }))
+  }
+}
+
+fn live_nodes(tree: Tree, verdicts: [Verdict]) -> List<Bool> {
+  require verdicts.size == tree.nodes.size
+  claim are_live(tree, verdicts, result)
+
+  var is_live = List.filled(verdicts.size, false)
+  is_live[tree.top()] = verdicts[tree.top()] is not :excluded
+  for gate in reverse 0..verdicts.size {
+    invariant is_live.size == verdicts.size
+    invariant every at in 0..is_live.size {
+      is_live[at]
+        == (verdicts[at] != :excluded
+          and (at == is_live.size - 1 or any above in gate..is_live.size {
+            is_live[above] and tree.nodes[above].inputs.has(at)
+          }))
+    }
+
+    if not is_live[gate] { continue }
+    inputs = tree.nodes[gate].inputs
+    spec was_live = is_live
+    for done, input in inputs {
+      invariant is_live.size == verdicts.size
+      invariant every at in 0..is_live.size {
+        is_live[at] == (was_live[at] or (verdicts[at] != :excluded and inputs[..done].has(at)))
+      }
+
+      is_live[input] = verdicts[input] is not :excluded
+    }
+  }
+
+  is_live
+}
+
+// Returns the causes that aren't closed, and could still have led to the fault.
+pub fn open_causes(tree: Tree, verdicts: [Verdict]) -> Set<Text> {
+  require verdicts.size == tree.nodes.size
+  claim every name: Text {
+    result.has(name) == any at, node in tree.nodes {
+      node.name == name
+        and node.kind is :cause
+        and verdicts[at] is :disputed | :unresolved
+        and live_nodes(tree, verdicts)[at]
+    }
+  }
+
+  is_live = live_nodes(tree, verdicts)
+  var open = Set<Text>()
+  for at, node in tree.nodes {
+    if node.kind is :cause and is_live[at] and not verdicts[at].is_closed() { open.add(node.name) }
+  }
+
+  open
+}
