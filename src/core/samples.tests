@@ -1,6 +1,6 @@
 // Sample data for the tests.
 import ./evidence { Finding, Outcome }
-import ./tree { DrawnNode, Kind }
+import ./tree { DrawnNode, Kind, Tree }
 import ../words { Name }
 
 pub fn names(spaced: Str) -> List<Name> { spaced.words().map(word => name(word)) }
@@ -31,4 +31,30 @@ pub fn findings(text: Str) -> List<Finding> {
       outcome: Outcome.from_name(outcome else "") else panic("not an outcome"),
     }
   })
+}
+
+pub const generated_causes: List<Name> = ["a", "b", "c", "d", "e"]
+
+pub data GateChoice { is_and: Bool, inputs: [u8; 2] }
+
+// Builds a tree over `generated_causes`, in which nodes are often shared. The last gate is the top.
+pub fn generated_tree(gates: [GateChoice]) -> Tree {
+  var nodes = generated_causes.map(cause => DrawnNode { name: cause, title: "A cause" })
+  for at, gate in gates {
+    var inputs = List<Name>()
+    for choice in gate.inputs {
+      inputs.push_unique(nodes[nodes.size - 1 - choice % nodes.size].name)
+    }
+
+    if at == gates.size - 1 {
+      for node in nodes {
+        if not nodes.any(other => other.inputs.has(node.name)) { inputs.push_unique(node.name) }
+      }
+    }
+
+    kind: Kind = if gate.is_and { :and_gate } else { :or_gate }
+    nodes.push(DrawnNode { name: "gate-{at}", title: "A gate", kind, inputs })
+  }
+
+  Tree(nodes)
 }

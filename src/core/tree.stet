@@ -1,8 +1,10 @@
 // A fault tree, and how the board's drawing becomes one.
+import bitset { BitSet }
 import error
 import graph
 import json { Json }
 import server/store
+import ./cut_sets
 import ../words { Name, Title }
 
 const max_nodes = 1_000
@@ -23,7 +25,11 @@ pub DrawnNode is Json
 pub data Node { name: Name, title: Title, kind: Kind, inputs: List<Size> }
 
 // Each node comes after its inputs, so the last is the fault itself. A node may feed several gates.
-pub type Tree { pub readonly nodes: List<Node> }
+pub type Tree {
+  pub readonly nodes: List<Node>,
+  // Each set of causes that could explain the fault, before any test. They're slow to find.
+  pub readonly explanations: List<BitSet>,
+}
   where nodes.size > 0,
     every at in 0..nodes.size {
       every input in nodes[at].inputs { input < at }
@@ -32,6 +38,10 @@ pub type Tree { pub readonly nodes: List<Node> }
 pub Tree is store.Row
 
 pub fn Tree.top(self) -> Size { @nodes.size - 1 }
+
+pub fn Tree.names_of(self, positions: BitSet) -> List<Name> {
+  positions.list().map(at => @nodes[at].name)
+}
 
 // Takes the nodes in any order. Fails with a 400 that points to the flaw.
 pub fn Tree.new(drawing: [DrawnNode]) -> Tree {
@@ -54,12 +64,12 @@ pub fn Tree.new(drawing: [DrawnNode]) -> Tree {
   var positions = List<Size>.filled(drawing.size, 0)
   for position, at in order { positions[at] = position }
 
-  Tree {
-    nodes: order.map(at => {
-      DrawnNode { name, title, kind, .. } = drawing[at]
-      Node { name, title, kind, inputs: inputs[at].map(input => positions[input]) }
-    }),
-  }
+  nodes = order.map(at => {
+    DrawnNode { name, title, kind, .. } = drawing[at]
+    Node { name, title, kind, inputs: inputs[at].map(input => positions[input]) }
+  })
+
+  Tree { explanations: cut_sets.minimal(nodes), nodes }
 }
 
 // Returns each node's inputs as positions in the drawing.

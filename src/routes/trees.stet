@@ -24,7 +24,7 @@ fn show(caller: SignedIn<Text>, request: Request, id: Str) -> Drawing {
 }
 
 fn draw(caller: SignedIn<Text>, request: Request, id: Str, drawing: Drawing) -> Response {
-  tree = Tree(drawing.nodes)
+  tree = request.compute(() => Tree(drawing.nodes))
   database.write(request, caller, (state, tx) => {
     _ = access.board_member_for(state, tx, id)
     state.trees.put(id, Private(id, tree))
