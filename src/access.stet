@@ -3,6 +3,8 @@ import error
 import server/http
 import server/private_rows { Private, Reader }
 import server/saved_state { Tx }
+import ./core/job { Job }
+import ./core/tree { Tree }
 import ./state { Role, State }
 
 // A member of one investigation's team.
@@ -36,4 +38,28 @@ pub fn board_member_for(state: State, tx: Tx, investigation_id: Str) -> Viewer {
 // Returns what a lookup found, or fails with 404.
 pub fn Viewer.read<T: Copy + Owned>(self, row: Private<T>?) -> T {
   error.found(error.found(row).read(@reader))
+}
+
+pub fn Viewer.tree(self, state: State) -> Tree {
+  row = state.trees.get(@reader.owner)
+    else fail error.new(404, "The board hasn't drawn the tree yet.", code: "no_tree")
+  @read(row)
+}
+
+pub fn Viewer.job(self, state: State, name: Str) -> Job {
+  @read(state.jobs.get((@reader.owner, name)))
+}
+
+// Returns them in the order of their names.
+pub fn Viewer.jobs(self, state: State) -> List<Job> {
+  var jobs = List<Job>()
+  for row in state.jobs.all().under(@reader.owner) {
+    jobs.push(row.value().read(@reader) else panic("a job is filed under its owner"))
+  }
+
+  jobs
+}
+
+pub fn Viewer.save(self, edit state: State, take job: Job) {
+  state.jobs.put((@reader.owner, job.name), Private(@reader.owner, job))
 }

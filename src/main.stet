@@ -13,6 +13,7 @@ import ./access
 import ./routes/accounts
 import ./routes/investigations
 import ./routes/trees
+import ./routes/proposals
 import ./state { database }
 
 // An investigation's rows are only opened for a member of its team.
@@ -22,6 +23,7 @@ fn add_routes(edit router: http.Router<Text>) {
   accounts.add_routes(edit router)
   investigations.add_routes(edit router)
   trees.add_routes(edit router)
+  proposals.add_routes(edit router)
   router.health("/healthz", () => true)
 }
 

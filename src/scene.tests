@@ -29,3 +29,22 @@ pub fn new_team() -> Team {
 }
 
 pub fn drawing(text: Str) -> Text { json.object().put("nodes", samples.sketch(text)).finish() }
+
+const antenna_tests = [
+  `{"name":"telemetry","title":"Read the currents","cost":2,"causes":["primary"]}`,
+  `{"name":"photos","title":"Review the photos","cost":4,"causes":["cable"]}`,
+  `{"name":"section","title":"Cut it open","cost":1,"causes":["hinge"],"destroys":["spare"]}`,
+  `{"name":"swing","title":"Swing it","cost":6,"causes":["hinge","cable"],"needs_intact":["spare"]}`,
+  `{"name":"fire","title":"Fire a bolt","cost":9,"causes":["backup"],"destroys":["bolt"]}`,
+]
+
+// Each of `tests` is a JSON object.
+pub fn batch(tests: [Str]) -> Text { `{"tests":[` + tests.join(",") + "]}" }
+
+// A team whose board has drawn the antenna's tree and proposed its tests.
+pub fn antenna_team() -> Team {
+  team = new_team()
+  expect team.ann.put("{team.path}/tree", drawing(samples.antenna)).status() == 204
+  expect team.ann.post("{team.path}/tests", batch(antenna_tests)).status() == 201
+  team
+}

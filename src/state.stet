@@ -3,11 +3,14 @@ import json { Json }
 import server/private_rows { Private }
 import server/saved_state { Tx }
 import server/store
+import ./core/job { Job }
 import ./core/tree { Tree }
 import ./words { Title }
 
 const max_investigations_founded = 100
 const max_team_size = 500
+const max_tests = 1_000
+const max_findings = 10_000
 
 pub data Investigation { title: Title, founder_id: Text }
 
@@ -30,6 +33,15 @@ SeatIndexes is store.Indexes<(Text, Text), Seat> {
   fn add_keys(edit self, key: (Text, Text), _seat: Seat) { @member.add(key.1) }
 }
 
+// Totals the findings that each investigation's jobs have or will have.
+data JobIndexes { findings: store.Index<Text> }
+
+JobIndexes is store.Indexes<(Text, Text), Private<Job>> {
+  fn add_keys(edit self, key: (Text, Text), row: Private<Job>) {
+    @findings.add_amount(key.0, row.read_for_index(@findings).plan.causes.size)
+  }
+}
+
 // A private row's owner is the id of its investigation.
 pub type State {
   pub investigations: store.Table<Text, Private<Investigation>, store.InMemory, InvestigationIndexes> =
@@ -37,6 +49,8 @@ pub type State {
   // By investigation and member.
   pub seats: store.Table<(Text, Text), Seat, store.InMemory, SeatIndexes> = store.Table(),
   pub trees: store.Table<Text, Private<Tree>> = store.Table(),
+  // By investigation and name.
+  pub jobs: store.Table<(Text, Text), Private<Job>, store.InMemory, JobIndexes> = store.Table(),
 }
 
 pub State is store.Tables
@@ -52,7 +66,7 @@ pub State is saved_state.Stored {
 
   fn rules(before: State, after: State, edit tx: Tx) {
     // A new table won't compile until it's listed here.
-    State { investigations, seats, trees } = after
+    State { investigations, seats, trees, jobs } = after
 
     tx.guard_rule(
       "an investigation is kept",
@@ -74,6 +88,14 @@ pub State is saved_state.Stored {
       ),
     )
 
+    tx.guard_rule(
+      "a job is kept, and only its team changes it",
+      jobs.all_changes(
+        before.jobs,
+        ((id, _), _, new) => new?.owner == id and before.seats.has((id, tx.user_id)),
+      ),
+    )
+
     // A request may break the rules from here on, and then gets 409 with the message.
     tx.guard_rule(
       "an investigation has a board",
@@ -87,6 +109,14 @@ pub State is saved_state.Stored {
       "a team is within the quota",
       seats.all_changes(before.seats, ((id, _), _, _) => seats.count_under(id) <= max_team_size),
       message: "The team is full.",
+    )
+
+    tx.guard_rule(
+      "an investigation's tests are within the quota",
+      jobs.all_changes(before.jobs, ((id, _), _, _) => {
+        jobs.count_under(id) <= max_tests and jobs.sum_by(it => it.findings, id) <= max_findings
+      }),
+      message: "There would be too many tests, or they would bear on too many causes.",
     )
 
     tx.guard_rule(

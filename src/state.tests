@@ -10,11 +10,16 @@ fn seat(edit state: State, name: Str, role: Role) {
   state.seats.put(("antenna", name), Seat { name, role })
 }
 
+fn put_job(edit state: State, take job: Job) {
+  state.jobs.put(("antenna", job.name), Private("antenna", job))
+}
+
 fn sample_state() -> State {
   var state = State {}
   found(edit state, "antenna")
   seat(edit state, "ann", :board)
   seat(edit state, "bo", :engineer)
+  put_job(edit state, Job("swing", samples.plan("hinge")))
   state
 }
 
@@ -55,4 +60,23 @@ test "only the board draws the tree" {
   expect broken_rule("ann", state => state.trees.put("antenna", row)) is none
   expect broken_rule("bo", state => state.trees.put("antenna", row))
     == "only the board draws the tree"
+}
+
+test "a job is kept, and only its team changes it" {
+  rule = "a job is kept, and only its team changes it"
+  expect broken_rule("ann", state => state.jobs.remove(("antenna", "swing"))) == rule
+  expect broken_rule("eve", state => put_job(edit state, Job("new", samples.plan("hinge")))) == rule
+}
+
+// Adds jobs that each bear on `width` causes.
+fn add_jobs(edit state: State, count: Size, width: Size) {
+  plan = samples.plan(List.filled_by(width, i => "c{i}").join(" "))
+  for i in 0..count { put_job(edit state, Job("t{i}", plan)) }
+}
+
+test "an investigation has at most 1,000 tests, with 10,000 findings" {
+  expect broken_rule("ann", state => add_jobs(edit state, 999, 1)) is none
+  expect broken_rule("ann", state => add_jobs(edit state, 1_000, 1)) is not none
+  expect broken_rule("ann", state => add_jobs(edit state, 11, 909)) is none
+  expect broken_rule("ann", state => add_jobs(edit state, 10, 1_000)) is not none
 }

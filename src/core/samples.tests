@@ -1,5 +1,6 @@
 // Sample data for the tests.
 import ./evidence { Finding, Outcome }
+import ./job { Cost, Plan }
 import ./tree { DrawnNode, Kind, Tree }
 import ../words { Name }
 
@@ -57,4 +58,14 @@ pub fn generated_tree(gates: [GateChoice]) -> Tree {
   }
 
   Tree(nodes)
+}
+
+pub fn plan(causes: Str, cost: Cost = 1, needs_intact: Str = "", destroys: Str = "") -> Plan {
+  Plan {
+    title: "A test",
+    cost,
+    causes: names(causes),
+    needs_intact: names(needs_intact),
+    destroys: names(destroys),
+  }
 }

@@ -39,6 +39,15 @@ pub Tree is store.Row
 
 pub fn Tree.top(self) -> Size { @nodes.size - 1 }
 
+pub fn Tree.cause_positions(self) -> Map<Text, Size> {
+  var positions = Map<Text, Size>()
+  for at, node in @nodes {
+    if node.kind is :cause { positions[node.name] = at }
+  }
+
+  positions
+}
+
 pub fn Tree.names_of(self, positions: BitSet) -> List<Name> {
   positions.list().map(at => @nodes[at].name)
 }

@@ -1,4 +1,5 @@
 // Drawing the fault tree.
+import error
 import json { Json }
 import server/http { Request, Response, SignedIn }
 import server/private_rows { Private }
@@ -19,14 +20,22 @@ data Drawing is Json { nodes: List<DrawnNode> }
 fn show(caller: SignedIn<Text>, request: Request, id: Str) -> Drawing {
   database.read(request, state => {
     viewer = access.viewer_for(state, caller, id)
-    Drawing { nodes: viewer.read(state.trees.get(id)).drawing() }
+    Drawing { nodes: viewer.tree(state).drawing() }
   })
 }
 
 fn draw(caller: SignedIn<Text>, request: Request, id: Str, drawing: Drawing) -> Response {
   tree = request.compute(() => Tree(drawing.nodes))
   database.write(request, caller, (state, tx) => {
-    _ = access.board_member_for(state, tx, id)
+    viewer = access.board_member_for(state, tx, id)
+    kept = tree.cause_positions()
+    if not viewer.jobs(state).all(job => job.plan.causes.all(cause => kept.has(cause))) {
+      fail error.conflict(
+        "Each cause that a test bears on has to stay a cause.",
+        code: "cause_in_use",
+      )
+    }
+
     state.trees.put(id, Private(id, tree))
     http.empty(204)
   })

@@ -1,0 +1,65 @@
+// Proposing tests, and amending them.
+import error
+import format
+import json { Json }
+import server/http { Created, Reply, Request, Response, SignedIn }
+import server/verbs { Verbs }
+import ../access
+import ../core/job { Job, Plan }
+import ../state { database }
+import ../words { Name }
+
+pub fn add_routes(edit router: http.Router<Text>) {
+  router.with(http.Options { max_body: 2 << 20 }, group => {
+    group.write("POST /investigations/:id/tests", propose)
+    group.write("PATCH /investigations/:id/tests/:name", amend)
+  })
+}
+
+data Proposal { name: Name, plan: format.Flat<Plan> }
+data Proposals is Json { tests: List<Proposal> }
+
+// Tests come in together, so that nobody claims a teardown before the inspection that has to
+// precede it has been entered.
+fn propose(caller: SignedIn<Text>, request: Request, id: Str, proposals: Proposals) -> Response {
+  database.write(request, caller, (state, tx) => {
+    viewer = access.board_member_for(state, tx, id)
+    known = viewer.tree(state).cause_positions()
+    for at, proposal in proposals.tests {
+      check_causes(proposal.plan.value, known, "tests[{at}].causes")
+      if state.jobs.has((id, proposal.name)) {
+        fail error.with_field(error.conflict("is taken", code: "name_taken"), "tests[{at}].name")
+      }
+
+      viewer.save(edit state, Job(proposal.name, proposal.plan.value))
+    }
+
+    Created(proposals).respond()
+  })
+}
+
+fn amend(
+  caller: SignedIn<Text>,
+  request: Request,
+  id: Str,
+  name: Str,
+  patch: http.Patch<Plan>,
+) -> Response {
+  database.write(request, caller, (state, tx) => {
+    viewer = access.board_member_for(state, tx, id)
+    var job = viewer.job(state, name)
+    job.amend(patch.applied_to(job.plan))
+    check_causes(job.plan, viewer.tree(state).cause_positions(), "causes")
+    viewer.save(edit state, job)
+    http.json_of(200, job.plan)
+  })
+}
+
+fn check_causes(plan: Plan, known: Map<Text, Size>, field: Str) {
+  if plan.causes.find_where(cause => not known.has(cause)) is some(at) {
+    fail error.with_field(
+      error.bad_request("isn't a cause in the tree", code: "unknown_cause"),
+      "{field}[{at}]",
+    )
+  }
+}
