@@ -1,6 +1,8 @@
 // A job is one proposed test, from its plan to its result.
+import error
 import json { Json }
 import server/store
+import ./evidence { Finding }
 import ../words { Name, Title }
 
 // In whatever unit the board likes, such as hours or dollars.
@@ -24,9 +26,84 @@ pub data Plan {
 
 pub Plan is Json
 
-pub type Job { pub readonly name: Name, pub readonly plan: Plan }
+// A test can't destroy a part that's already gone, so it requires those intact too.
+pub fn Plan.required_parts(self) -> List<Name> {
+  claim every part: Name { result.has(part) == @requires(part) }
+
+  @needs_intact + @destroys
+}
+
+pub spec fn Plan.requires(self, part: Name) -> Bool {
+  @needs_intact.has(part) or @destroys.has(part)
+}
+
+pub data Holder { id: Text, name: Text, since: Moment }
+pub data TestResult { by: Holder, at: Moment, findings: List<Finding> }
+pub type Progress = unclaimed | claimed(Holder) | reported(TestResult)
+
+pub type Job {
+  pub readonly name: Name,
+  pub readonly plan: Plan,
+  pub readonly progress: Progress = :unclaimed,
+}
+
 pub Job is store.Row
 
 pub fn Job.new(take name: Name, take plan: Plan) -> Job { Job { name, plan } }
 
-pub fn Job.amend(edit self, take plan: Plan) { @plan = plan }
+pub fn Job.findings(self) -> List<Finding> {
+  if @progress is :reported(reported) { reported.findings } else { [] }
+}
+
+pub fn Job.amend(edit self, take plan: Plan) {
+  if @progress is not :unclaimed {
+    fail error.conflict("A test can't be amended once it's claimed.", code: "started")
+  }
+
+  @plan = plan
+}
+
+// Only the queue calls this, since it knows whether the job may be handed out.
+pub fn Job.assign(edit self, take holder: Holder) {
+  require @progress is :unclaimed
+
+  @progress = :claimed(holder)
+}
+
+pub fn Job.holder(self) -> Holder {
+  :claimed(holder) =
+    @progress else fail error.conflict("Nobody holds that test.", code: "not_claimed")
+  holder
+}
+
+// Gives the job back without running it, so its parts are still intact.
+pub fn Job.release(edit self) {
+  _ = @holder()
+  @progress = :unclaimed
+}
+
+// A result is taken even if the job has since been withdrawn or withheld, because the work may
+// already have been done.
+pub fn Job.report(edit self, engineer_id: Str, now: Moment, take findings: List<Finding>) {
+  claim if succeeds {
+    (old @progress) is :claimed(holder) and holder.id == engineer_id
+  }
+
+  claim if succeeds {
+    @progress is :reported(reported) and reported.findings == old findings
+  }
+
+  holder = @holder()
+  if holder.id != engineer_id {
+    fail error.forbidden("Someone else holds that test.", code: "not_yours")
+  }
+
+  covered = Set.of(findings.map(finding => finding.cause))
+  error.check(
+    findings.size == @plan.causes.size and @plan.causes.all(cause => covered.has(cause)),
+    "Report one finding for each cause that the test bears on, and no others.",
+    code: "wrong_causes",
+  )
+
+  @progress = :reported(TestResult { by: holder, at: now, findings })
+}

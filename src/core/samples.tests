@@ -1,6 +1,6 @@
 // Sample data for the tests.
 import ./evidence { Finding, Outcome }
-import ./job { Cost, Plan }
+import ./job { Cost, Holder, Plan }
 import ./tree { DrawnNode, Kind, Tree }
 import ../words { Name }
 
@@ -69,3 +69,5 @@ pub fn plan(causes: Str, cost: Cost = 1, needs_intact: Str = "", destroys: Str =
     destroys: names(destroys),
   }
 }
+
+pub fn holder(id: Str) -> Holder { Holder { id, name: id, since: Moment.epoch() } }

@@ -1,0 +1,39 @@
+import ./samples { findings, holder, plan }
+
+fn claimed_job() -> Job {
+  var job = Job("swing", plan("hinge cable"))
+  job.assign(holder("bo"))
+  job
+}
+
+test "only its holder reports a test, and only once" {
+  var job = claimed_job()
+  found = findings("cable:unclear hinge:excluded")
+  expect job.report("cy", Moment.epoch(), found) fails error.Error { code: "not_yours", .. }
+  job.report("bo", Moment.epoch(), found)
+  expect job.findings() == found
+  expect job.report("bo", Moment.epoch(), found) fails error.Error { code: "not_claimed", .. }
+  expect job.release() fails error.Error { code: "not_claimed", .. }
+}
+
+test "a result covers exactly the causes in the plan" {
+  var job = claimed_job()
+  found = findings(
+    each(
+      "",
+      "hinge:excluded",
+      "hinge:excluded hinge:unclear",
+      "hinge:excluded backup:excluded",
+      "hinge:excluded cable:excluded backup:excluded",
+    )
+  )
+  expect job.report("bo", Moment.epoch(), found) fails error.Error { code: "wrong_causes", .. }
+}
+
+test "a plan can't change under its holder" {
+  var job = claimed_job()
+  expect job.amend(plan("hinge")) fails error.Error { code: "started", .. }
+  job.release()
+  job.amend(plan("hinge"))
+  expect job.plan == plan("hinge")
+}
