@@ -1,6 +1,6 @@
 // Sample data for the tests.
 import ./evidence { Finding, Outcome }
-import ./job { Cost, Holder, Plan }
+import ./job { Cost, Holder, Job, Plan }
 import ./tree { DrawnNode, Kind, Tree }
 import ../words { Name }
 
@@ -71,3 +71,14 @@ pub fn plan(causes: Str, cost: Cost = 1, needs_intact: Str = "", destroys: Str =
 }
 
 pub fn holder(id: Str) -> Holder { Holder { id, name: id, since: Moment.epoch() } }
+
+pub fn claimed(take job: Job) -> Job {
+  job.assign(holder("bo"))
+  job
+}
+
+pub fn reported(take job: Job, found: Str) -> Job {
+  job.assign(holder("bo"))
+  job.report("bo", Moment.epoch(), findings(found))
+  job
+}

@@ -1,0 +1,231 @@
+// Decides which jobs may be handed out. No status is stored, so a job comes back by itself when one
+// of its causes reopens.
+import bitset { BitSet }
+import error
+import json { Json }
+import ./job { Holder, Job }
+import ../words { Name }
+
+// A job has the first of these that applies.
+pub table Status | meaning: Literal {
+  done           | "Its result is in."
+  withdrawn      | "It bears on no open cause."
+  impossible     | "A part that it requires has been destroyed."
+  withheld       | "It would destroy a part that a needed test requires intact."
+  claimed        | "An engineer holds it."
+  waiting        | "An engineer holds a test that destroys a part that it requires."
+  ready          | "It may be claimed."
+}
+
+pub Status is Json
+
+spec fn bears_on_any(job: Job, causes: Set<Text>) -> Bool {
+  any cause in job.plan.causes { causes.has(cause) }
+}
+
+spec fn is_destroyed(jobs: [Job], part: Name) -> Bool {
+  any job in jobs { job.progress is :reported(_) and job.plan.destroys.has(part) }
+}
+
+spec fn is_being_destroyed(jobs: [Job], part: Name) -> Bool {
+  any job in jobs { job.progress is :claimed(_) and job.plan.destroys.has(part) }
+}
+
+spec fn has_lost_part(jobs: [Job], job: Job) -> Bool {
+  any part: Name { job.plan.requires(part) and is_destroyed(jobs, part) }
+}
+
+// An engineer's parts are safe until they've finished, even if their test no longer matters.
+spec fn is_needed(jobs: [Job], open_causes: Set<Text>, job: Job) -> Bool {
+  match job.progress {
+    :unclaimed => bears_on_any(job, open_causes) and not has_lost_part(jobs, job)
+    :claimed(_) => true
+    :reported(_) => false
+  }
+}
+
+pub type Queue {
+  pub readonly jobs: List<Job>,
+  pub readonly open_causes: Set<Text>,
+  destroyed: Set<Name>,
+  being_destroyed: Set<Name>,
+  // For each part, the positions of the needed jobs that require it.
+  users: Map<Name, BitSet>,
+}
+  claim every part: Name { @destroyed.has(part) == is_destroyed(@jobs, part) }
+  claim every part: Name {
+    @being_destroyed.has(part) == is_being_destroyed(@jobs, part)
+  }
+  claim lists_users(@users, @jobs, @open_causes, @jobs.size)
+
+spec fn is_listed(users: Map<Name, BitSet>, part: Name, at: Size) -> Bool {
+  users.get(part) is some(positions) and positions.has(at)
+}
+
+// Whether `users` is right about the first `count` jobs, and has no others.
+spec fn lists_users(
+  users: Map<Name, BitSet>,
+  jobs: [Job],
+  open_causes: Set<Text>,
+  count: Int,
+) -> Bool {
+  every part: Name, at: Size {
+    is_listed(users, part, at)
+      == (at < count
+        and jobs.get(at) is some(job)
+        and is_needed(jobs, open_causes, job)
+        and job.plan.requires(part))
+  }
+}
+
+pub fn Queue.new(take jobs: List<Job>, take open_causes: Set<Text>) -> Queue {
+  claim identical(result.jobs, old jobs) and identical(result.open_causes, old open_causes)
+
+  destroyed = parts_destroyed(jobs, job => job.progress is :reported(_))
+  being_destroyed = parts_destroyed(jobs, job => job.progress is :claimed(_))
+  var users = Map<Name, BitSet>()
+  for at, job in jobs {
+    invariant lists_users(users, jobs, open_causes, at)
+
+    keeps_its_parts = match job.progress {
+      :unclaimed => open_causes_of(job, open_causes) > 0 and not requires_any(job, destroyed)
+      :claimed(_) => true
+      :reported(_) => false
+    }
+
+    if keeps_its_parts { add_user(edit users, job.plan.required_parts(), at) }
+  }
+
+  Queue { jobs, open_causes, destroyed, being_destroyed, users }
+}
+
+fn parts_destroyed(jobs: [Job], counts: fn(Job) -> Bool) -> Set<Name> {
+  claim every part: Name {
+    result.has(part) == any job in jobs { counts(job) and job.plan.destroys.has(part) }
+  }
+
+  var parts = Set<Name>()
+  for job in jobs {
+    if counts(job) { parts.extend(job.plan.destroys) }
+  }
+
+  parts
+}
+
+fn add_user(edit users: Map<Name, BitSet>, parts: [Name], user: Size) {
+  claim every part: Name, at: Size {
+    is_listed(users, part, at)
+      == (is_listed(old users, part, at) or (at == user and parts.has(part)))
+  }
+
+  for part in parts { users.get_or_insert(part, BitSet()).add(user) }
+}
+
+pub fn open_causes_of(job: Job, open_causes: Set<Text>) -> Size {
+  claim (result > 0) == bears_on_any(job, open_causes)
+
+  job.plan.causes.count(cause => open_causes.has(cause))
+}
+
+fn requires_any(job: Job, parts: Set<Name>) -> Bool {
+  claim result == any part: Name { job.plan.requires(part) and parts.has(part) }
+
+  job.plan.required_parts().any(part => parts.has(part))
+}
+
+// Whether running the job at `at` would spoil a needed job at `other`.
+spec fn Queue.would_spoil(self, at: Size, other: Size) -> Bool {
+  at != other
+    and @jobs.get(at) is some(job)
+    and @jobs.get(other) is some(victim)
+    and is_needed(@jobs, @open_causes, victim)
+    and any part in job.plan.destroys { victim.plan.requires(part) }
+}
+
+// Returns the positions of the jobs that this one is withheld for.
+pub fn Queue.blockers(self, at: Size) -> BitSet {
+  require at < @jobs.size
+  claim every other: Size { result.has(other) == @would_spoil(at, other) }
+
+  var blockers = BitSet()
+  parts = @jobs[at].plan.destroys
+  for done, part in parts {
+    invariant every other: Size {
+      blockers.has(other) == any seen in parts[..done] { is_listed(@users, seen, other) }
+    }
+
+    if @users.get(part) is some(users) { blockers.add_all(users) }
+  }
+
+  blockers.remove(at)
+  blockers
+}
+
+pub fn Queue.status(self, at: Size) -> Status {
+  require at < @jobs.size
+  claim (result is :done) == (@jobs[at].progress is :reported(_))
+  claim (result is :withdrawn)
+    == (result is not :done and not bears_on_any(@jobs[at], @open_causes))
+  claim if result is not :done | :withdrawn {
+    (result is :impossible) == has_lost_part(@jobs, @jobs[at])
+  }
+
+  claim if result is not :done | :withdrawn | :impossible {
+    (result is :withheld) == any other in 0..@jobs.size { @would_spoil(at, other) }
+  }
+
+  claim if result is :claimed | :waiting | :ready {
+    (result is :claimed) == (@jobs[at].progress is :claimed(_))
+  }
+
+  claim if result is :waiting | :ready {
+    (result is :waiting) == any part: Name {
+      @jobs[at].plan.requires(part) and is_being_destroyed(@jobs, part)
+    }
+  }
+
+  job = @jobs[at]
+  if job.progress is :reported(_) { return :done }
+  if open_causes_of(job, @open_causes) == 0 { return :withdrawn }
+  if requires_any(job, @destroyed) { return :impossible }
+  if not @blockers(at).is_empty() { return :withheld }
+  if job.progress is :claimed(_) { return :claimed }
+  if requires_any(job, @being_destroyed) { :waiting } else { :ready }
+}
+
+// Returns the job as it is once `holder` has claimed it, or fails with the reason that they can't.
+pub fn Queue.hand_out(self, at: Size, take holder: Holder) -> Job {
+  require at < @jobs.size
+  claim succeeds == (@status(at) is :ready)
+
+  // Nobody is sent to do work that's taken, or pointless, or whose part is gone or going.
+  claim if succeeds {
+    @jobs[at].progress is :unclaimed and bears_on_any(@jobs[at], @open_causes)
+  }
+
+  claim if succeeds {
+    every other in @jobs {
+      if other.progress is not :unclaimed {
+        every part in other.plan.destroys { not @jobs[at].plan.requires(part) }
+      }
+    }
+  }
+
+  // Nor is anybody sent to destroy what a needed test requires.
+  claim if succeeds {
+    every other in 0..@jobs.size { not @would_spoil(at, other) }
+  }
+
+  status = @status(at)
+  if status is not :ready {
+    fail error.conflict("That test can't be claimed. {status.meaning}", code: "{status}")
+  }
+
+  var job = @jobs[at]
+  job.assign(holder)
+  job
+}
+
+pub fn Queue.position_of(self, name: Str) -> Size {
+  error.found(@jobs.find_where(job => job.name == name))
+}

@@ -1,0 +1,52 @@
+import ./samples { claimed, holder, plan, reported }
+
+fn queue_of(take jobs: List<Job>, open: Str) -> Queue {
+  Queue(jobs, Set.of(open.words().map(word => "{word}")))
+}
+
+fn statuses(take jobs: List<Job>, open: Str) -> List<Status> {
+  queue = queue_of(jobs, open)
+  List.filled_by(queue.jobs.size, at => queue.status(at))
+}
+
+const section = Job("section", plan("hinge", destroys: "spare"))
+const swing = Job("swing", plan("cable latch", needs_intact: "spare"))
+const crush = Job("crush", plan("cable", destroys: "spare"))
+
+test "a job is withdrawn when the last of its causes closes" {
+  expect statuses([swing], "latch") == [:ready]
+  expect statuses([swing], "hinge") == [:withdrawn]
+}
+
+test "a teardown is withheld until the other test is done or no longer needed" {
+  expect statuses([section, swing], "hinge cable") == [:withheld, :ready]
+  expect statuses([section, claimed(swing)], "hinge cable") == [:withheld, :claimed]
+  expect statuses([section, swing], "hinge") == [:ready, :withdrawn]
+  expect statuses([section, reported(swing, "cable:unclear latch:unclear")], "hinge cable")
+    == [:ready, :done]
+}
+
+test "a part isn't destroyed in the hands of an engineer whose job was withdrawn" {
+  expect statuses([section, claimed(swing)], "hinge") == [:withheld, :withdrawn]
+}
+
+test "a cause that reopens during a teardown stops both tests" {
+  expect statuses([claimed(section), swing], "hinge cable") == [:withheld, :waiting]
+}
+
+test "a test that has lost one part doesn't protect its others" {
+  both = Job("both", plan("cable", needs_intact: "spare bolt"))
+  fire = Job("fire", plan("cable", destroys: "bolt"))
+  expect statuses([reported(section, "hinge:unclear"), both, fire], "hinge cable")
+    == [:done, :impossible, :ready]
+}
+
+test "two needed tests that destroy the same part are both withheld" {
+  expect statuses([section, crush], "hinge cable") == [:withheld, :withheld]
+}
+
+test "only a job that's ready is handed out" {
+  queue = queue_of([section, swing], "hinge cable")
+  expect queue.hand_out(0, holder("bo")) fails error.Error { code: "withheld", .. }
+  expect queue.hand_out(1, holder("bo")) == claimed(swing)
+}
