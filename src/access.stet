@@ -3,6 +3,7 @@ import error
 import server/http
 import server/private_rows { Private, Reader }
 import server/saved_state { Tx }
+import ./core/inquiry { Inquiry }
 import ./core/job { Job }
 import ./core/tree { Tree }
 import ./state { Role, State }
@@ -59,6 +60,8 @@ pub fn Viewer.jobs(self, state: State) -> List<Job> {
 
   jobs
 }
+
+pub fn Viewer.inquiry(self, state: State) -> Inquiry { Inquiry(@tree(state), @jobs(state)) }
 
 pub fn Viewer.save(self, edit state: State, take job: Job) {
   state.jobs.put((@reader.owner, job.name), Private(@reader.owner, job))

@@ -14,6 +14,7 @@ import ./routes/accounts
 import ./routes/investigations
 import ./routes/trees
 import ./routes/proposals
+import ./routes/work
 import ./state { database }
 
 // An investigation's rows are only opened for a member of its team.
@@ -24,6 +25,7 @@ fn add_routes(edit router: http.Router<Text>) {
   investigations.add_routes(edit router)
   trees.add_routes(edit router)
   proposals.add_routes(edit router)
+  work.add_routes(edit router)
   router.health("/healthz", () => true)
 }
 

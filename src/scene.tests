@@ -48,3 +48,11 @@ pub fn antenna_team() -> Team {
   expect team.ann.post("{team.path}/tests", batch(antenna_tests)).status() == 201
   team
 }
+
+// Returns the names of the ready tests, in order.
+pub fn Team.queue(self) -> Text {
+  reply = @ann.get("{@path}/queue")
+  List.filled_by(reply.int_at("tests.size"), at => reply.text_at("tests.{at}.name")).join(" ")
+}
+
+pub fn Team.status(self, name: Str) -> Text { @ann.get("{@path}/tests/{name}").text_at("status") }

@@ -88,7 +88,8 @@ pub fn Queue.new(take jobs: List<Job>, take open_causes: Set<Text>) -> Queue {
     invariant lists_users(users, jobs, open_causes, at)
 
     keeps_its_parts = match job.progress {
-      :unclaimed => open_causes_of(job, open_causes) > 0 and not requires_any(job, destroyed)
+      :unclaimed =>
+        job.plan.causes.any(cause => open_causes.has(cause)) and not requires_any(job, destroyed)
       :claimed(_) => true
       :reported(_) => false
     }
@@ -121,10 +122,8 @@ fn add_user(edit users: Map<Name, BitSet>, parts: [Name], user: Size) {
   for part in parts { users.get_or_insert(part, BitSet()).add(user) }
 }
 
-pub fn open_causes_of(job: Job, open_causes: Set<Text>) -> Size {
-  claim (result > 0) == bears_on_any(job, open_causes)
-
-  job.plan.causes.count(cause => open_causes.has(cause))
+pub fn Queue.open_causes_of(self, job: Job) -> List<Name> {
+  job.plan.causes.filter(cause => @open_causes.has(cause))
 }
 
 fn requires_any(job: Job, parts: Set<Name>) -> Bool {
@@ -186,7 +185,7 @@ pub fn Queue.status(self, at: Size) -> Status {
 
   job = @jobs[at]
   if job.progress is :reported(_) { return :done }
-  if open_causes_of(job, @open_causes) == 0 { return :withdrawn }
+  if @open_causes_of(job).is_empty() { return :withdrawn }
   if requires_any(job, @destroyed) { return :impossible }
   if not @blockers(at).is_empty() { return :withheld }
   if job.progress is :claimed(_) { return :claimed }

@@ -1,0 +1,68 @@
+// Where an investigation stands, which follows from its tree and its jobs alone.
+import bitset { BitSet }
+import ./evidence { Finding }
+import ./job { Cost, Job }
+import ./queue { Queue }
+import ./tree { Tree }
+import ./verdicts { Verdict, carry_upward, follow_from, open_causes }
+
+pub type Inquiry {
+  pub readonly tree: Tree,
+  pub readonly verdicts: List<Verdict>,
+  pub readonly queue: Queue,
+}
+  claim follow_from(@tree, findings_of(@queue.jobs), @verdicts)
+  claim @queue.open_causes == open_causes(@tree, @verdicts)
+
+fn findings_of(jobs: [Job]) -> List<Finding> { jobs.flat_map(job => job.findings()) }
+
+pub fn Inquiry.new(take tree: Tree, take jobs: List<Job>) -> Inquiry {
+  carried = carry_upward(tree, findings_of(jobs))
+  Inquiry { queue: Queue(jobs, open_causes(tree, carried)), tree, verdicts: carried }
+}
+
+pub fn Inquiry.nodes_with(self, verdict: Verdict) -> BitSet {
+  var nodes = BitSet()
+  for at, found in @verdicts {
+    if found == verdict { nodes.add(at) }
+  }
+
+  nodes
+}
+
+pub fn Inquiry.surviving_explanations(self) -> List<BitSet> {
+  excluded = @nodes_with(:excluded)
+  @tree.explanations.filter(causes => not causes.has_any(excluded))
+}
+
+// What there is to gain from the ready job at position `at`. `could_rule_out` counts the surviving
+// explanations that have one of its open causes.
+pub data Prospect { at: Size, could_rule_out: Size, open_causes: Size, cost: Cost }
+
+fn Prospect.is_better_than(self, other: Prospect) -> Bool {
+  // Multiplying by each other's cost compares the gains per unit of cost exactly.
+  @gains_times(other.cost) > other.gains_times(@cost)
+}
+
+fn Prospect.gains_times(self, factor: Cost) -> (i128, i128) {
+  (i128(@could_rule_out) * factor, i128(@open_causes) * factor)
+}
+
+// Returns the ready jobs, most useful first.
+pub fn Inquiry.ranking(self) -> List<Prospect> {
+  surviving = @surviving_explanations()
+  positions = @tree.cause_positions()
+  var prospects = List<Prospect>()
+  for at, job in @queue.jobs {
+    if @queue.status(at) is not :ready { continue }
+
+    open = @queue.open_causes_of(job)
+    targets =
+      BitSet.of(open.map(cause => positions.get(cause) else panic("an open cause is in the tree")))
+    could_rule_out = surviving.count(causes => causes.has_any(targets))
+    prospects.push(Prospect { at, could_rule_out, open_causes: open.size, cost: job.plan.cost })
+  }
+
+  prospects.sort_with((first, second) => first.is_better_than(second))
+  prospects
+}

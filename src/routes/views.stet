@@ -1,0 +1,60 @@
+// How a job is shown to the team.
+import format
+import json { Json }
+import ../core/evidence { Finding }
+import ../core/queue { Queue, Status }
+import ../words { Name }
+
+pub data TestSummary { name: Name, title: Text, cost: Int, status: Status, held_by: Text? }
+pub TestSummary is Json
+
+pub fn summary(queue: Queue, at: Size) -> TestSummary {
+  job = queue.jobs[at]
+  TestSummary {
+    name: job.name,
+    title: job.plan.title,
+    cost: job.plan.cost,
+    status: queue.status(at),
+    held_by: if job.progress is :claimed(holder) { holder.name } else { none },
+  }
+}
+
+pub data ResultView { by: Text, at: Moment, findings: List<Finding> }
+
+pub data TestDetails {
+  summary: format.Flat<TestSummary>,
+  why: Text,
+  held_since: Moment?,
+  causes: List<Name>,
+  open_causes: List<Name>,
+  needs_intact: List<Name>,
+  destroys: List<Name>,
+  withheld_for: List<Name>,
+  result: ResultView?,
+}
+
+pub TestDetails is Json
+
+pub fn details(queue: Queue, at: Size) -> TestDetails {
+  job = queue.jobs[at]
+  status = queue.status(at)
+  TestDetails {
+    summary: format.Flat { value: summary(queue, at) },
+    why: status.meaning,
+    held_since: if job.progress is :claimed(holder) { holder.since } else { none },
+    causes: job.plan.causes,
+    open_causes: queue.open_causes_of(job),
+    needs_intact: job.plan.needs_intact,
+    destroys: job.plan.destroys,
+    withheld_for: if status is :withheld {
+      queue.blockers(at).list().map(other => queue.jobs[other].name)
+    } else {
+      []
+    },
+    result: if job.progress is :reported(reported) {
+      ResultView { by: reported.by.name, at: reported.at, findings: reported.findings }
+    } else {
+      none
+    },
+  }
+}
