@@ -4,19 +4,19 @@ import server/http
 import server/private_rows { Private, Reader }
 import server/saved_state { Tx }
 import ./core/inquiry { Inquiry }
-import ./core/job { Job }
+import ./core/job { Holder, Job }
 import ./core/tree { Tree }
-import ./state { Role, State }
+import ./state { Seat, State }
 
 // A member of one investigation's team.
-pub check Viewer { reader: Reader, role: Role }
+pub check Viewer { reader: Reader, seat: Seat }
 
 pub fn viewer_for(state: State, caller: http.SignedIn<Text>, investigation_id: Str) -> Viewer {
   claim if succeeds { state.seats.has((result.reader.owner, caller.id)) }
 
   // Outsiders get 404, as if the investigation didn't exist.
   seat = error.found(state.seats.get((investigation_id, caller.id)))
-  Viewer { reader: private_rows.read_as(investigation_id), role: seat.role }
+  Viewer { reader: private_rows.read_as(investigation_id), seat }
 }
 
 // Like `viewer_for`, inside a change. Anyone on the team may do an engineer's work.
@@ -24,16 +24,27 @@ pub fn writer_for(state: State, tx: Tx, investigation_id: Str) -> Viewer {
   claim if succeeds { state.seats.has((result.reader.owner, tx.user_id)) }
 
   seat = error.found(state.seats.get((investigation_id, tx.user_id)))
-  Viewer { reader: private_rows.read_as(investigation_id), role: seat.role }
+  Viewer { reader: private_rows.read_as(investigation_id), seat }
 }
 
 pub fn board_member_for(state: State, tx: Tx, investigation_id: Str) -> Viewer {
   viewer = writer_for(state, tx, investigation_id)
-  if viewer.role is not :board {
+  if viewer.seat.role is not :board {
     fail error.forbidden("Only the board may do that.", code: "board_only")
   }
 
   viewer
+}
+
+// The board may release anyone's claim, as when its holder has left.
+pub fn Viewer.permit_release(self, tx: Tx, holder: Holder) {
+  if holder.id != tx.user_id and @seat.role is not :board {
+    fail error.forbidden("Someone else holds that test.", code: "not_yours")
+  }
+}
+
+pub fn Viewer.as_holder(self, tx: Tx) -> Holder {
+  Holder { id: tx.user_id, name: @seat.name, since: tx.now }
 }
 
 // Returns what a lookup found, or fails with 404.

@@ -56,3 +56,14 @@ pub fn Team.queue(self) -> Text {
 }
 
 pub fn Team.status(self, name: Str) -> Text { @ann.get("{@path}/tests/{name}").text_at("status") }
+
+// Returns the body for findings such as "hinge:excluded cable:unclear".
+pub fn result_of(found: Str) -> Text {
+  json.object().put("findings", samples.findings(found)).finish()
+}
+
+// Has Bo claim a test and report it.
+pub fn Team.run(self, name: Str, found: Str) {
+  expect @bo.post("{@path}/tests/{name}/claim", "").text_at("status") == "claimed"
+  expect @bo.post("{@path}/tests/{name}/result", result_of(found)).text_at("status") == "done"
+}

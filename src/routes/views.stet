@@ -1,8 +1,12 @@
 // How a job is shown to the team.
 import format
 import json { Json }
+import server/http
+import ../access { Viewer }
 import ../core/evidence { Finding }
+import ../core/job { Job }
 import ../core/queue { Queue, Status }
+import ../state { State }
 import ../words { Name }
 
 pub data TestSummary { name: Name, title: Text, cost: Int, status: Status, held_by: Text? }
@@ -57,4 +61,11 @@ pub fn details(queue: Queue, at: Size) -> TestDetails {
       none
     },
   }
+}
+
+// Saves a job, and responds with it as it then stands.
+pub fn save_and_show(edit state: State, viewer: Viewer, job: Job) -> http.Response {
+  viewer.save(edit state, job)
+  queue = viewer.inquiry(state).queue
+  http.json_of(200, details(queue, queue.position_of(job.name)))
 }

@@ -1,16 +1,24 @@
 // The engineers' side of the queue.
 import format
 import json { Json }
-import server/http { Request, SignedIn }
+import server/http { Request, Response, SignedIn }
 import server/verbs { Verbs }
-import ../access
-import ../state { database }
+import ../access { Viewer }
+import ../core/evidence { Finding, Outcome }
+import ../state { database, State }
+import ../words { Name, Note }
 import ./views { TestDetails, TestSummary }
 
 pub fn add_routes(edit router: http.Router<Text>) {
   router.read("GET /investigations/:id/queue", show_queue)
   router.read("GET /investigations/:id/tests", list)
   router.read("GET /investigations/:id/tests/:name", show)
+  router.write("POST /investigations/:id/queue/claim", claim_best)
+  router.write("POST /investigations/:id/tests/:name/claim", claim_named)
+  router.write("DELETE /investigations/:id/tests/:name/claim", release)
+  router.with(http.Options { max_body: 2 << 20 }, group => {
+    group.write("POST /investigations/:id/tests/:name/result", report)
+  })
 }
 
 data RankedTest { summary: format.Flat<TestSummary>, could_rule_out: Int }
@@ -41,5 +49,54 @@ fn show(caller: SignedIn<Text>, request: Request, id: Str, name: Str) -> TestDet
   database.read(request, state => {
     queue = access.viewer_for(state, caller, id).inquiry(state).queue
     views.details(queue, queue.position_of(name))
+  })
+}
+
+// Responds with 204 if no test is ready.
+fn claim_best(caller: SignedIn<Text>, request: Request, id: Str) -> Response {
+  database.write(request, caller, (state, tx) => {
+    viewer = access.writer_for(state, tx, id)
+    inquiry = viewer.inquiry(state)
+    best = inquiry.ranking().first() else return http.empty(204)
+    views.save_and_show(edit state, viewer, inquiry.queue.hand_out(best.at, viewer.as_holder(tx)))
+  })
+}
+
+fn claim_named(caller: SignedIn<Text>, request: Request, id: Str, name: Str) -> Response {
+  database.write(request, caller, (state, tx) => {
+    viewer = access.writer_for(state, tx, id)
+    queue = viewer.inquiry(state).queue
+    job = queue.hand_out(queue.position_of(name), viewer.as_holder(tx))
+    views.save_and_show(edit state, viewer, job)
+  })
+}
+
+fn release(caller: SignedIn<Text>, request: Request, id: Str, name: Str) -> Response {
+  database.write(request, caller, (state, tx) => {
+    viewer = access.writer_for(state, tx, id)
+    var job = viewer.job(state, name)
+    viewer.permit_release(tx, job.holder())
+    job.release()
+    views.save_and_show(edit state, viewer, job)
+  })
+}
+
+data NewFinding { cause: Name, outcome: Outcome, note: Note = "" }
+data NewResult is Json { findings: List<NewFinding> }
+
+fn report(
+  caller: SignedIn<Text>,
+  request: Request,
+  id: Str,
+  name: Str,
+  new: NewResult,
+) -> Response {
+  findings =
+    new.findings.map(sent => Finding { cause: sent.cause, outcome: sent.outcome, note: sent.note })
+  database.write(request, caller, (state, tx) => {
+    viewer = access.writer_for(state, tx, id)
+    var job = viewer.job(state, name)
+    job.report(tx.user_id, tx.now, findings)
+    views.save_and_show(edit state, viewer, job)
   })
 }

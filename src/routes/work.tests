@@ -1,5 +1,6 @@
+import tasks
 import server/scenarios
-import ../scene { antenna_team, with_server }
+import ../scene { Team, antenna_team, batch, result_of, with_server }
 
 test "the queue has the ready tests in order, and a withheld one says what it waits for"
     with scenarios {
@@ -11,5 +12,74 @@ test "the queue has the ready tests in order, and a withheld one says what it wa
     expect team.status("section") == "withheld"
     expect team.bo.get("{team.path}/tests/section").json_at("withheld_for") == `["swing"]`
     expect team.bo.get("{team.path}/tests/nothing").status() == 404
+  })
+}
+
+test "a finding withdraws the tests that no longer matter, and frees a teardown" with scenarios {
+  with_server(() => {
+    team = antenna_team()
+    team.run("telemetry", "primary:excluded")
+    expect team.cy.post("{team.path}/tests/fire/claim", "").text_at("error") == "withdrawn"
+    expect team.cy.post("{team.path}/tests/section/claim", "").text_at("error") == "withheld"
+
+    team.run("swing", "hinge:unclear cable:excluded")
+    expect team.queue() == "section"
+    expect team.cy.post("{team.path}/queue/claim", "").text_at("name") == "section"
+    expect team.cy.post("{team.path}/queue/claim", "").status() == 204
+  })
+}
+
+test "a late result that conflicts brings withdrawn tests back" with scenarios {
+  with_server(() => {
+    team = antenna_team()
+    replay = `{"name":"replay","title":"Replay the command","cost":5,"causes":["primary"]}`
+    expect team.ann.post("{team.path}/tests", batch([replay])).status() == 201
+    expect team.cy.post("{team.path}/tests/replay/claim", "").status() == 200
+    team.run("telemetry", "primary:excluded")
+    expect team.status("replay") == "withdrawn" and team.status("fire") == "withdrawn"
+
+    expect team.cy.post("{team.path}/tests/replay/result", result_of("primary:confirmed")).status()
+      == 200
+    expect team.status("fire") == "ready"
+  })
+}
+
+test "a claim is its holder's, until they or the board release it" with scenarios {
+  with_server(() => {
+    Team { path, ann, bo, cy } = antenna_team()
+    (claim_path, result_path) = ("{path}/tests/photos/claim", "{path}/tests/photos/result")
+    for releaser in [bo, ann] {
+      expect bo.post(claim_path, "").text_at("held_by") == "bo"
+      expect cy.post(claim_path, "").text_at("error") == "claimed"
+      expect cy.delete(claim_path).status() == 403
+      expect ann.post(result_path, result_of("cable:excluded")).status() == 403
+      expect releaser.delete(claim_path).text_at("status") == "ready"
+      expect bo.post(result_path, result_of("cable:excluded")).status() == 409
+    }
+  })
+}
+
+test "engineers who ask at the same time get different tests" with scenarios {
+  with_server(() => {
+    Team { path, ann, bo, cy } = antenna_team()
+    people = [ann, bo, cy]
+    replies =
+      simulate(only: [], () => tasks.map_index(3, i => people[i].post("{path}/queue/claim", "")))
+    expect replies.map(reply => reply.text_at("name")).sorted() == ["photos", "swing", "telemetry"]
+  })
+}
+
+test "whatever fails, an acknowledged result is kept, and a retry succeeds" with scenarios {
+  with_server(() => {
+    team = antenna_team()
+    expect team.bo.post("{team.path}/tests/telemetry/claim", "").status() == 200
+    bo = team.bo.with_header("idempotency-key", "once")
+    (result_path, body) = ("{team.path}/tests/telemetry/result", result_of("primary:excluded"))
+
+    reply = simulate(() => bo.post(result_path, body))
+    if reply.end is :status(200) { expect team.status("telemetry") == "done" }
+
+    expect bo.post(result_path, body).status() == 200
+    expect team.queue() == "swing photos"
   })
 }
