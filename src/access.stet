@@ -3,10 +3,12 @@ import error
 import server/http
 import server/private_rows { Private, Reader }
 import server/saved_state { Tx }
+import ./core/evidence { Ruling }
 import ./core/inquiry { Inquiry }
 import ./core/job { Holder, Job }
 import ./core/tree { Tree }
 import ./state { Seat, State }
+import ./words { Reason }
 
 // A member of one investigation's team.
 pub check Viewer { reader: Reader, seat: Seat }
@@ -45,6 +47,10 @@ pub fn Viewer.permit_release(self, tx: Tx, holder: Holder) {
 
 pub fn Viewer.as_holder(self, tx: Tx) -> Holder {
   Holder { id: tx.user_id, name: @seat.name, since: tx.now }
+}
+
+pub fn Viewer.ruling(self, tx: Tx, take reason: Reason) -> Ruling {
+  Ruling { by: @seat.name, at: tx.now, reason }
 }
 
 // Returns what a lookup found, or fails with 404.

@@ -15,6 +15,7 @@ import ./routes/investigations
 import ./routes/trees
 import ./routes/proposals
 import ./routes/work
+import ./routes/rulings
 import ./state { database }
 
 // An investigation's rows are only opened for a member of its team.
@@ -26,6 +27,7 @@ fn add_routes(edit router: http.Router<Text>) {
   trees.add_routes(edit router)
   proposals.add_routes(edit router)
   work.add_routes(edit router)
+  rulings.add_routes(edit router)
   router.health("/healthz", () => true)
 }
 

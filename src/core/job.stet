@@ -2,7 +2,7 @@
 import error
 import json { Json }
 import server/store
-import ./evidence { Finding }
+import ./evidence { Finding, Ruling }
 import ../words { Name, Title }
 
 // In whatever unit the board likes, such as hours or dollars.
@@ -106,4 +106,18 @@ pub fn Job.report(edit self, engineer_id: Str, now: Moment, take findings: List<
   )
 
   @progress = :reported(TestResult { by: holder, at: now, findings })
+}
+
+// Stops one finding from counting. The job's parts stay destroyed.
+pub fn Job.set_aside(edit self, cause: Str, take ruling: Ruling) {
+  if edit @progress is :reported(reported) {
+    for edit finding in reported.findings {
+      if finding.cause == cause and finding.set_aside is none {
+        finding.set_aside = ruling
+        return
+      }
+    }
+  }
+
+  fail error.conflict("That test has no standing finding on that cause.", code: "no_finding")
 }

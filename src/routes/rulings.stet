@@ -1,0 +1,29 @@
+// The board's rulings, each of which is kept with its reason.
+import json { Json }
+import server/http { Request, Response, SignedIn }
+import server/verbs { Verbs }
+import ../access
+import ../state { database }
+import ../words { Name, Reason }
+import ./views
+
+pub fn add_routes(edit router: http.Router<Text>) {
+  router.write("POST /investigations/:id/tests/:name/set-aside", set_aside)
+}
+
+data SetAside is Json { cause: Name, reason: Reason }
+
+fn set_aside(
+  caller: SignedIn<Text>,
+  request: Request,
+  id: Str,
+  name: Str,
+  order: SetAside,
+) -> Response {
+  database.write(request, caller, (state, tx) => {
+    viewer = access.board_member_for(state, tx, id)
+    var job = viewer.job(state, name)
+    job.set_aside(order.cause, viewer.ruling(tx, order.reason))
+    views.save_and_show(edit state, viewer, job)
+  })
+}
