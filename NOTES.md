@@ -6,8 +6,9 @@
 - **What ends a conflict?** No number of further results outvotes a finding. The board sets one
   aside, with a reason, and it stays in the evidence.
 - **What if two needed tests would each destroy a part that the other needs?** Both are withheld, as
-  the spec says, and would be for good. So in such a deadlock, and only there, the board may waive
-  one test's need for its parts. That test then no longer counts as needed, but isn't withdrawn.
+  the spec says, and would be for good. So in such a deadlock, and only there, the board may give
+  one test precedence, with a reason. Its rivals in the deadlock then no longer hold it back, and
+  aren't withdrawn. This is the one exception to rule 4.
 - **Who may have an account?** Anyone who can reach the server. They see an investigation only once
   its board has put them on the team.
 

@@ -41,10 +41,15 @@ pub data Holder { id: Text, name: Text, since: Moment }
 pub data TestResult { by: Holder, at: Moment, findings: List<Finding> }
 pub type Progress = unclaimed | claimed(Holder) | reported(TestResult)
 
+// The board's choice to run a job even though it will spoil the jobs in `over`.
+pub data Precedence { over: Set<Name>, ruling: Ruling }
+pub Precedence is Json
+
 pub type Job {
   pub readonly name: Name,
   pub readonly plan: Plan,
   pub readonly progress: Progress = :unclaimed,
+  pub readonly precedences: List<Precedence> = [],
 }
 
 pub Job is store.Row
@@ -61,6 +66,7 @@ pub fn Job.amend(edit self, take plan: Plan) {
   }
 
   @plan = plan
+  @precedences = []
 }
 
 // Only the queue calls this, since it knows whether the job may be handed out.
@@ -120,4 +126,19 @@ pub fn Job.set_aside(edit self, cause: Str, take ruling: Ruling) {
   }
 
   fail error.conflict("That test has no standing finding on that cause.", code: "no_finding")
+}
+
+pub fn Job.has_precedence_over(self, other: Name) -> Bool {
+  @precedences.any(precedence => precedence.over.has(other))
+}
+
+// Only the queue calls this, since it knows whether there's a deadlock.
+pub fn Job.add_precedence(edit self, take precedence: Precedence) { @precedences.push(precedence) }
+
+pub fn Job.lose_precedence_over(edit self, other: Name) {
+  // Once the test has run, the ruling is the record of why its parts were given up.
+  if @progress is :reported(_) { return }
+
+  for edit precedence in @precedences { precedence.over.retain(name => name != other) }
+  @precedences.retain(precedence => not precedence.over.is_empty())
 }

@@ -2,8 +2,10 @@
 // of its causes reopens.
 import bitset { BitSet }
 import error
+import graph
 import json { Json }
-import ./job { Holder, Job }
+import ./evidence { Ruling }
+import ./job { Holder, Job, Precedence }
 import ../words { Name }
 
 // A job has the first of these that applies.
@@ -132,12 +134,13 @@ fn requires_any(job: Job, parts: Set<Name>) -> Bool {
   job.plan.required_parts().any(part => parts.has(part))
 }
 
-// Whether running the job at `at` would spoil a needed job at `other`.
+// Whether running the job at `at` would spoil a needed job at `other`, without the board's leave.
 spec fn Queue.would_spoil(self, at: Size, other: Size) -> Bool {
   at != other
     and @jobs.get(at) is some(job)
     and @jobs.get(other) is some(victim)
     and is_needed(@jobs, @open_causes, victim)
+    and not any precedence in job.precedences { precedence.over.has(victim.name) }
     and any part in job.plan.destroys { victim.plan.requires(part) }
 }
 
@@ -153,10 +156,21 @@ pub fn Queue.blockers(self, at: Size) -> BitSet {
       blockers.has(other) == any seen in parts[..done] { is_listed(@users, seen, other) }
     }
 
-    if @users.get(part) is some(users) { blockers.add_all(users) }
+    if @users.get(part) is some(positions) { blockers.add_all(positions) }
   }
 
-  blockers.remove(at)
+  spec users = blockers
+  for other, victim in @jobs {
+    invariant every user: Size {
+      blockers.has(user)
+        == (users.has(user)
+          and (user >= other
+            or (user != at and not @jobs[at].has_precedence_over(@jobs[user].name))))
+    }
+
+    if other == at or @jobs[at].has_precedence_over(victim.name) { blockers.remove(other) }
+  }
+
   blockers
 }
 
@@ -222,6 +236,32 @@ pub fn Queue.hand_out(self, at: Size, take holder: Holder) -> Job {
 
   var job = @jobs[at]
   job.assign(holder)
+  job
+}
+
+// Jobs are deadlocked if they're withheld for each other, directly or in a ring. For each job that
+// is, this returns a number that it shares with the others in its deadlock.
+pub fn Queue.deadlocks(self) -> List<Int?> {
+  waits = graph.Graph.filled_by(@jobs.size, (edges, at) => {
+    // A claimed job isn't stuck, since its holder will report or release it.
+    if @jobs[at].progress is :unclaimed {
+      for other in @blockers(at).iter() { edges.add(other) }
+    }
+  })
+
+  waits.cycles()
+}
+
+// Returns the job with precedence over those of its blockers that are deadlocked with it.
+pub fn Queue.give_precedence(self, at: Size, take ruling: Ruling) -> Job {
+  require at < @jobs.size
+
+  deadlocks = @deadlocks()
+  deadlock =
+    deadlocks[at] else fail error.conflict("That test isn't in a deadlock.", code: "no_deadlock")
+  rivals = @blockers(at).list().filter(other => deadlocks[other] == deadlock)
+  var job = @jobs[at]
+  job.add_precedence(Precedence { over: Set.of(rivals.map(other => @jobs[other].name)), ruling })
   job
 }
 

@@ -50,3 +50,20 @@ test "only a job that's ready is handed out" {
   expect queue.hand_out(0, holder("bo")) fails error.Error { code: "withheld", .. }
   expect queue.hand_out(1, holder("bo")) == claimed(swing)
 }
+
+const ruling = Ruling { by: "ann", at: Moment.epoch(), reason: "It tells us more." }
+
+test "one ruling breaks a ring of three" {
+  var jobs = [("a", "b"), ("b", "c"), ("c", "a")].map(((needs_intact, destroys)) => {
+    Job("cut-{destroys}", plan("hinge", needs_intact: needs_intact, destroys: destroys))
+  })
+
+  expect statuses(jobs, "hinge") == [:withheld, :withheld, :withheld]
+  jobs[0] = queue_of(jobs, "hinge").give_precedence(0, ruling)
+  expect statuses(jobs, "hinge") == [:ready, :withheld, :withheld]
+}
+
+test "no ruling takes a part from an engineer who holds it" {
+  expect queue_of([section, claimed(crush)], "hinge cable")
+    .give_precedence(each(0, 1), ruling) fails error.Error { code: "no_deadlock", .. }
+}

@@ -51,6 +51,15 @@ fn amend(
     job.amend(patch.applied_to(job.plan))
     check_causes(job.plan, viewer.tree(state).cause_positions(), "causes")
     viewer.save(edit state, job)
+
+    // A precedence was a choice between the plans as they were.
+    for other in take viewer.jobs(state) {
+      if not other.has_precedence_over(job.name) { continue }
+      var rival = other
+      rival.lose_precedence_over(job.name)
+      viewer.save(edit state, rival)
+    }
+
     http.json_of(200, job.plan)
   })
 }

@@ -1,4 +1,4 @@
-// The board's rulings, each of which is kept with its reason.
+// The board's rulings on conflicts and deadlocks.
 import json { Json }
 import server/http { Request, Response, SignedIn }
 import server/verbs { Verbs }
@@ -9,6 +9,7 @@ import ./views
 
 pub fn add_routes(edit router: http.Router<Text>) {
   router.write("POST /investigations/:id/tests/:name/set-aside", set_aside)
+  router.write("POST /investigations/:id/tests/:name/precedence", give_precedence)
 }
 
 data SetAside is Json { cause: Name, reason: Reason }
@@ -24,6 +25,23 @@ fn set_aside(
     viewer = access.board_member_for(state, tx, id)
     var job = viewer.job(state, name)
     job.set_aside(order.cause, viewer.ruling(tx, order.reason))
+    views.save_and_show(edit state, viewer, job)
+  })
+}
+
+data Choice is Json { reason: Reason }
+
+fn give_precedence(
+  caller: SignedIn<Text>,
+  request: Request,
+  id: Str,
+  name: Str,
+  choice: Choice,
+) -> Response {
+  database.write(request, caller, (state, tx) => {
+    viewer = access.board_member_for(state, tx, id)
+    queue = viewer.inquiry(state).queue
+    job = queue.give_precedence(queue.position_of(name), viewer.ruling(tx, choice.reason))
     views.save_and_show(edit state, viewer, job)
   })
 }

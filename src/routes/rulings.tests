@@ -1,5 +1,5 @@
 import server/scenarios
-import ../scene { antenna_team, result_of, with_server }
+import ../scene { antenna_team, batch, result_of, with_server }
 
 test "setting a finding aside ends a conflict, and keeps the finding on record" with scenarios {
   with_server(() => {
@@ -29,5 +29,44 @@ test "setting aside the only finding reopens its branch" with scenarios {
     order = `{"cause":"primary","reason":"The sensor was off."}`
     expect team.ann.post("{team.path}/tests/telemetry/set-aside", order).status() == 200
     expect team.status("fire") == "ready"
+  })
+}
+
+const crush = `{"name":"crush","title":"Crush it","cost":5,"causes":["hinge"],"destroys":["spare"]}`
+const choice = `{"reason":"It tells us more."}`
+
+test "precedence breaks a deadlock, and doesn't override a test outside it" with scenarios {
+  with_server(() => {
+    team = antenna_team()
+    precedence = "{team.path}/tests/section/precedence"
+    expect team.ann.post(precedence, choice).text_at("error") == "no_deadlock"
+
+    expect team.ann.post("{team.path}/tests", batch([crush])).status() == 201
+    expect team.bo.post(precedence, choice).status() == 403
+    expect team.ann.post(precedence, choice).json_at("withheld_for") == `["swing"]`
+
+    team.run("swing", "hinge:unclear cable:unclear")
+    expect team.status("crush") == "withheld"
+    team.run("section", "hinge:unclear")
+    expect team.status("crush") == "impossible"
+
+    // Another spare turns up.
+    expect team.ann.patch("{team.path}/tests/crush", `{"destroys":["spare-2"]}`).status() == 200
+    expect team.status("crush") == "ready"
+    expect team.ann.get("{team.path}/tests/section").json_at("precedences.0.over") == `["crush"]`
+  })
+}
+
+test "amending either test ends a precedence" with scenarios {
+  with_server(() => {
+    team = antenna_team()
+    team.run("swing", "hinge:unclear cable:unclear")
+    expect team.ann.post("{team.path}/tests", batch([crush])).status() == 201
+    for amended in ["crush", "section"] {
+      expect team.ann.post("{team.path}/tests/section/precedence", choice).text_at("status")
+        == "ready"
+      expect team.ann.patch("{team.path}/tests/{amended}", `{"cost":7}`).status() == 200
+      expect team.status("section") == "withheld"
+    }
   })
 }

@@ -4,7 +4,7 @@ import json { Json }
 import server/http
 import ../access { Viewer }
 import ../core/evidence { Finding }
-import ../core/job { Job }
+import ../core/job { Job, Precedence }
 import ../core/queue { Queue, Status }
 import ../state { State }
 import ../words { Name }
@@ -34,6 +34,7 @@ pub data TestDetails {
   needs_intact: List<Name>,
   destroys: List<Name>,
   withheld_for: List<Name>,
+  precedences: List<Precedence>,
   result: ResultView?,
 }
 
@@ -55,6 +56,7 @@ pub fn details(queue: Queue, at: Size) -> TestDetails {
     } else {
       []
     },
+    precedences: job.precedences,
     result: if job.progress is :reported(reported) {
       ResultView { by: reported.by.name, at: reported.at, findings: reported.findings }
     } else {
