@@ -42,6 +42,7 @@ test "precedence breaks a deadlock, and doesn't override a test outside it" with
     expect team.ann.post(precedence, choice).text_at("error") == "no_deadlock"
 
     expect team.ann.post("{team.path}/tests", batch([crush])).status() == 201
+    expect team.ann.get("{team.path}/report").json_at("deadlocks") == `[["crush","section"]]`
     expect team.bo.post(precedence, choice).status() == 403
     expect team.ann.post(precedence, choice).json_at("withheld_for") == `["swing"]`
 

@@ -1,15 +1,17 @@
-// Drawing the fault tree.
+// Drawing the fault tree, and reporting on it.
 import error
 import json { Json }
 import server/http { Request, Response, SignedIn }
 import server/private_rows { Private }
 import server/verbs { Verbs }
 import ../access
+import ../core/report { Report }
 import ../core/tree { DrawnNode, Tree }
 import ../state { database }
 
 pub fn add_routes(edit router: http.Router<Text>) {
   router.read("GET /investigations/:id/tree", show)
+  router.read("GET /investigations/:id/report", show_report)
   router.with(http.Options { max_body: 2 << 20 }, group => {
     group.write("PUT /investigations/:id/tree", draw)
   })
@@ -38,5 +40,14 @@ fn draw(caller: SignedIn<Text>, request: Request, id: Str, drawing: Drawing) -> 
 
     state.trees.put(id, Private(id, tree))
     http.empty(204)
+  })
+}
+
+type PageSize = Int where 1 <= it <= 200
+data Wanted is http.Query { offset: Size = 0, limit: PageSize = 200 }
+
+fn show_report(caller: SignedIn<Text>, request: Request, id: Str, wanted: Wanted) -> Report {
+  database.read(request, state => {
+    Report(access.viewer_for(state, caller, id).inquiry(state), wanted.offset, wanted.limit)
   })
 }
