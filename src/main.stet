@@ -18,8 +18,12 @@ import ./routes/work
 import ./routes/rulings
 import ./state { database }
 
-// An investigation's rows are only opened for a member of its team.
-claim never uses private_rows.read_as except [access.viewer_for, access.writer_for]
+// An investigation's rows are only opened for a member of its team, or to check a change.
+claim never uses private_rows.read_as except [
+  access.viewer_for,
+  access.writer_for,
+  state.State.rules,
+]
 
 fn add_routes(edit router: http.Router<Text>) {
   accounts.add_routes(edit router)

@@ -30,7 +30,7 @@ pub fn new_team() -> Team {
 
 pub fn drawing(text: Str) -> Text { json.object().put("nodes", samples.sketch(text)).finish() }
 
-const antenna_tests = [
+pub const antenna_tests = [
   `{"name":"telemetry","title":"Read the currents","cost":2,"causes":["primary"]}`,
   `{"name":"photos","title":"Review the photos","cost":4,"causes":["cable"]}`,
   `{"name":"section","title":"Cut it open","cost":1,"causes":["hinge"],"destroys":["spare"]}`,

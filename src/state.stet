@@ -3,6 +3,7 @@ import json { Json }
 import server/private_rows { Private }
 import server/saved_state { Tx }
 import server/store
+import ./core/evidence { Finding }
 import ./core/job { Job }
 import ./core/tree { Tree }
 import ./words { Title }
@@ -61,6 +62,37 @@ fn State.is_on_board(self, investigation_id: Str, member_id: Str) -> Bool {
   @seats.get((investigation_id, member_id))?.role == :board
 }
 
+// A job is claimed in the caller's own name, and leaves its holder by their own report or release,
+// or the board's release. Only the board sets its plan and its precedences.
+fn is_theirs_to_change(was: Job?, now: Job, member_id: Str, is_on_board: Bool) -> Bool {
+  earlier = was else return is_on_board and now.progress is :unclaimed
+  if not is_on_board and (now.plan != earlier.plan or now.precedences != earlier.precedences) {
+    return false
+  }
+
+  match (earlier.progress, now.progress) {
+    (:unclaimed, :claimed(holder)) => holder.id == member_id
+    (:claimed(holder), :unclaimed) => holder.id == member_id or is_on_board
+    (:claimed(holder), :reported(reported)) => holder.id == member_id and reported.by == holder
+    (:reported(_), :reported(_)) => is_on_board
+    else => now.progress == earlier.progress
+  }
+}
+
+// All that can happen to a job with a result is that a standing finding is set aside.
+fn keeps_result(was: Job, now: Job) -> Bool {
+  :reported(earlier) = was.progress else return true
+  :reported(later) = now.progress else return false
+  now.plan == was.plan
+    and later.by == earlier.by
+    and later.at == earlier.at
+    and later.findings.size == earlier.findings.size
+    and every at, finding in later.findings {
+      earlier.findings[at] == finding
+        or earlier.findings[at] == Finding { ..finding, set_aside: none }
+    }
+}
+
 pub State is saved_state.Stored {
   keeps_members = true
 
@@ -94,6 +126,29 @@ pub State is saved_state.Stored {
         before.jobs,
         ((id, _), _, new) => new?.owner == id and before.seats.has((id, tx.user_id)),
       ),
+    )
+
+    tx.guard_rule(
+      "a job is changed only by those with the right to",
+      jobs.all_changes(before.jobs, ((id, _), old_row, new_row) => {
+        reader = private_rows.read_as(id)
+        new_row?.read(reader) is some(now)
+          and is_theirs_to_change(
+            old_row?.read(reader),
+            now,
+            tx.user_id,
+            before.is_on_board(id, tx.user_id),
+          )
+      }),
+    )
+
+    tx.guard_rule(
+      "a result is never rewritten",
+      jobs.all_changes(before.jobs, ((id, _), old_row, new_row) => {
+        reader = private_rows.read_as(id)
+        was = old_row?.read(reader) else return true
+        new_row?.read(reader) is some(now) and keeps_result(was, now)
+      }),
     )
 
     // A request may break the rules from here on, and then gets 409 with the message.

@@ -14,12 +14,18 @@ fn put_job(edit state: State, take job: Job) {
   state.jobs.put(("antenna", job.name), Private("antenna", job))
 }
 
+const photos = Job("photos", samples.plan("cable"))
+const telemetry = Job("telemetry", samples.plan("primary"))
+
+// Ann is on the board. Bo holds the photos, and has reported the telemetry.
 fn sample_state() -> State {
   var state = State {}
   found(edit state, "antenna")
   seat(edit state, "ann", :board)
   seat(edit state, "bo", :engineer)
   put_job(edit state, Job("swing", samples.plan("hinge")))
+  put_job(edit state, samples.claimed(photos))
+  put_job(edit state, samples.reported(telemetry, "primary:excluded"))
   state
 }
 
@@ -75,8 +81,38 @@ fn add_jobs(edit state: State, count: Size, width: Size) {
 }
 
 test "an investigation has at most 1,000 tests, with 10,000 findings" {
-  expect broken_rule("ann", state => add_jobs(edit state, 999, 1)) is none
-  expect broken_rule("ann", state => add_jobs(edit state, 1_000, 1)) is not none
-  expect broken_rule("ann", state => add_jobs(edit state, 11, 909)) is none
-  expect broken_rule("ann", state => add_jobs(edit state, 10, 1_000)) is not none
+  expect broken_rule("ann", state => add_jobs(edit state, 997, 1)) is none
+  expect broken_rule("ann", state => add_jobs(edit state, 998, 1)) is not none
+  expect broken_rule("ann", state => add_jobs(edit state, 13, 769)) is none
+  expect broken_rule("ann", state => add_jobs(edit state, 2, 4_999)) is not none
+}
+
+test "a job is changed only by those with the right to" {
+  rule = "a job is changed only by those with the right to"
+  swing = Job("swing", samples.plan("hinge"))
+  var taken_over = copy photos
+  taken_over.assign(samples.holder("ann"))
+  expect broken_rule("ann", state => put_job(edit state, taken_over)) == rule
+
+  (job, allowed, refused) = each(
+    (Job("new", samples.plan("hinge")), "ann", "bo"),
+    (Job("swing", samples.plan("cable")), "ann", "bo"),
+    (samples.claimed(swing), "bo", "ann"),
+    (samples.reported(photos, "cable:excluded"), "bo", "ann"),
+  )
+
+  expect broken_rule(allowed, state => put_job(edit state, job)) is none
+  expect broken_rule(refused, state => put_job(edit state, job)) == rule
+}
+
+test "a result is never rewritten" {
+  rewritten = samples.reported(telemetry, "primary:confirmed")
+  expect broken_rule("ann", state => put_job(edit state, rewritten))
+    == "a result is never rewritten"
+  expect broken_rule("ann", state => put_job(edit state, telemetry)) is not none
+
+  var ruled = samples.reported(telemetry, "primary:excluded")
+  ruled.set_aside("primary", evidence.Ruling { by: "ann", at: Moment.epoch(), reason: "Noise" })
+  expect broken_rule("ann", state => put_job(edit state, ruled)) is none
+  expect broken_rule("bo", state => put_job(edit state, ruled)) is not none
 }

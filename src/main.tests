@@ -1,0 +1,49 @@
+// These tests find every route by themselves, including any that's added later.
+import json
+import server/access_test { Customer }
+import server/request_search
+import server/scenarios
+import ./core/samples
+import ./scene { Team, appointment, batch, drawing, sign_up, with_server }
+
+// Makes an investigation that has passed through each kind of step.
+fn set_up_customer(name: Str) -> Customer {
+  (chair, engineer, spare) = (sign_up(name), sign_up("{name}-engineer"), sign_up("{name}-spare"))
+  id = chair.post("/investigations", json.object().put("title", "{name}'s antenna").finish())
+    .text_at("id")
+  path = "/investigations/{id}"
+  expect chair.post("{path}/team", appointment("{name}-engineer", "engineer")).status() == 200
+  spare_id = chair.post("{path}/team", appointment("{name}-spare", "board")).text_at("id")
+
+  expect chair.put("{path}/tree", drawing(samples.antenna).replace("About", name)).status() == 204
+  tests = batch(scene.antenna_tests).replace(`"title":"`, `"title":"` + "{name}: ")
+  expect chair.post("{path}/tests", tests).status() == 201
+  expect chair.patch("{path}/tests/fire", `{"destroys":["spare"]}`).status() == 200
+  expect chair.post("{path}/tests/fire/precedence", `{"reason":"Sooner"}`).status() == 200
+
+  Team { path, ann: chair, bo: engineer, cy: spare }.run("telemetry", "primary:excluded")
+  expect chair.post("{path}/tests/telemetry/set-aside", `{"cause":"primary","reason":"Noise"}`)
+      .status()
+    == 200
+  expect engineer.post("{path}/tests/photos/claim", "").status() == 200
+  expect engineer.delete("{path}/tests/photos/claim").status() == 200
+  expect engineer.post("{path}/queue/claim", "").status() == 200
+
+  Customer {
+    people: [chair, engineer],
+    leavers: [(spare, chair.new_request("DELETE", "{path}/team/{spare_id}", ""))],
+  }
+}
+
+test "each route keeps investigations apart" with scenarios {
+  set_time_limit(5m)
+
+  // Accounts belong to the server and not to one investigation, so any board may appoint anyone.
+  access_test.run(with_server, set_up_customer, [
+    :shared_input("POST /investigations/:id/team", "name"),
+  ])
+}
+
+test "no sequence of requests breaks a rule" (seed: request_search.Seed) with scenarios {
+  request_search.run(with_server, seed, set_up_customer)
+}
