@@ -10,7 +10,7 @@ import ../state { database }
 import ../words { Name }
 
 pub fn add_routes(edit router: http.Router<Text>) {
-  router.with(http.Options { max_body: 2 << 20 }, group => {
+  router.with(http.Options { max_body: 8 << 20 }, group => {
     group.write("POST /investigations/:id/tests", propose)
     group.write("PATCH /investigations/:id/tests/:name", amend)
   })

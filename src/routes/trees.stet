@@ -12,7 +12,9 @@ import ../state { database }
 pub fn add_routes(edit router: http.Router<Text>) {
   router.read("GET /investigations/:id/tree", show)
   router.read("GET /investigations/:id/report", show_report)
-  router.with(http.Options { max_body: 2 << 20 }, group => {
+
+  // Finding the explanations of the largest tree takes about half a second.
+  router.with(http.Options { max_body: 2 << 20, cpu: 5s }, group => {
     group.write("PUT /investigations/:id/tree", draw)
   })
 }

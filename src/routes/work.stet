@@ -13,11 +13,15 @@ pub fn add_routes(edit router: http.Router<Text>) {
   router.read("GET /investigations/:id/queue", show_queue)
   router.read("GET /investigations/:id/tests", list)
   router.read("GET /investigations/:id/tests/:name", show)
-  router.write("POST /investigations/:id/queue/claim", claim_best)
   router.write("POST /investigations/:id/tests/:name/claim", claim_named)
   router.write("DELETE /investigations/:id/tests/:name/claim", release)
   router.with(http.Options { max_body: 2 << 20 }, group => {
     group.write("POST /investigations/:id/tests/:name/result", report)
+  })
+
+  // This ranks the whole queue inside its change.
+  router.with(http.Options { cpu: 1s }, group => {
+    group.write("POST /investigations/:id/queue/claim", claim_best)
   })
 }
 
