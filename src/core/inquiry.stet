@@ -14,9 +14,19 @@ pub type Inquiry {
   claim follow_from(@tree, findings_of(@queue.jobs), @verdicts)
   claim @queue.open_causes == open_causes(@tree, @verdicts)
 
-fn findings_of(jobs: [Job]) -> List<Finding> { jobs.flat_map(job => job.findings()) }
+fn findings_of(jobs: [Job]) -> List<Finding> {
+  claim every finding: Finding {
+    result.has(finding) == any job in jobs {
+      job.progress is :reported(reported) and reported.findings.has(finding)
+    }
+  }
+
+  jobs.flat_map(job => job.findings())
+}
 
 pub fn Inquiry.new(take tree: Tree, take jobs: List<Job>) -> Inquiry {
+  claim identical(result.tree, old tree) and identical(result.queue.jobs, old jobs)
+
   carried = carry_upward(tree, findings_of(jobs))
   Inquiry { queue: Queue(jobs, open_causes(tree, carried)), tree, verdicts: carried }
 }

@@ -210,6 +210,11 @@ pub fn Queue.status(self, at: Size) -> Status {
 pub fn Queue.hand_out(self, at: Size, take holder: Holder) -> Job {
   require at < @jobs.size
   claim succeeds == (@status(at) is :ready)
+  claim if succeeds {
+    result.progress == :claimed(old holder)
+      and result.name == @jobs[at].name
+      and result.plan == @jobs[at].plan
+  }
 
   // Nobody is sent to do work that's taken, or pointless, or whose part is gone or going.
   claim if succeeds {
