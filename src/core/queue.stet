@@ -134,13 +134,18 @@ fn requires_any(job: Job, parts: Set<Name>) -> Bool {
   job.plan.required_parts().any(part => parts.has(part))
 }
 
+spec fn is_given_up_for(victim: Job, job: Job) -> Bool {
+  victim.progress is :unclaimed
+    and any precedence in job.precedences { precedence.over.has(victim.name) }
+}
+
 // Whether running the job at `at` would spoil a needed job at `other`, without the board's leave.
 spec fn Queue.would_spoil(self, at: Size, other: Size) -> Bool {
   at != other
     and @jobs.get(at) is some(job)
     and @jobs.get(other) is some(victim)
     and is_needed(@jobs, @open_causes, victim)
-    and not any precedence in job.precedences { precedence.over.has(victim.name) }
+    and not is_given_up_for(victim, job)
     and any part in job.plan.destroys { victim.plan.requires(part) }
 }
 
@@ -164,11 +169,11 @@ pub fn Queue.blockers(self, at: Size) -> BitSet {
     invariant every user: Size {
       blockers.has(user)
         == (users.has(user)
-          and (user >= other
-            or (user != at and not @jobs[at].has_precedence_over(@jobs[user].name))))
+          and (user >= other or (user != at and not is_given_up_for(@jobs[user], @jobs[at]))))
     }
 
-    if other == at or @jobs[at].has_precedence_over(victim.name) { blockers.remove(other) }
+    gives_way = victim.progress is :unclaimed and @jobs[at].has_precedence_over(victim.name)
+    if other == at or gives_way { blockers.remove(other) }
   }
 
   blockers
@@ -232,6 +237,15 @@ pub fn Queue.hand_out(self, at: Size, take holder: Holder) -> Job {
   // Nor is anybody sent to destroy what a needed test requires.
   claim if succeeds {
     every other in 0..@jobs.size { not @would_spoil(at, other) }
+  }
+
+  // Whatever the board has ruled, nobody is sent to destroy a part that an engineer is using.
+  claim if succeeds {
+    every other in @jobs {
+      if other.progress is :claimed(_) {
+        every part in @jobs[at].plan.destroys { not other.plan.requires(part) }
+      }
+    }
   }
 
   status = @status(at)

@@ -67,3 +67,17 @@ test "no ruling takes a part from an engineer who holds it" {
   expect queue_of([section, claimed(crush)], "hinge cable")
     .give_precedence(each(0, 1), ruling) fails error.Error { code: "no_deadlock", .. }
 }
+
+test "an earlier ruling doesn't take a part from a rival who has since started" {
+  var jobs: List<Job> = [
+    Job("winner", plan("hinge", needs_intact: "a", destroys: "b")),
+    Job("rival", plan("cable", needs_intact: "b", destroys: "c")),
+    Job("third", plan("hinge", needs_intact: "c", destroys: "a")),
+  ]
+
+  jobs[0] = queue_of(jobs, "hinge cable").give_precedence(0, ruling)
+
+  // The rival is claimed while the hinge is closed, and then the hinge reopens.
+  jobs[1] = queue_of(jobs, "cable").hand_out(1, holder("bo"))
+  expect statuses(jobs, "hinge cable")[0] is :withheld
+}
