@@ -21,3 +21,21 @@
 5. A job is withdrawn only when it bears on no open cause.
 6. Two engineers never hold the same test, and only its holder reports it.
 7. A reported finding is never lost or rewritten, and nobody outside the team sees or changes it.
+
+## Other rules
+- A test bears on causes, and never on a gate. Its result has exactly one finding for each of them.
+- A test is run once, even if its result is unclear or set aside. To repeat it, the board proposes it
+  under a new name. Any result means that the parts in its `destroys` are gone.
+- A claim never expires, and outlasts its holder's place on the team, until the board releases it.
+  Releasing a test says that its parts are still intact. If they aren't, report it as unclear.
+- A disputed cause reopens only the branches that rested on it. An AND gate with another excluded
+  input stays closed.
+- A precedence covers just the tests that were in the deadlock when it was given, and none that an
+  engineer holds. Amending either test ends it, unless the chosen test is already done.
+- Tests that tie in the queue go by their open causes per unit of cost, and then by name. Every
+  explanation weighs the same, since the spec gives no probabilities.
+- A redrawn tree keeps all findings, by their causes' names, so each cause that a test bears on has
+  to stay a cause.
+- A part exists by being named in a test, so two spellings are two parts.
+- The board appoints any account by its name, without asking, and always keeps at least one member.
+- No test, investigation or account can be deleted.

@@ -1,3 +1,120 @@
 # Closing the Fault Tree
 
-An HTTP service that queues the tests of a spacecraft fault investigation. See SPEC.md and NOTES.md.
+An HTTP service for investigating a spacecraft fault. A review board draws a fault tree and proposes
+tests. Engineers claim the most useful test and report what they found. The service carries the
+findings up the tree, reranks the queue, and withdraws the tests that no longer matter.
+
+## Running it
+
+    stet build
+    tmp/main
+
+It listens on 127.0.0.1:8080 and keeps its data in data/. `HOST`, `PORT` and `DATA` change those.
+Set `HOSTS` to the names that it should answer to, if it's reached by one.
+
+## An investigation
+
+```sh
+api() { curl -s -X "$1" "127.0.0.1:8080$2" -H "Authorization: Bearer $token" ${3:+--json "$3"}; echo; }
+field() { sed -E "s/.*\"$1\":\"([^\"]*)\".*/\1/"; }
+
+token=$(curl -s 127.0.0.1:8080/join --json '{"name":"ann","password":"a long password"}' | field token)
+at=/investigations/$(api POST /investigations '{"title":"Antenna stuck"}' | field id)
+
+api PUT $at/tree '{"nodes":[
+  {"name":"stuck","title":"Antenna did not unfold","kind":"or","inputs":["hinge","release"]},
+  {"name":"hinge","title":"Hinge seized"},
+  {"name":"release","title":"Never released","kind":"and","inputs":["primary","backup"]},
+  {"name":"primary","title":"Primary bolt failed"},
+  {"name":"backup","title":"Backup bolt failed"}]}'
+
+api POST $at/tests '{"tests":[
+  {"name":"telemetry","title":"Read the firing current","cost":2,"causes":["primary"]},
+  {"name":"fire","title":"Fire a spare bolt","cost":9,"causes":["backup"],"destroys":["bolt"]},
+  {"name":"swing","title":"Swing the spare hinge","cost":6,"causes":["hinge"],"needs_intact":["spare"]},
+  {"name":"section","title":"Cut the spare hinge open","cost":1,"causes":["hinge"],"destroys":["spare"]}]}'
+
+api GET $at/queue         # telemetry, swing, fire. section is withheld for swing.
+api POST $at/queue/claim  # hands out telemetry
+api POST $at/tests/telemetry/result '{"findings":[{"cause":"primary","outcome":"excluded","note":"It fired."}]}'
+api GET $at/tests/fire    # withdrawn, since the release needed both bolts to fail
+api GET $at/report        # only the hinge survives
+```
+
+## Routes
+
+`POST /join` and `POST /login` take a `name` and a `password`, and return a bearer `token`, which
+`POST /logout` ends. `POST /investigations` opens one with you on its board, and
+`GET /investigations` lists yours (pass its `next` as `?from=`). The rest are under
+`/investigations/:id`:
+
+| Route | Who | What it does |
+|-|-|-|
+| `GET` | team | The title and the team |
+| `POST /team` | board | Gives the account `name` a `role`, `board` or `engineer` |
+| `DELETE /team/:member_id` | board | Removes a member |
+| `PUT /tree` | board | Draws or redraws the tree. A node may feed several gates |
+| `GET /tree` | team | The tree as drawn |
+| `POST /tests` | board | Proposes tests, all or none |
+| `PATCH /tests/:name` | board | Amends a test that's neither claimed nor done |
+| `GET /tests`, `GET /tests/:name` | team | Every test's status, or one test in full |
+| `GET /queue` | team | The ready tests, best first |
+| `POST /queue/claim` | team | Claims the best test, or responds with 204 if none is ready |
+| `POST /tests/:name/claim` | team | Claims that test |
+| `DELETE /tests/:name/claim` | holder, board | Releases it, not yet run |
+| `POST /tests/:name/result` | holder | Reports each cause `confirmed`, `excluded` or `unclear` |
+| `POST /tests/:name/set-aside` | board | Stops its finding on a `cause` from counting, with a `reason` |
+| `POST /tests/:name/precedence` | board | Chooses it over the tests in its deadlock, with a `reason` |
+| `GET /report` | team | The board's report. `?offset=` and `?limit=` page its explanations, 200 at most |
+
+An error is `{"error": code, "message": …}`. Send an `Idempotency-Key` header to retry a write safely.
+
+**A cause is open** while it's unresolved or disputed, and some path from it to the top meets no
+excluded gate. **The queue** is ordered by `could_rule_out` per unit of `cost`, where that is the
+number of surviving explanations with one of the test's open causes. **A test's status** is the first
+of these that applies:
+
+| Status | Meaning |
+|-|-|
+| `done` | Its result is in |
+| `withdrawn` | It bears on no open cause. It comes back if one reopens |
+| `impossible` | A part that it needs or would destroy is gone |
+| `withheld` | It would destroy a part that a needed test needs or would destroy. A test is needed if someone holds it, or if none of the rows above applies to it |
+| `claimed` | An engineer holds it |
+| `waiting` | An engineer holds a test that destroys one of its parts |
+| `ready` | It may be claimed |
+
+A test can become `withdrawn` or `withheld` while it's held, so look again before you cut anything.
+Its holder should then release it, but may still report it if the work is done.
+
+**The report** has a `conclusion` (`undecided`, `explained` or `unexplained`) and the surviving
+`explanations`, which are the minimal sets of causes that could still have led to the fault. Each of
+its `closed_branches` names the causes that it `rests_on`, and `evidence` has every finding on each
+cause, with its test, author and time. It also lists the `open_causes` with their `tests_left`, the
+`moot_causes` that were never settled but no longer matter, and any `deadlocks`.
+
+**Quotas.** A tree has up to 1,000 nodes and 5,000 inputs, and multiplies out to at most 10,000
+combinations of causes. An investigation has up to 500 members and 1,000 tests, which name up to
+10,000 causes between them. A test needs up to 20 parts, and destroys up to 20. A member opens up to
+100 investigations.
+
+## How sure it is
+
+**Proved,** of the functions that the routes call, for every tree and every set of tests and findings:
+- The same branches are closed with unclear results as without them.
+- A cause is closed just when its standing findings include a clear one and don't conflict. A gate
+  is closed just when its inputs close it by AND or OR.
+- If the clear, unopposed findings are right, nothing that happened is excluded, and nothing that
+  didn't is confirmed.
+- Each test has the status in the table above, so one that isn't done is withdrawn just when it
+  bears on no open cause. A test can be claimed just when it's ready.
+- A test isn't handed out if it would destroy a part that a needed test requires, unless the board
+  gave it precedence over that test. Even then, it isn't while an engineer holds that test.
+- A route can read a stored title, tree or test only for a member of that investigation's team.
+
+**Checked on every change:** a result is never removed or rewritten, a claim is never taken over,
+only its holder reports a test, and only the board changes the team, the tree and the plans.
+
+**Only tested:** turning a drawing into a tree, finding the explanations (against brute force), the
+ranking, that precedence is given only in a deadlock, the report, that the routes load and save the
+right rows, simultaneous claims, and recovery from crashes and disk faults.

@@ -1,5 +1,4 @@
-// Runs the built server on real sockets and files, with investigations as large as the quotas
-// allow.
+// Runs the built server on real sockets and files, with the largest investigations allowed.
 import exec
 import json { Json }
 import settings

@@ -1,5 +1,4 @@
-// What the board is told: the explanations that survive, and the evidence behind each closed
-// branch.
+// What the board is told: the surviving explanations, and the evidence for each closed branch.
 import json { Json }
 import ./evidence { Outcome, Ruling }
 import ./grounds { grounds }
@@ -7,8 +6,7 @@ import ./inquiry { Inquiry }
 import ./verdicts { Verdict }
 import ../words { Name }
 
-// `unexplained` means that everything is ruled out, so a finding is wrong or the tree lacks a
-// cause.
+// `unexplained` means that all is ruled out, so a finding is wrong or the tree lacks a cause.
 pub type Conclusion = undecided | explained | unexplained
 
 table conclusion_for(top: Verdict) -> Conclusion {
