@@ -15,7 +15,7 @@ pub fn add_routes(edit router: http.Router<Text>) {
   router.read("GET /investigations/:id/tests/:name", show)
   router.write("POST /investigations/:id/tests/:name/claim", claim_named)
   router.write("DELETE /investigations/:id/tests/:name/claim", release)
-  router.with(http.Options { max_body: 2 << 20 }, group => {
+  router.with(http.Options { max_body: 8 << 20 }, group => {
     group.write("POST /investigations/:id/tests/:name/result", report)
   })
 
