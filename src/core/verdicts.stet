@@ -140,7 +140,6 @@ fn live_nodes(tree: Tree, verdicts: [Verdict]) -> List<Bool> {
   var is_live = List.filled(verdicts.size, false)
   is_live[tree.top()] = verdicts[tree.top()] is not :excluded
   for gate in reverse 0..verdicts.size {
-    invariant is_live.size == verdicts.size
     invariant every at in 0..is_live.size {
       is_live[at]
         == (verdicts[at] != :excluded
@@ -153,7 +152,6 @@ fn live_nodes(tree: Tree, verdicts: [Verdict]) -> List<Bool> {
     inputs = tree.nodes[gate].inputs
     spec was_live = is_live
     for done, input in inputs {
-      invariant is_live.size == verdicts.size
       invariant every at in 0..is_live.size {
         is_live[at] == (was_live[at] or (verdicts[at] != :excluded and inputs[..done].has(at)))
       }
