@@ -1,6 +1,6 @@
-import server/scenarios
+import server/scenarios { Reply, power_loss, start, wait }
 import ../core/samples { antenna }
-import ../scene { Team, antenna_team, drawing, new_team, result_of, with_server }
+import ../scene { Team, antenna_team, batch, drawing, new_team, result_of, with_server }
 
 test "the board draws the tree, and the team reads it" with scenarios {
   with_server(() => {
@@ -80,5 +80,73 @@ test "when everything is ruled out, the board can add a cause and keep the evide
       == 204
     shown = team.ann.get("{team.path}/report")
     expect shown.text_at("conclusion") == "undecided" and shown.int_at("explanation_count") == 1
+  })
+}
+
+test "the evidence has each finding as it was sent, even once it's set aside" with scenarios {
+  with_server(() => {
+    Team { path, ann, bo, cy } = antenna_team()
+    expect cy.post("{path}/tests/photos/claim", "").status() == 200
+    expect bo.post("{path}/tests/swing/claim", "").status() == 200
+
+    // Each step has its own hour, so that no time can be mistaken for another.
+    wait(1h)
+    free = `{"cause":"cable","outcome":"excluded","note":"It ran \"free\" at −40 °C."}`
+    body = `{"findings":[` + free + `,{"cause":"hinge","outcome":"unclear"}]}`
+    swing = bo.post("{path}/tests/swing/result", body)
+    wait(1h)
+    photos = cy.post(
+      "{path}/tests/photos/result",
+      `{"findings":[{"cause":"cable","outcome":"confirmed","note":"A loop shows."}]}`,
+    )
+    wait(1h)
+    ruled = ann.post("{path}/tests/photos/set-aside", `{"cause":"cable","reason":"Wrong unit"}`)
+    expect swing.text_at("result.findings.0.note") == `It ran "free" at −40 °C.`
+    expect photos.text_at("result.findings.0.note") == "A loop shows."
+    expect ruled.text_at("result.findings.0.note") == "A loop shows."
+
+    power_loss()
+    start([])
+    shown = ann.get("{path}/report")
+    expect findings_on(shown, "hinge") == ["swing | unclear |  | bo | 2027-03-01T10"]
+    expect findings_on(shown, "cable") == [
+      "photos | confirmed | A loop shows. | cy | 2027-03-01T11",
+      `swing | excluded | It ran "free" at −40 °C. | bo | 2027-03-01T10`,
+    ]
+
+    expect shown.text_at("evidence.cable.0.set_aside.by") == "ann"
+    expect shown.text_at("evidence.cable.0.set_aside.reason") == "Wrong unit"
+    expect shown.text_at("evidence.cable.0.set_aside.at").starts_with("2027-03-01T12")
+    expect shown.json_at("evidence").count("set_aside") == 1
+  })
+}
+
+// Returns a line for each finding that the report has on `cause`, with its time to the hour.
+fn findings_on(report: Reply, cause: Str) -> List<Text> {
+  List.filled_by(report.int_at("evidence.{cause}.size"), at => {
+    fields = ["test", "outcome", "note", "by", "at"]
+    line = fields.map(field => report.text_at("evidence.{cause}.{at}.{field}")).join(" | ")
+    line.cut(':').0
+  })
+}
+
+test "a cause's tests left include the held and the withheld, and none that can't be run"
+    with scenarios {
+  with_server(() => {
+    team = antenna_team()
+    tests_left = "open_causes.0.tests_left"
+    expect team.cy.post("{team.path}/tests/swing/claim", "").status() == 200
+    shown = team.ann.get("{team.path}/report")
+    expect shown.text_at("open_causes.0.name") == "hinge"
+    expect shown.json_at(tests_left) == `["section","swing"]`
+
+    found = result_of("hinge:unclear cable:unclear")
+    expect team.cy.post("{team.path}/tests/swing/result", found).status() == 200
+    team.run("section", "hinge:unclear")
+    again =
+      `{"name":"again","title":"Swing it","cost":6,"causes":["hinge"],"needs_intact":["spare"]}`
+    expect team.ann.post("{team.path}/tests", batch([again])).status() == 201
+    expect team.status("again") == "impossible"
+    expect team.ann.get("{team.path}/report").json_at(tests_left) == "[]"
   })
 }

@@ -1,6 +1,6 @@
 import tasks
 import server/scenarios
-import ../scene { Team, antenna_team, batch, result_of, with_server }
+import ../scene { Team, antenna_team, batch, drawing, new_team, result_of, with_server }
 
 test "the queue has the ready tests in order, and a withheld one says what it waits for"
     with scenarios {
@@ -12,6 +12,20 @@ test "the queue has the ready tests in order, and a withheld one says what it wa
     expect team.status("section") == "withheld"
     expect team.bo.get("{team.path}/tests/section").json_at("withheld_for") == `["swing"]`
     expect team.bo.get("{team.path}/tests/nothing").status() == 404
+  })
+}
+
+test "tests that tie go by name, in whatever order they were proposed" with scenarios {
+  with_server(() => {
+    team = new_team()
+    expect team.ann.put("{team.path}/tree", drawing("hinge")).status() == 204
+    tests = ["b", "a-2", "c", "a", "a-10"].map(name => {
+      `{"name":"NAME","title":"Look","cost":3,"causes":["hinge"]}`.replace("NAME", name)
+    })
+
+    expect team.ann.post("{team.path}/tests", batch(tests)).status() == 201
+    expect team.queue() == "a a-10 a-2 b c"
+    expect team.bo.post("{team.path}/queue/claim", "").text_at("name") == "a"
   })
 }
 
