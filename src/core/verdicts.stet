@@ -45,10 +45,17 @@ spec fn is_excluded(node: Node, findings: [Finding], verdicts: [Verdict]) -> Boo
   }
 }
 
+spec fn is_disputed(node: Node, findings: [Finding]) -> Bool {
+  node.kind is :cause
+    and was_found(findings, node.name, :confirmed)
+    and was_found(findings, node.name, :excluded)
+}
+
 pub spec fn follow_from(tree: Tree, findings: [Finding], verdicts: [Verdict]) -> Bool {
   verdicts.size == tree.nodes.size and every at in 0..verdicts.size {
     (verdicts[at] == :confirmed) == is_confirmed(tree.nodes[at], findings, verdicts)
       and (verdicts[at] == :excluded) == is_excluded(tree.nodes[at], findings, verdicts)
+      and (verdicts[at] == :disputed) == is_disputed(tree.nodes[at], findings)
   }
 }
 
@@ -103,7 +110,7 @@ pub proof fn verdicts_are_true(
   }
 }
 
-// The same nodes are closed, in the same way, as if no unclear result had ever come in.
+// Each node has the verdict that it would have if no unclear result had ever come in.
 pub proof fn unclear_results_change_nothing(
   tree: Tree,
   findings: [Finding],
@@ -114,9 +121,7 @@ pub proof fn unclear_results_change_nothing(
   require follow_from(tree, findings, verdicts)
   require follow_from(tree, findings.filter(finding => finding.outcome is not :unclear), without)
   require count <= verdicts.size
-  claim every at in 0..count {
-    if verdicts[at].is_closed() or without[at].is_closed() { verdicts[at] == without[at] }
-  }
+  claim every at in 0..count { verdicts[at] == without[at] }
 
   if count > 0 {
     unclear_results_change_nothing(tree, findings, verdicts, without, count - 1)

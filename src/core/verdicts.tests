@@ -36,3 +36,13 @@ test "a shared cause is open while any of its branches is" {
   expect assess(drawn, "a:excluded") == (:unresolved, "b cold")
   expect assess(drawn, "a:excluded b:excluded") == (:excluded, "")
 }
+
+test "a cause is disputed only while two standing findings conflict, and a gate never is" {
+  tree = Tree(sketch("top or a; a"))
+  expect carry_upward(tree, findings("a:unclear a:unclear")) == [:unresolved, :unresolved]
+
+  var conflict = findings("a:confirmed a:excluded")
+  expect carry_upward(tree, conflict) == [:disputed, :unresolved]
+  conflict[0].set_aside = evidence.Ruling { by: "ann", at: Moment.epoch(), reason: "Noise" }
+  expect carry_upward(tree, conflict) == [:excluded, :excluded]
+}
