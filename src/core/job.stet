@@ -96,7 +96,10 @@ pub fn Job.report(edit self, engineer_id: Str, now: Moment, take findings: List<
   }
 
   claim if succeeds {
-    @progress is :reported(reported) and reported.findings == old findings
+    @progress is :reported(reported)
+      and reported.findings == old findings
+      and reported.at == now
+      and (old @progress) == :claimed(reported.by)
   }
 
   holder = @holder()
@@ -114,8 +117,21 @@ pub fn Job.report(edit self, engineer_id: Str, now: Moment, take findings: List<
   @progress = :reported(TestResult { by: holder, at: now, findings })
 }
 
+spec fn is_standing_on(finding: Finding, cause: Str) -> Bool {
+  finding.cause == cause and finding.set_aside is none
+}
+
 // Stops one finding from counting. The job's parts stay destroyed.
 pub fn Job.set_aside(edit self, cause: Str, take ruling: Ruling) {
+  claim succeeds == any finding in (old self).findings() { is_standing_on(finding, cause) }
+  claim if succeeds {
+    any at, finding in (old self).findings() {
+      is_standing_on(finding, cause)
+        and @findings()
+          == (old self).findings().with_item_at(at, Finding { ..finding, set_aside: old ruling })
+    }
+  }
+
   if edit @progress is :reported(reported) {
     for edit finding in reported.findings {
       if finding.cause == cause and finding.set_aside is none {

@@ -1,8 +1,9 @@
 // What the board is told: the surviving explanations, and the evidence for each closed branch.
 import json { Json }
-import ./evidence { Outcome, Ruling }
+import ./evidence { Finding, Outcome, Ruling }
 import ./grounds { grounds }
 import ./inquiry { Inquiry }
+import ./job { Job, TestResult }
 import ./verdicts { Verdict }
 import ../words { Name }
 
@@ -45,6 +46,8 @@ pub Report is Json
 
 // `offset` and `limit` choose a page of the explanations.
 pub fn Report.new(inquiry: Inquiry, offset: Size, limit: Size) -> Report {
+  claim has_all_evidence(result.evidence, inquiry.queue.jobs)
+
   confirmed = inquiry.nodes_with(:confirmed)
   var surviving = inquiry.surviving_explanations()
   surviving.sort_by_int(causes => causes.count() - causes.count_shared(confirmed))
@@ -122,11 +125,54 @@ fn deadlocks(inquiry: Inquiry) -> List<List<Name>> {
   members.values()
 }
 
+spec fn as_evidence(
+  findings: [Finding],
+  cause: Str,
+  test: Name,
+  reported: TestResult,
+) -> [Evidence] {
+  findings.filter(finding => finding.cause == cause).map(finding => Evidence {
+    test,
+    outcome: finding.outcome,
+    note: finding.note,
+    by: reported.by.name,
+    at: reported.at,
+    set_aside: finding.set_aside,
+  })
+}
+
+spec fn evidence_on(cause: Str, jobs: [Job]) -> [Evidence] {
+  jobs.flat_map(job => match job.progress {
+    :reported(reported) => as_evidence(reported.findings, cause, job.name, reported)
+    :unclaimed | :claimed(_) => []
+  })
+}
+
+spec fn listed_under(by_cause: Map<Text, List<Evidence>>, cause: Str) -> [Evidence] {
+  if by_cause.get(cause) is some(listed) { listed } else { [] }
+}
+
+// Each finding is shown once, under its cause and as it was reported, and nothing else is.
+spec fn has_all_evidence(by_cause: Map<Text, List<Evidence>>, jobs: [Job]) -> Bool {
+  every cause: Text { listed_under(by_cause, cause) == evidence_on(cause, jobs) }
+}
+
 fn evidence_by_cause(inquiry: Inquiry) -> Map<Text, List<Evidence>> {
+  claim has_all_evidence(result, inquiry.queue.jobs)
+
   var by_cause = Map<Text, List<Evidence>>()
-  for job in inquiry.queue.jobs {
+  for at, job in inquiry.queue.jobs {
+    invariant has_all_evidence(by_cause, inquiry.queue.jobs[..at])
+
     :reported(reported) = job.progress else continue
-    for finding in reported.findings {
+    spec earlier = by_cause
+    for done, finding in reported.findings {
+      invariant every cause: Text {
+        listed_under(by_cause, cause)
+          == listed_under(earlier, cause)
+            + as_evidence(reported.findings[..done], cause, job.name, reported)
+      }
+
       by_cause.get_or_insert(finding.cause, []).push(Evidence {
         test: job.name,
         outcome: finding.outcome,

@@ -5,6 +5,7 @@ import server/http { Request, Response, SignedIn }
 import server/verbs { Verbs }
 import ../access { Viewer }
 import ../core/evidence { Finding, Outcome }
+import ../core/job { Job }
 import ../state { database, State }
 import ../words { Name, Note }
 import ./views { TestDetails, TestSummary }
@@ -95,6 +96,13 @@ fn report(
   name: Str,
   new: NewResult,
 ) -> Response {
+  claim before Job.report(_, _, _, findings) {
+    findings.size == new.findings.size and every at, sent in new.findings {
+      findings[at]
+        == Finding { cause: sent.cause, outcome: sent.outcome, note: sent.note, set_aside: none }
+    }
+  }
+
   findings =
     new.findings.map(sent => Finding { cause: sent.cause, outcome: sent.outcome, note: sent.note })
   database.write(request, caller, (state, tx) => {
