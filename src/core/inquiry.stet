@@ -4,17 +4,25 @@ import ./evidence { Finding }
 import ./job { Cost, Job }
 import ./queue { Queue }
 import ./tree { Tree }
-import ./verdicts { Verdict, carry_upward, follow_from, open_causes }
+import ./verdicts { Verdict, are_open, carry_upward, follow_from, open_causes }
 
 pub type Inquiry {
   pub readonly tree: Tree,
   pub readonly verdicts: List<Verdict>,
   pub readonly queue: Queue,
 }
-  claim follow_from(@tree, findings_of(@queue.jobs), @verdicts)
-  claim @queue.open_causes == open_causes(@tree, @verdicts)
+  claim follow_from(@tree, all_findings(@queue.jobs), @verdicts)
+  claim are_open(@queue.open_causes, @tree, @verdicts)
+
+pub spec fn all_findings(jobs: [Job]) -> [Finding] {
+  jobs.flat_map(job => match job.progress {
+    :reported(reported) => reported.findings
+    :unclaimed | :claimed(_) => []
+  })
+}
 
 fn findings_of(jobs: [Job]) -> List<Finding> {
+  claim result == all_findings(jobs)
   claim every finding: Finding {
     result.has(finding) == any job in jobs {
       job.progress is :reported(reported) and reported.findings.has(finding)

@@ -179,6 +179,10 @@ pub fn Queue.blockers(self, at: Size) -> BitSet {
   blockers
 }
 
+pub spec fn Queue.can_still_run(self, job: Job) -> Bool {
+  job.progress is not :reported(_) and not has_lost_part(@jobs, job)
+}
+
 pub fn Queue.status(self, at: Size) -> Status {
   require at < @jobs.size
   claim (result is :done) == (@jobs[at].progress is :reported(_))

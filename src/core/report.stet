@@ -4,6 +4,7 @@ import ./evidence { Finding, Outcome, Ruling }
 import ./grounds { grounds }
 import ./inquiry { Inquiry }
 import ./job { Job, TestResult }
+import ./queue { Queue }
 import ./verdicts { Verdict }
 import ../words { Name }
 
@@ -46,6 +47,10 @@ pub Report is Json
 
 // `offset` and `limit` choose a page of the explanations.
 pub fn Report.new(inquiry: Inquiry, offset: Size, limit: Size) -> Report {
+  claim (result.conclusion is :explained) == (inquiry.verdicts[inquiry.tree.top()] is :confirmed)
+  claim (result.conclusion is :unexplained) == (inquiry.verdicts[inquiry.tree.top()] is :excluded)
+  claim has_open_causes(result.open_causes, inquiry)
+  claim has_moot_causes(result.moot_causes, inquiry)
   claim has_all_evidence(result.evidence, inquiry.queue.jobs)
 
   confirmed = inquiry.nodes_with(:confirmed)
@@ -86,25 +91,103 @@ fn closed_branches(inquiry: Inquiry) -> List<ClosedBranch> {
   branches
 }
 
+spec fn is_left(jobs: [Job], queue: Queue, test: Name, cause: Name) -> Bool {
+  any job in jobs {
+    job.name == test and job.plan.causes.has(cause) and queue.can_still_run(job)
+  }
+}
+
+spec fn OpenCause.is_in(self, inquiry: Inquiry) -> Bool {
+  any at, node in inquiry.tree.nodes {
+    node.name == @name and node.title == @title and inquiry.verdicts.get(at) == @verdict
+  }
+}
+
+spec fn OpenCause.has_tests_left(self, queue: Queue) -> Bool {
+  every test: Name {
+    @tests_left.has(test) == is_left(queue.jobs, queue, test, @name)
+  }
+}
+
+// Just the open causes are listed, each with the tests on it that can still be run.
+spec fn has_open_causes(listed: [OpenCause], inquiry: Inquiry) -> Bool {
+  (every name: Text {
+    inquiry.queue.open_causes.has(name) == any cause in listed { cause.name == name }
+  }) and every cause in listed { cause.is_in(inquiry) and cause.has_tests_left(inquiry.queue) }
+}
+
 fn open_causes(inquiry: Inquiry) -> List<OpenCause> {
-  var open = Map<Text, OpenCause>()
+  claim has_open_causes(result, inquiry)
+
+  left = tests_left(inquiry.queue)
+  var open = List<OpenCause>()
   for at, node in inquiry.tree.nodes {
+    invariant every cause in open { inquiry.queue.open_causes.has(cause.name) }
+    invariant every cause in open { cause.is_in(inquiry) }
+    invariant every cause in open { cause.has_tests_left(inquiry.queue) }
+    invariant every i in 0..at {
+      if inquiry.queue.open_causes.has(inquiry.tree.nodes[i].name) {
+        any cause in open { cause.name == inquiry.tree.nodes[i].name }
+      }
+    }
+
     if not inquiry.queue.open_causes.has(node.name) { continue }
-    verdict = inquiry.verdicts[at]
-    open[node.name] = OpenCause { name: node.name, title: node.title, verdict, tests_left: [] }
+    open.push(OpenCause {
+      name: node.name,
+      title: node.title,
+      verdict: inquiry.verdicts[at],
+      tests_left: left.get(node.name) else [],
+    })
   }
 
-  for at, job in inquiry.queue.jobs {
-    if inquiry.queue.status(at) is :done | :impossible { continue }
-    for name in job.plan.causes {
-      if edit open.get(name) is some(cause) { cause.tests_left.push(job.name) }
+  open
+}
+
+// Returns the tests that can still be run, by the open causes that they bear on.
+fn tests_left(queue: Queue) -> Map<Text, List<Name>> {
+  claim every cause: Name, test: Name {
+    listed_under(result, cause).has(test)
+      == (queue.open_causes.has(cause) and is_left(queue.jobs, queue, test, cause))
+  }
+
+  var left = Map<Text, List<Name>>()
+  for at, job in queue.jobs {
+    invariant every cause: Name, test: Name {
+      listed_under(left, cause).has(test)
+        == (queue.open_causes.has(cause) and is_left(queue.jobs[..at], queue, test, cause))
+    }
+
+    if queue.status(at) is :done | :impossible { continue }
+    causes = queue.open_causes_of(job)
+    spec earlier = left
+    for done, name in causes {
+      invariant every cause: Name, test: Name {
+        listed_under(left, cause).has(test)
+          == (listed_under(earlier, cause).has(test)
+            or (test == job.name and causes[..done].has(cause)))
+      }
+
+      left.get_or_insert(name, []).push(job.name)
     }
   }
 
-  open.values()
+  left
+}
+
+spec fn has_moot_causes(listed: [Name], inquiry: Inquiry) -> Bool {
+  every name: Name {
+    listed.has(name)
+      == (not inquiry.queue.open_causes.has(name) and any at, node in inquiry.tree.nodes {
+        node.name == name
+          and node.kind is :cause
+          and inquiry.verdicts.get(at) is some(:disputed | :unresolved)
+      })
+  }
 }
 
 fn moot_causes(inquiry: Inquiry) -> List<Name> {
+  claim has_moot_causes(result, inquiry)
+
   var moot = List<Name>()
   for at, node in inquiry.tree.nodes {
     is_unsettled = node.kind is :cause and not inquiry.verdicts[at].is_closed()
@@ -148,7 +231,7 @@ spec fn evidence_on(cause: Str, jobs: [Job]) -> [Evidence] {
   })
 }
 
-spec fn listed_under(by_cause: Map<Text, List<Evidence>>, cause: Str) -> [Evidence] {
+spec fn listed_under<T: Copy>(by_cause: Map<Text, List<T>>, cause: Str) -> [T] {
   if by_cause.get(cause) is some(listed) { listed } else { [] }
 }
 

@@ -129,18 +129,19 @@ pub proof fn unclear_results_change_nothing(
 }
 
 // A node is live if some path from it to the top meets nothing that's excluded.
-pub spec fn are_live(tree: Tree, verdicts: [Verdict], is_live: [Bool]) -> Bool {
-  is_live.size == tree.nodes.size and every at in 0..is_live.size {
-    is_live[at]
-      == (verdicts.get(at) != :excluded
-        and (at == is_live.size - 1
-          or any gate in 0..is_live.size { is_live[gate] and tree.nodes[gate].inputs.has(at) }))
-  }
+pub spec fn has_live_path(tree: Tree, verdicts: [Verdict], at: Size) -> Bool {
+  decreases tree.nodes.size - at
+
+  verdicts.get(at) != :excluded
+    and (at == tree.nodes.size - 1 or any gate in at + 1..tree.nodes.size {
+      tree.nodes[gate].inputs.has(at) and has_live_path(tree, verdicts, gate)
+    })
 }
 
 fn live_nodes(tree: Tree, verdicts: [Verdict]) -> List<Bool> {
   require verdicts.size == tree.nodes.size
-  claim are_live(tree, verdicts, result)
+  claim result.size == verdicts.size
+  claim every at in 0..result.size { result[at] == has_live_path(tree, verdicts, at) }
 
   var is_live = List.filled(verdicts.size, false)
   is_live[tree.top()] = verdicts[tree.top()] is not :excluded
@@ -149,10 +150,11 @@ fn live_nodes(tree: Tree, verdicts: [Verdict]) -> List<Bool> {
       is_live[at]
         == (verdicts[at] != :excluded
           and (at == is_live.size - 1 or any above in gate..is_live.size {
-            is_live[above] and tree.nodes[above].inputs.has(at)
+            has_live_path(tree, verdicts, above) and tree.nodes[above].inputs.has(at)
           }))
     }
 
+    prove is_live[gate] == has_live_path(tree, verdicts, gate)
     if not is_live[gate] { continue }
     inputs = tree.nodes[gate].inputs
     spec was_live = is_live
@@ -168,17 +170,21 @@ fn live_nodes(tree: Tree, verdicts: [Verdict]) -> List<Bool> {
   is_live
 }
 
+pub spec fn are_open(causes: Set<Text>, tree: Tree, verdicts: [Verdict]) -> Bool {
+  every name: Text {
+    causes.has(name) == any at, node in tree.nodes {
+      node.name == name
+        and node.kind is :cause
+        and verdicts.get(at) is some(:disputed | :unresolved)
+        and has_live_path(tree, verdicts, at)
+    }
+  }
+}
+
 // Returns the causes that aren't closed, and could still have led to the fault.
 pub fn open_causes(tree: Tree, verdicts: [Verdict]) -> Set<Text> {
   require verdicts.size == tree.nodes.size
-  claim every name: Text {
-    result.has(name) == any at, node in tree.nodes {
-      node.name == name
-        and node.kind is :cause
-        and verdicts[at] is :disputed | :unresolved
-        and live_nodes(tree, verdicts)[at]
-    }
-  }
+  claim are_open(result, tree, verdicts)
 
   is_live = live_nodes(tree, verdicts)
   var open = Set<Text>()
