@@ -40,6 +40,16 @@ pub Tree is store.Row
 pub fn Tree.top(self) -> Size { @nodes.size - 1 }
 
 pub fn Tree.cause_positions(self) -> Map<Text, Size> {
+  claim every name: Text {
+    result.has(name) == any node in @nodes { node.kind is :cause and node.name == name }
+  }
+
+  claim every name: Text {
+    if result.get(name) is some(at) {
+      @nodes.get(at) is some(node) and node.kind is :cause and node.name == name
+    }
+  }
+
   var positions = Map<Text, Size>()
   for at, node in @nodes {
     if node.kind is :cause { positions[node.name] = at }
@@ -52,8 +62,32 @@ pub fn Tree.names_of(self, positions: BitSet) -> List<Name> {
   positions.list().map(at => @nodes[at].name)
 }
 
+// What `Tree.new` guarantees, beyond what's tested each time that a stored tree is read.
+pub spec fn Tree.is_sound(self) -> Bool {
+  (every node in @nodes { (node.kind is :cause) == node.inputs.is_empty() })
+    and every at, node in @nodes {
+      every earlier in 0..at { @nodes[earlier].name != node.name }
+    }
+}
+
+spec fn is_drawn_as(node: Node, drawn: DrawnNode, nodes: [Node]) -> Bool {
+  node.name == drawn.name
+    and node.title == drawn.title
+    and node.kind == drawn.kind
+    and node.inputs.size == drawn.inputs.size
+    and every at, input in node.inputs { nodes.get(input)?.name == drawn.inputs[at] }
+}
+
 // Takes the nodes in any order. Fails with a 400 that points to the flaw.
 pub fn Tree.new(drawing: [DrawnNode]) -> Tree {
+  claim if succeeds { result.is_sound() }
+  claim if succeeds { result.nodes.size == drawing.size }
+  claim if succeeds {
+    every drawn in drawing {
+      any node in result.nodes { is_drawn_as(node, drawn, result.nodes) }
+    }
+  }
+
   error.check(1 <= drawing.size <= max_nodes, "A tree has 1 to {max_nodes} nodes.")
   error.check(
     drawing.sum(node => node.inputs.size) <= max_links,
@@ -71,32 +105,71 @@ pub fn Tree.new(drawing: [DrawnNode]) -> Tree {
   }
 
   var positions = List<Size>.filled(drawing.size, 0)
-  for position, at in order { positions[at] = position }
+  for position, at in order {
+    invariant positions.size == drawing.size
+    invariant every i in 0..position { order.get(positions[order[i]]) == order[i] }
+
+    positions[at] = position
+  }
+
+  prove every at in 0..drawing.size { order.get(positions[at]) == u32(at) }
+
+  // The order has every node and no room for more, so it has none twice.
+  proof pigeonhole(range_list(0, drawing.size), at => u32.wrap(at), order)
 
   nodes = order.map(at => {
     DrawnNode { name, title, kind, .. } = drawing[at]
     Node { name, title, kind, inputs: inputs[at].map(input => positions[input]) }
   })
 
+  prove every at, drawn in drawing { is_drawn_as(nodes[positions[at]], drawn, nodes) }
   Tree { explanations: cut_sets.minimal(nodes), nodes }
+}
+
+spec fn resolves_to(node: DrawnNode, inputs: [Int], drawing: [DrawnNode]) -> Bool {
+  (node.kind is :cause) == inputs.is_empty()
+    and inputs.size == node.inputs.size
+    and every at, input in inputs { drawing.get(input)?.name == node.inputs[at] }
 }
 
 // Returns each node's inputs as positions in the drawing.
 fn resolve_inputs(drawing: [DrawnNode]) -> List<List<Int>> {
+  claim if succeeds {
+    every at, node in drawing {
+      every earlier in 0..at { drawing[earlier].name != node.name }
+    }
+  }
+
+  claim if succeeds {
+    result.size == drawing.size
+      and every at, node in drawing { resolves_to(node, result[at], drawing) }
+  }
+
   var positions = Map<Text, Int>()
   for at, node in drawing {
+    invariant every i in 0..at { positions.get(drawing[i].name) == i }
+    invariant every name: Text {
+      if positions.get(name) is some(i) { drawing.get(i)?.name == name }
+    }
+
     if positions.has(node.name) { fail flaw(at, "has the same name as an earlier node") }
     positions[node.name] = at
   }
 
   var resolved = List<List<Int>>()
   for at, node in drawing {
+    invariant resolved.size == at
+      and every i in 0..at { resolves_to(drawing[i], resolved[i], drawing) }
+
     if (node.kind is :cause) != node.inputs.is_empty() {
       fail flaw(at, "must be a gate with inputs, or a cause with none")
     }
 
     var inputs = List<Int>()
-    for name in node.inputs {
+    for done, name in node.inputs {
+      invariant inputs.size == done
+        and every i in 0..done { drawing.get(inputs[i])?.name == node.inputs[i] }
+
       input = positions.get(name) else fail flaw(at, "has an input that isn't in the tree")
       if inputs.has(input) { fail flaw(at, "has the same input twice") }
       inputs.push(input)
