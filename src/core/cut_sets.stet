@@ -2,44 +2,109 @@
 // spare. Each is one explanation.
 import bitset { BitSet }
 import error
-import ./tree { Node }
+import ./tree { Node, obeys_gates }
 
 // A few ANDs of ORs multiply out to more than could be stored.
 const max_combinations = 10_000
 
+pub spec fn all_happened(set: BitSet, happened: [Bool]) -> Bool {
+  every at: Int {
+    if set.has(at) { happened.get(at) == true }
+  }
+}
+
+spec fn has_gates_only_before(end: Int, set: BitSet, nodes: [Node]) -> Bool {
+  every at: Int {
+    if set.has(at) {
+      0 <= at < nodes.size and (at < end or nodes[at].kind is :cause)
+    }
+  }
+}
+
+// Each set has only causes, and the fault happens just when all those in one of the sets do.
+pub spec fn explain_the_fault(sets: [BitSet], nodes: [Node]) -> Bool {
+  (every set in sets { has_gates_only_before(0, set, nodes) }) and every happened: List<Bool> {
+    if obeys_gates(nodes, happened) {
+      (happened.last() == true) == any set in sets { all_happened(set, happened) }
+    }
+  }
+}
+
+spec fn is_subset(part: BitSet, whole: BitSet) -> Bool {
+  every at: Int {
+    if part.has(at) { whole.has(at) }
+  }
+}
+
 // Returns them as positions in `nodes`, with the smallest sets first.
 pub fn minimal(nodes: [Node]) -> List<BitSet> {
+  claim if succeeds { explain_the_fault(result, nodes) }
+
   var kept = List<BitSet>()
-  for causes in combinations(nodes).sorted_by(set => set.count()) {
+  found = combinations(nodes).sorted_by(set => set.count())
+  prove explain_the_fault(found, nodes)
+  for done, causes in found {
+    invariant every set in kept { found.has(set) }
+    invariant every set in found[..done] {
+      any smaller in kept { is_subset(smaller, set) }
+    }
+
     if not kept.any(smaller => causes.has_all(smaller)) { kept.push(causes) }
   }
 
   kept
 }
 
+// A set that may still have gates before the position that it's paired with.
+type Partial = (BitSet, Size)
+
+spec fn are_partial(pending: [Partial], nodes: [Node]) -> Bool {
+  every entry in pending {
+    entry.1 <= nodes.size and has_gates_only_before(entry.1, entry.0, nodes)
+  }
+}
+
+spec fn any_happened(pending: [Partial], happened: [Bool]) -> Bool {
+  any entry in pending { all_happened(entry.0, happened) }
+}
+
 // Works down from the top, and replaces an AND gate with all of its inputs, and an OR gate with
 // each in turn. Later nodes go first, so a gate that feeds several others is only expanded once.
 fn combinations(nodes: [Node]) -> List<BitSet> {
+  require nodes.size > 0,
+    every at, node in nodes {
+      every input in node.inputs { input < at }
+    }
+
+  claim if succeeds { explain_the_fault(result, nodes) }
+
   var complete = List<BitSet>()
-
-  // Each set may still have gates before the position that it's paired with.
-  var pending: List<(BitSet, Size)> = [(BitSet.of([nodes.size - 1]), nodes.size)]
+  var pending: List<Partial> = [(BitSet.of([nodes.size - 1]), nodes.size)]
   while pending.pop() is some((partial, end)) {
+    invariant every set in complete { has_gates_only_before(0, set, nodes) }
+    invariant are_partial(pending, nodes)
+    invariant every happened: List<Bool> {
+      if obeys_gates(nodes, happened) {
+        (happened.last() == true)
+          == (any_happened(pending, happened)
+            or any set in complete { all_happened(set, happened) })
+      }
+    }
+
     var needed = partial
+    spec first = needed
+    spec waiting = pending
     for at in reverse 0..end {
-      node = nodes[at]
-      if node.kind is :cause or not needed.remove(at) { continue }
-
-      if node.kind is :and_gate {
-        for input in node.inputs { needed.add(input) }
-      } else if not node.inputs.any(input => needed.has(input)) {
-        for _, input in reverse node.inputs[1..] {
-          var alternative = copy needed
-          alternative.add(input)
-          pending.push((alternative, at))
+      invariant has_gates_only_before(at, needed, nodes) and are_partial(pending, nodes)
+      invariant every happened: List<Bool> {
+        if obeys_gates(nodes, happened) {
+          (all_happened(needed, happened) or any_happened(pending, happened))
+            == (all_happened(first, happened) or any_happened(waiting, happened))
         }
+      }
 
-        needed.add(node.inputs[0])
+      if nodes[at].kind is not :cause and needed.has(at) {
+        expand(nodes, at, edit needed, edit pending)
       }
     }
 
@@ -51,4 +116,66 @@ fn combinations(nodes: [Node]) -> List<BitSet> {
   }
 
   complete
+}
+
+// Replaces a gate in `needed` with its inputs. Those that are alternatives go in `pending`.
+fn expand(nodes: [Node], gate: Size, edit needed: BitSet, edit pending: List<Partial>) {
+  proved require gate < nodes.size and nodes[gate].kind is not :cause and needed.has(gate)
+  proved require every input in nodes[gate].inputs { input < gate }
+  proved require has_gates_only_before(gate + 1, needed, nodes) and are_partial(pending, nodes)
+  claim has_gates_only_before(gate, needed, nodes) and are_partial(pending, nodes)
+  claim every happened: List<Bool> {
+    if obeys_gates(nodes, happened) {
+      (all_happened(needed, happened) or any_happened(pending, happened))
+        == (all_happened(old needed, happened) or any_happened(old pending, happened))
+    }
+  }
+
+  inputs = nodes[gate].inputs
+  needed.remove(gate)
+  spec rest = needed
+  prove every happened: List<Bool> {
+    all_happened(old needed, happened)
+      == (all_happened(rest, happened) and happened.get(gate) == true)
+  }
+
+  if nodes[gate].kind is :and_gate {
+    for done, input in inputs {
+      invariant every at: Int {
+        needed.has(at) == (rest.has(at) or any i in 0..done { inputs[i] == at })
+      }
+
+      needed.add(input)
+    }
+
+    prove every happened: List<Bool> {
+      all_happened(needed, happened)
+        == (all_happened(rest, happened) and every input in inputs { happened.get(input) == true })
+    }
+  } else if not inputs.any(input => needed.has(input)) {
+    for choice in reverse 1..inputs.size {
+      invariant are_partial(pending, nodes)
+      invariant every happened: List<Bool> {
+        any_happened(pending, happened)
+          == (any_happened(old pending, happened)
+            or (all_happened(rest, happened)
+              and any i in choice..inputs.size { happened.get(inputs[i]) == true }))
+      }
+
+      var alternative = copy needed
+      alternative.add(inputs[choice])
+      prove every happened: List<Bool> {
+        all_happened(alternative, happened)
+          == (all_happened(rest, happened) and happened.get(inputs[choice]) == true)
+      }
+
+      pending.push((alternative, gate))
+    }
+
+    needed.add(inputs[0])
+    prove every happened: List<Bool> {
+      all_happened(needed, happened)
+        == (all_happened(rest, happened) and happened.get(inputs[0]) == true)
+    }
+  }
 }

@@ -62,12 +62,24 @@ pub fn Tree.names_of(self, positions: BitSet) -> List<Name> {
   positions.list().map(at => @nodes[at].name)
 }
 
+// Whether `happened`, which says of each node whether it really did, agrees with the gates.
+pub spec fn obeys_gates(nodes: [Node], happened: [Bool]) -> Bool {
+  happened.size == nodes.size and every at, node in nodes {
+    match node.kind {
+      :cause => true
+      :and_gate => happened[at] == every input in node.inputs { happened.get(input) == true }
+      :or_gate => happened[at] == any input in node.inputs { happened.get(input) == true }
+    }
+  }
+}
+
 // What `Tree.new` guarantees, beyond what's tested each time that a stored tree is read.
 pub spec fn Tree.is_sound(self) -> Bool {
   (every node in @nodes { (node.kind is :cause) == node.inputs.is_empty() })
     and every at, node in @nodes {
       every earlier in 0..at { @nodes[earlier].name != node.name }
     }
+    and cut_sets.explain_the_fault(@explanations, @nodes)
 }
 
 spec fn is_drawn_as(node: Node, drawn: DrawnNode, nodes: [Node]) -> Bool {

@@ -1,7 +1,7 @@
 // Carries findings up the tree, and works out which causes are still open.
 import json { Json }
 import ./evidence { Finding, causes_found, was_found }
-import ./tree { Node, Tree }
+import ./tree { Node, Tree, obeys_gates }
 
 // Only a cause can be disputed. The gates above it treat it as unresolved.
 pub type Verdict = confirmed | excluded | disputed | unresolved
@@ -79,15 +79,11 @@ pub fn carry_upward(tree: Tree, findings: [Finding]) -> List<Verdict> {
 
 // `happened` says of each node whether it really did. It has to agree with the gates, and with each
 // finding that's clear, isn't contradicted and isn't set aside.
-spec fn is_possible_world(tree: Tree, findings: [Finding], happened: [Bool]) -> Bool {
-  happened.size == tree.nodes.size and every at, node in tree.nodes {
-    match node.kind {
-      :cause => was_found(findings, node.name, :confirmed)
-          == was_found(findings, node.name, :excluded)
-        or happened[at] == was_found(findings, node.name, :confirmed)
-      :and_gate => happened[at] == every input in node.inputs { happened[input] }
-      :or_gate => happened[at] == any input in node.inputs { happened[input] }
-    }
+pub spec fn is_possible_world(tree: Tree, findings: [Finding], happened: [Bool]) -> Bool {
+  obeys_gates(tree.nodes, happened) and every at, node in tree.nodes {
+    node.kind is not :cause
+      or was_found(findings, node.name, :confirmed) == was_found(findings, node.name, :excluded)
+      or happened[at] == was_found(findings, node.name, :confirmed)
   }
 }
 
