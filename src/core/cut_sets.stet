@@ -36,23 +36,67 @@ spec fn is_subset(part: BitSet, whole: BitSet) -> Bool {
   }
 }
 
+pub spec fn have_none_to_spare(sets: [BitSet]) -> Bool {
+  every i, part in sets {
+    every j, whole in sets { i == j or not is_subset(part, whole) }
+  }
+}
+
+proof fn subset_is_smaller(part: BitSet, whole: BitSet) {
+  require is_subset(part, whole)
+  claim part.list().size < whole.list().size or is_subset(whole, part)
+
+  pigeonhole(part.list(), at => at, whole.list())
+}
+
 // Returns them as positions in `nodes`, with the smallest sets first.
 pub fn minimal(nodes: [Node]) -> List<BitSet> {
   claim if succeeds { explain_the_fault(result, nodes) }
+  claim if succeeds { have_none_to_spare(result) }
 
-  var kept = List<BitSet>()
-  found = combinations(nodes).sorted_by(set => set.count())
+  found = smallest_first(combinations(nodes))
   prove explain_the_fault(found, nodes)
+  var kept = List<BitSet>()
   for done, causes in found {
-    invariant every set in kept { found.has(set) }
-    invariant every set in found[..done] {
-      any smaller in kept { is_subset(smaller, set) }
+    invariant every set in kept {
+      any i in 0..done { identical(found[i], set) }
     }
 
-    if not kept.any(smaller => causes.has_all(smaller)) { kept.push(causes) }
+    invariant every i in 0..done {
+      any smaller in kept { is_subset(smaller, found[i]) }
+    }
+
+    invariant have_none_to_spare(kept)
+
+    if kept.any(smaller => causes.has_all(smaller)) { continue }
+    prove every set in kept { not is_subset(set, causes) }
+    prove every set in kept { not is_subset(causes, set) } by {
+      if is_subset(causes, set) { subset_is_smaller(causes, set) }
+    }
+
+    kept.push(causes)
   }
 
   kept
+}
+
+fn smallest_first(sets: [BitSet]) -> List<BitSet> {
+  claim every set in sets {
+    any sorted in result { identical(sorted, set) }
+  }
+
+  claim every sorted in result {
+    any set in sets { identical(sorted, set) }
+  }
+
+  claim every j in 0..result.size {
+    every i in 0..j { result[i].list().size <= result[j].list().size }
+  }
+
+  // Proofs know the size of a set's list, but not its `count`.
+  var sized = sets.map(set => (set.list().size, set))
+  sized.sort_by_int(entry => entry.0)
+  sized.map(entry => entry.1)
 }
 
 // A set that may still have gates before the position that it's paired with.

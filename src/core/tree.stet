@@ -80,6 +80,7 @@ pub spec fn Tree.is_sound(self) -> Bool {
       every earlier in 0..at { @nodes[earlier].name != node.name }
     }
     and cut_sets.explain_the_fault(@explanations, @nodes)
+    and cut_sets.have_none_to_spare(@explanations)
 }
 
 spec fn is_drawn_as(node: Node, drawn: DrawnNode, nodes: [Node]) -> Bool {
