@@ -1,7 +1,7 @@
 // What the board is told: the surviving explanations, and the evidence for each closed branch.
 import json { Json }
 import ./evidence { Finding, Outcome, Ruling }
-import ./grounds { grounds }
+import ./grounds { grounds, rests_on }
 import ./inquiry { Inquiry }
 import ./job { Job, TestResult }
 import ./queue { Queue }
@@ -49,6 +49,7 @@ pub Report is Json
 pub fn Report.new(inquiry: Inquiry, offset: Size, limit: Size) -> Report {
   claim (result.conclusion is :explained) == (inquiry.verdicts[inquiry.tree.top()] is :confirmed)
   claim (result.conclusion is :unexplained) == (inquiry.verdicts[inquiry.tree.top()] is :excluded)
+  claim has_closed_branches(result.closed_branches, inquiry)
   claim has_open_causes(result.open_causes, inquiry)
   claim has_moot_causes(result.moot_causes, inquiry)
   claim has_all_evidence(result.evidence, inquiry.queue.jobs)
@@ -77,15 +78,54 @@ pub fn Report.new(inquiry: Inquiry, offset: Size, limit: Size) -> Report {
   }
 }
 
+spec fn ClosedBranch.describes(self, inquiry: Inquiry, at: Size) -> Bool {
+  inquiry.tree.nodes.get(at) is some(node)
+    and @name == node.name
+    and @title == node.title
+    and inquiry.verdicts.get(at) == @verdict
+    and @verdict is :confirmed | :excluded
+    and every name: Name {
+      @rests_on.has(name) == any below, cause in inquiry.tree.nodes {
+        cause.name == name and rests_on(inquiry.tree, inquiry.verdicts, at, below)
+      }
+    }
+}
+
+// Just the closed branches are listed, each with all that it rests on.
+spec fn has_closed_branches(listed: [ClosedBranch], inquiry: Inquiry) -> Bool {
+  (every branch in listed {
+    any at in 0..inquiry.verdicts.size { branch.describes(inquiry, at) }
+  })
+    and every at, verdict in inquiry.verdicts {
+      if verdict is :confirmed | :excluded {
+        any branch in listed { branch.describes(inquiry, at) }
+      }
+    }
+}
+
 // Each branch comes before those under it.
 fn closed_branches(inquiry: Inquiry) -> List<ClosedBranch> {
+  claim has_closed_branches(result, inquiry)
+
   traced = grounds(inquiry.tree, inquiry.verdicts)
   var branches = List<ClosedBranch>()
   for at, node in reverse inquiry.tree.nodes {
+    invariant every listed in branches {
+      any i in 0..inquiry.verdicts.size { listed.describes(inquiry, i) }
+    }
+
+    invariant every i in at..inquiry.verdicts.size {
+      if inquiry.verdicts[i].is_closed() {
+        any listed in branches { listed.describes(inquiry, i) }
+      }
+    }
+
     verdict = inquiry.verdicts[at]
     if not verdict.is_closed() { continue }
-    rests_on = inquiry.tree.names_of(traced[at])
-    branches.push(ClosedBranch { name: node.name, title: node.title, verdict, rests_on })
+    causes = inquiry.tree.names_of(traced[at])
+    branch = ClosedBranch { name: node.name, title: node.title, verdict, rests_on: causes }
+    prove branch.describes(inquiry, at)
+    branches.push(branch)
   }
 
   branches

@@ -58,7 +58,15 @@ pub fn Tree.cause_positions(self) -> Map<Text, Size> {
   positions
 }
 
+pub spec fn Tree.are_names_of(self, names: [Name], positions: BitSet) -> Bool {
+  every name: Name {
+    names.has(name) == any at, node in @nodes { positions.has(at) and node.name == name }
+  }
+}
+
 pub fn Tree.names_of(self, positions: BitSet) -> List<Name> {
+  claim @are_names_of(result, positions)
+
   positions.list().map(at => @nodes[at].name)
 }
 
