@@ -1,10 +1,13 @@
 // Where an investigation stands, which follows from its tree and its jobs alone.
 import bitset { BitSet }
+import ./cut_sets { all_happened }
 import ./evidence { Finding }
 import ./job { Cost, Job }
 import ./queue { Queue }
 import ./tree { Tree }
-import ./verdicts { Verdict, are_open, carry_upward, follow_from, open_causes }
+import ./verdicts {
+  Verdict, are_open, carry_upward, follow_from, is_possible_world, open_causes, verdicts_are_true,
+}
 
 pub type Inquiry {
   pub readonly tree: Tree,
@@ -40,6 +43,8 @@ pub fn Inquiry.new(take tree: Tree, take jobs: List<Job>) -> Inquiry {
 }
 
 pub fn Inquiry.nodes_with(self, verdict: Verdict) -> BitSet {
+  claim every at: Int { result.has(at) == (@verdicts.get(at) == verdict) }
+
   var nodes = BitSet()
   for at, found in @verdicts {
     if found == verdict { nodes.add(at) }
@@ -48,9 +53,40 @@ pub fn Inquiry.nodes_with(self, verdict: Verdict) -> BitSet {
   nodes
 }
 
+spec fn Inquiry.rules_out(self, causes: BitSet) -> Bool {
+  any at, verdict in @verdicts { verdict is :excluded and causes.has(at) }
+}
+
+pub spec fn Inquiry.survivors(self) -> [BitSet] {
+  @tree.explanations.filter(causes => not @rules_out(causes))
+}
+
 pub fn Inquiry.surviving_explanations(self) -> List<BitSet> {
+  claim identical(result, @survivors())
+
   excluded = @nodes_with(:excluded)
   @tree.explanations.filter(causes => not causes.has_any(excluded))
+}
+
+// While the findings are right, a fault that happened has a true explanation among the survivors,
+// and no true one is dropped.
+pub proof fn true_explanations_survive(inquiry: Inquiry, happened: [Bool]) {
+  require inquiry.tree.is_sound()
+  require is_possible_world(inquiry.tree, all_findings(inquiry.queue.jobs), happened)
+  claim every causes in inquiry.tree.explanations {
+    if all_happened(causes, happened) { inquiry.survivors().has(causes) }
+  }
+
+  claim (happened.last() == true)
+    == any causes in inquiry.survivors() { all_happened(causes, happened) }
+
+  verdicts_are_true(
+    inquiry.tree,
+    all_findings(inquiry.queue.jobs),
+    inquiry.verdicts,
+    happened,
+    happened.size,
+  )
 }
 
 // What there is to gain from the ready job at position `at`. `could_rule_out` counts the surviving

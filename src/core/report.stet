@@ -1,4 +1,5 @@
 // What the board is told: the surviving explanations, and the evidence for each closed branch.
+import bitset { BitSet }
 import json { Json }
 import ./evidence { Finding, Outcome, Ruling }
 import ./grounds { grounds, rests_on }
@@ -49,32 +50,58 @@ pub Report is Json
 pub fn Report.new(inquiry: Inquiry, offset: Size, limit: Size) -> Report {
   claim (result.conclusion is :explained) == (inquiry.verdicts[inquiry.tree.top()] is :confirmed)
   claim (result.conclusion is :unexplained) == (inquiry.verdicts[inquiry.tree.top()] is :excluded)
+  claim result.explanation_count == inquiry.survivors().size
+  claim result.explanations.size == min(limit, max(result.explanation_count - offset, 0))
+  claim every at, shown in result.explanations {
+    shown.describes(inquiry, best_supported_first(inquiry)[offset + at])
+  }
+
   claim has_closed_branches(result.closed_branches, inquiry)
   claim has_open_causes(result.open_causes, inquiry)
   claim has_moot_causes(result.moot_causes, inquiry)
   claim has_all_evidence(result.evidence, inquiry.queue.jobs)
 
-  confirmed = inquiry.nodes_with(:confirmed)
-  var surviving = inquiry.surviving_explanations()
-  surviving.sort_by_int(causes => causes.count() - causes.count_shared(confirmed))
+  surviving = best_supported_first(inquiry)
   page = surviving[min(offset, surviving.size)..].first_items(limit)
 
   Report {
     conclusion: conclusion_for(inquiry.verdicts[inquiry.tree.top()]),
     explanation_count: surviving.size,
-    explanations: page.map(causes => {
-      var unconfirmed = copy causes
-      unconfirmed.remove_all(confirmed)
-      Explanation {
-        causes: inquiry.tree.names_of(causes),
-        unconfirmed: inquiry.tree.names_of(unconfirmed),
-      }
-    }),
+    explanations: page.map(causes => Explanation(inquiry, causes)),
     closed_branches: closed_branches(inquiry),
     open_causes: open_causes(inquiry),
     moot_causes: moot_causes(inquiry),
     deadlocks: deadlocks(inquiry),
     evidence: evidence_by_cause(inquiry),
+  }
+}
+
+// Returns the surviving explanations, starting with those that have the least left to confirm.
+fn best_supported_first(inquiry: Inquiry) -> List<BitSet> {
+  claim is_permutation(result, inquiry.survivors())
+
+  confirmed = inquiry.nodes_with(:confirmed)
+  var surviving = inquiry.surviving_explanations()
+  surviving.sort_by_int(causes => causes.count() - causes.count_shared(confirmed))
+  surviving
+}
+
+spec fn Explanation.describes(self, inquiry: Inquiry, causes: BitSet) -> Bool {
+  inquiry.tree.are_names_of(@causes, causes) and every name: Name {
+    @unconfirmed.has(name) == any at, node in inquiry.tree.nodes {
+      causes.has(at) and node.name == name and inquiry.verdicts.get(at) != :confirmed
+    }
+  }
+}
+
+fn Explanation.new(inquiry: Inquiry, causes: BitSet) -> Explanation {
+  claim result.describes(inquiry, causes)
+
+  var unconfirmed = copy causes
+  unconfirmed.remove_all(inquiry.nodes_with(:confirmed))
+  Explanation {
+    causes: inquiry.tree.names_of(causes),
+    unconfirmed: inquiry.tree.names_of(unconfirmed),
   }
 }
 
