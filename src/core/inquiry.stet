@@ -5,6 +5,7 @@ import ./evidence { Finding }
 import ./job { Cost, Job }
 import ./queue { Queue }
 import ./tree { Tree }
+import ../words { Name }
 import ./verdicts {
   Verdict, are_open, carry_upward, follow_from, is_possible_world, open_causes, verdicts_are_true,
 }
@@ -102,21 +103,100 @@ fn Prospect.gains_times(self, factor: Cost) -> (i128, i128) {
   (i128(@could_rule_out) * factor, i128(@open_causes) * factor)
 }
 
+spec fn Inquiry.has_any_of(self, causes: BitSet, names: [Name]) -> Bool {
+  any at, node in @tree.nodes { causes.has(at) and names.has(node.name) }
+}
+
+spec fn Inquiry.measures(self, prospect: Prospect) -> Bool {
+  job = @queue.jobs.get(prospect.at) else return false
+  open = job.plan.causes.filter(cause => @queue.open_causes.has(cause))
+  prospect.cost == job.plan.cost
+    and prospect.open_causes == open.size
+    and prospect.could_rule_out == @survivors().count(causes => @has_any_of(causes, open))
+}
+
+// The most explanations per unit of cost come first, then the most open causes per unit of cost,
+// and then the earlier job.
+spec fn goes_before(first: Prospect, second: Prospect) -> Bool {
+  explanations_lead = first.could_rule_out * second.cost - second.could_rule_out * first.cost
+  causes_lead = first.open_causes * second.cost - second.open_causes * first.cost
+  if explanations_lead != 0 { return explanations_lead > 0 }
+  if causes_lead != 0 { causes_lead > 0 } else { first.at < second.at }
+}
+
+fn sort_best_first(edit prospects: List<Prospect>) {
+  proved require every j in 0..prospects.size {
+    every i in 0..j { prospects[i].at < prospects[j].at }
+  }
+
+  claim is_permutation(prospects, old prospects)
+  claim every j in 0..prospects.size {
+    every i in 0..j { goes_before(prospects[i], prospects[j]) }
+  }
+
+  prospects.sort_with((first, second) => first.is_better_than(second))
+}
+
 // Returns the ready jobs, most useful first.
 pub fn Inquiry.ranking(self) -> List<Prospect> {
+  claim every at in 0..@queue.jobs.size {
+    (@queue.status(at) is :ready) == any prospect in result { prospect.at == at }
+  }
+
+  claim if @tree.is_sound() {
+    every prospect in result { @measures(prospect) }
+  }
+
+  claim every j in 0..result.size {
+    every i in 0..j { goes_before(result[i], result[j]) }
+  }
+
   surviving = @surviving_explanations()
   positions = @tree.cause_positions()
   var prospects = List<Prospect>()
   for at, job in @queue.jobs {
+    invariant every prospect in prospects { prospect.at < at }
+    invariant every j in 0..prospects.size {
+      every i in 0..j { prospects[i].at < prospects[j].at }
+    }
+
+    invariant every i in 0..at {
+      (@queue.status(i) is :ready) == any prospect in prospects { prospect.at == i }
+    }
+
+    invariant if @tree.is_sound() {
+      every prospect in prospects { @measures(prospect) }
+    }
+
     if @queue.status(at) is not :ready { continue }
 
     open = @queue.open_causes_of(job)
-    targets =
-      BitSet.of(open.map(cause => positions.get(cause) else panic("an open cause is in the tree")))
-    could_rule_out = surviving.count(causes => causes.has_any(targets))
-    prospects.push(Prospect { at, could_rule_out, open_causes: open.size, cost: job.plan.cost })
+    could_rule_out = @count_with_any(open, surviving, positions)
+    gain = Prospect { at, could_rule_out, open_causes: open.size, cost: job.plan.cost }
+    prove if @tree.is_sound() { @measures(gain) }
+    prospects.push(gain)
   }
 
-  prospects.sort_with((first, second) => first.is_better_than(second))
+  sort_best_first(edit prospects)
   prospects
+}
+
+fn Inquiry.count_with_any(self, names: [Name], sets: [BitSet], positions: Map<Text, Size>) -> Size {
+  claim if @tree.is_sound() and @tree.locates_causes(positions) {
+    result == sets.count(causes => @has_any_of(causes, names))
+  }
+
+  targets =
+    BitSet.of(names.map(cause => positions.get(cause) else panic("an open cause is in the tree")))
+  prove if @tree.is_sound() and @tree.locates_causes(positions) {
+    every at: Int {
+      targets.has(at) == (@tree.nodes.get(at) is some(node) and names.has(node.name))
+    }
+  }
+
+  prove if @tree.is_sound() and @tree.locates_causes(positions) {
+    every causes in sets { causes.has_any(targets) == @has_any_of(causes, names) }
+  }
+
+  sets.count(causes => causes.has_any(targets))
 }

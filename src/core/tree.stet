@@ -39,16 +39,20 @@ pub Tree is store.Row
 
 pub fn Tree.top(self) -> Size { @nodes.size - 1 }
 
+pub spec fn Tree.locates_causes(self, positions: Map<Text, Size>) -> Bool {
+  every name: Text {
+    if positions.get(name) is some(at) {
+      @nodes.get(at) is some(node) and node.kind is :cause and node.name == name
+    }
+  }
+}
+
 pub fn Tree.cause_positions(self) -> Map<Text, Size> {
   claim every name: Text {
     result.has(name) == any node in @nodes { node.kind is :cause and node.name == name }
   }
 
-  claim every name: Text {
-    if result.get(name) is some(at) {
-      @nodes.get(at) is some(node) and node.kind is :cause and node.name == name
-    }
-  }
+  claim @locates_causes(result)
 
   var positions = Map<Text, Size>()
   for at, node in @nodes {
