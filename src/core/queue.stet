@@ -1,5 +1,7 @@
 // Decides which jobs may be handed out. No status is stored, so a job comes back by itself when one
 // of its causes reopens.
+part deadlock
+
 import bitset { BitSet }
 import error
 import graph
@@ -259,32 +261,6 @@ pub fn Queue.hand_out(self, at: Size, take holder: Holder) -> Job {
 
   var job = @jobs[at]
   job.assign(holder)
-  job
-}
-
-// Jobs are deadlocked if they're withheld for each other, directly or in a ring. For each job that
-// is, this returns a number that it shares with the others in its deadlock.
-pub fn Queue.deadlocks(self) -> List<Int?> {
-  waits = graph.Graph.filled_by(@jobs.size, (edges, at) => {
-    // A claimed job isn't stuck, since its holder will report or release it.
-    if @jobs[at].progress is :unclaimed {
-      for other in @blockers(at).iter() { edges.add(other) }
-    }
-  })
-
-  waits.cycles()
-}
-
-// Returns the job with precedence over those of its blockers that are deadlocked with it.
-pub fn Queue.give_precedence(self, at: Size, take ruling: Ruling) -> Job {
-  require at < @jobs.size
-
-  deadlocks = @deadlocks()
-  deadlock =
-    deadlocks[at] else fail error.conflict("That test isn't in a deadlock.", code: "no_deadlock")
-  rivals = @blockers(at).list().filter(other => deadlocks[other] == deadlock)
-  var job = @jobs[at]
-  job.add_precedence(Precedence { over: Set.of(rivals.map(other => @jobs[other].name)), ruling })
   job
 }
 

@@ -81,3 +81,45 @@ test "an earlier ruling doesn't take a part from a rival who has since started" 
   jobs[1] = queue_of(jobs, "cable").hand_out(1, holder("bo"))
   expect statuses(jobs, "hinge cable")[0] is :withheld
 }
+
+test "waiting for a deadlock isn't being in it, and a precedence doesn't reach into another" {
+  jobs: List<Job> = [
+    Job("chosen", plan("hinge", needs_intact: "d", destroys: "a b")),
+    Job("rival", plan("hinge", destroys: "a")),
+    Job("left", plan("hinge", needs_intact: "b", destroys: "c")),
+    Job("right", plan("hinge", destroys: "c")),
+    Job("behind", plan("hinge", destroys: "d")),
+  ]
+
+  queue = queue_of(jobs, "hinge")
+  expect queue.give_precedence(0, ruling).precedences.map(given => given.over.keys()) == [["rival"]]
+  expect queue.give_precedence(4, ruling) fails error.Error { code: "no_deadlock", .. }
+}
+
+// Two of eight parts, so that long rings and several deadlocks are likely.
+data PartChoice { needs_intact: u8, destroys: u8 }
+
+test "the deadlocks in the report are just those that the board may break" (
+  choices: [PartChoice; 9],
+) {
+  var jobs = List.filled_by(choices.size, at => {
+    PartChoice { needs_intact, destroys } = choices[at]
+    Job(
+      "test-{at}",
+      plan(if at == 0 { "cable" } else { "hinge" }, 1, "p{needs_intact % 8}", "p{destroys % 8}"),
+    )
+  })
+
+  // The first is withdrawn, and the second is held.
+  jobs[1] = claimed(jobs[1])
+  queue = queue_of(jobs, "hinge")
+  deadlocks = queue.deadlocks()
+  chained = List.filled_by(choices.size, at => queue.chained_to(at))
+  for at, deadlock in deadlocks {
+    expect (deadlock is none) == queue.rivals(at).is_empty()
+    for other in 0..at {
+      expect (deadlock is not none and deadlocks[other] == deadlock)
+        == (chained[at].has(other) and chained[other].has(at))
+    }
+  }
+}
