@@ -10,6 +10,8 @@ import server/members
 import server/private_rows
 import server/saved_state
 import ./access
+import ./core/job
+import ./core/queue
 import ./routes/accounts
 import ./routes/investigations
 import ./routes/trees
@@ -24,6 +26,10 @@ claim never uses private_rows.read_as except [
   access.writer_for,
   state.State.rules,
 ]
+
+// A test is handed out, or given precedence, only by the function that's proved to do so safely.
+claim never uses job.Job.assign except [queue.Queue.hand_out]
+claim never uses job.Job.add_precedence except [queue.Queue.give_precedence]
 
 fn add_routes(edit router: http.Router<Text>) {
   accounts.add_routes(edit router)

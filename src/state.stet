@@ -6,7 +6,7 @@ import server/store
 import ./core/evidence { Finding }
 import ./core/job { Job }
 import ./core/tree { Tree }
-import ./words { Title }
+import ./words { Name, Title }
 
 const max_investigations_founded = 100
 const max_team_size = 500
@@ -93,6 +93,12 @@ fn keeps_result(was: Job, now: Job) -> Bool {
     }
 }
 
+// Once a job has run, its precedences are only a record.
+fn holds_precedence_involving(job: Job, name: Name) -> Bool {
+  if job.progress is :reported(_) { return false }
+  if job.name == name { not job.precedences.is_empty() } else { job.has_precedence_over(name) }
+}
+
 pub State is saved_state.Stored {
   keeps_members = true
 
@@ -148,6 +154,18 @@ pub State is saved_state.Stored {
         reader = private_rows.read_as(id)
         was = old_row?.read(reader) else return true
         new_row?.read(reader) is some(now) and keeps_result(was, now)
+      }),
+    )
+
+    tx.guard_rule(
+      "a precedence ends when either plan changes",
+      jobs.all_changes(before.jobs, ((id, _), old_row, new_row) => {
+        reader = private_rows.read_as(id)
+        was = old_row?.read(reader) else return true
+        now = new_row?.read(reader) else return true
+        now.plan == was.plan or jobs.all().under(id).values().all(row => {
+          row.read(reader) is some(other) and not holds_precedence_involving(other, now.name)
+        })
       }),
     )
 

@@ -116,3 +116,21 @@ test "a result is never rewritten" {
   expect broken_rule("ann", state => put_job(edit state, ruled)) is none
   expect broken_rule("bo", state => put_job(edit state, ruled)) is not none
 }
+
+test "a precedence ends when either plan changes" {
+  ruling = evidence.Ruling { by: "ann", at: Moment.epoch(), reason: "Sooner" }
+  var section = Job("section", samples.plan("hinge"))
+  section.add_precedence(job.Precedence { over: Set.of(samples.names("swing")), ruling })
+  amended = Job("swing", samples.plan("cable"))
+  expect broken_rule("ann", state => put_job(edit state, section)) is none
+  expect broken_rule("ann", state => put_job(edit state, amended)) is none
+  expect broken_rule(
+    "ann",
+    state => for changed in [section, amended] { put_job(edit state, changed) },
+  ) == "a precedence ends when either plan changes"
+
+  var swing = copy amended
+  swing.add_precedence(job.Precedence { over: Set.of(samples.names("photos")), ruling })
+  expect broken_rule("ann", state => put_job(edit state, swing))
+    == "a precedence ends when either plan changes"
+}

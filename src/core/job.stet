@@ -51,16 +51,28 @@ pub type Job {
   pub readonly progress: Progress = :unclaimed,
   pub readonly precedences: List<Precedence> = [],
 }
+  // The queue trusts a job's precedences, so there's just one way to gain one.
+  claim every method except [add_precedence] {
+    every name: Name {
+      if @has_precedence_over(name) { (old self).has_precedence_over(name) }
+    }
+  }
 
 pub Job is store.Row
 
-pub fn Job.new(take name: Name, take plan: Plan) -> Job { Job { name, plan } }
+pub fn Job.new(take name: Name, take plan: Plan) -> Job {
+  claim result.precedences.is_empty()
+
+  Job { name, plan }
+}
 
 pub fn Job.findings(self) -> List<Finding> {
   if @progress is :reported(reported) { reported.findings } else { [] }
 }
 
 pub fn Job.amend(edit self, take plan: Plan) {
+  claim if succeeds { @precedences.is_empty() }
+
   if @progress is not :unclaimed {
     fail error.conflict("A test can't be amended once it's claimed.", code: "started")
   }
@@ -152,6 +164,12 @@ pub fn Job.has_precedence_over(self, other: Name) -> Bool {
 pub fn Job.add_precedence(edit self, take precedence: Precedence) { @precedences.push(precedence) }
 
 pub fn Job.lose_precedence_over(edit self, other: Name) {
+  claim if @progress is not :reported(_) {
+    every name: Name {
+      @has_precedence_over(name) == (name != other and (old self).has_precedence_over(name))
+    }
+  }
+
   // Once the test has run, the ruling is the record of why its parts were given up.
   if @progress is :reported(_) { return }
 

@@ -225,6 +225,7 @@ pub fn Queue.hand_out(self, at: Size, take holder: Holder) -> Job {
     result.progress == :claimed(old holder)
       and result.name == @jobs[at].name
       and result.plan == @jobs[at].plan
+      and identical(result.precedences, @jobs[at].precedences)
   }
 
   // Nobody is sent to do work that's taken, or pointless, or whose part is gone or going.
