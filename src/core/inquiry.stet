@@ -7,7 +7,8 @@ import ./queue { Queue }
 import ./tree { Tree }
 import ../words { Name }
 import ./verdicts {
-  Verdict, are_open, carry_upward, follow_from, is_possible_world, open_causes, verdicts_are_true,
+  Verdict, are_open, carry_upward, follow_from, is_possible_world, led_to_fault, real_cause_is_live,
+  open_causes, verdicts_are_true,
 }
 
 pub type Inquiry {
@@ -87,6 +88,28 @@ pub proof fn true_explanations_survive(inquiry: Inquiry, happened: [Bool]) {
     inquiry.verdicts,
     happened,
     happened.size,
+  )
+}
+
+// While the findings are right, no test of a real cause is withdrawn until that cause is confirmed.
+pub proof fn real_cause_keeps_its_tests(
+  inquiry: Inquiry,
+  happened: [Bool],
+  cause: Size,
+  job: Size,
+) {
+  require is_possible_world(inquiry.tree, all_findings(inquiry.queue.jobs), happened)
+  require inquiry.tree.nodes.get(cause)?.kind == :cause, led_to_fault(inquiry.tree, happened, cause)
+  require job < inquiry.queue.jobs.size,
+    inquiry.queue.jobs[job].plan.causes.has(inquiry.tree.nodes[cause].name)
+  claim inquiry.verdicts[cause] is :confirmed or inquiry.queue.status(job) is not :withdrawn
+
+  real_cause_is_live(
+    inquiry.tree,
+    all_findings(inquiry.queue.jobs),
+    inquiry.verdicts,
+    happened,
+    cause,
   )
 }
 

@@ -134,6 +134,35 @@ pub spec fn has_live_path(tree: Tree, verdicts: [Verdict], at: Size) -> Bool {
     })
 }
 
+// Whether the node happened, and so did each gate on some path from it to the top.
+pub spec fn led_to_fault(tree: Tree, happened: [Bool], at: Size) -> Bool {
+  decreases tree.nodes.size - at
+
+  happened.get(at) == true
+    and (at == tree.nodes.size - 1 or any gate in at + 1..tree.nodes.size {
+      tree.nodes[gate].inputs.has(at) and led_to_fault(tree, happened, gate)
+    })
+}
+
+pub proof fn real_cause_is_live(
+  tree: Tree,
+  findings: [Finding],
+  verdicts: [Verdict],
+  happened: [Bool],
+  at: Size,
+) {
+  require follow_from(tree, findings, verdicts), is_possible_world(tree, findings, happened)
+  claim if led_to_fault(tree, happened, at) { has_live_path(tree, verdicts, at) }
+  decreases tree.nodes.size - at
+
+  verdicts_are_true(tree, findings, verdicts, happened, verdicts.size)
+  prove every gate in at + 1..tree.nodes.size {
+    if led_to_fault(tree, happened, gate) { has_live_path(tree, verdicts, gate) }
+  } by {
+    real_cause_is_live(tree, findings, verdicts, happened, gate)
+  }
+}
+
 fn live_nodes(tree: Tree, verdicts: [Verdict]) -> List<Bool> {
   require verdicts.size == tree.nodes.size
   claim result.size == verdicts.size
