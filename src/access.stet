@@ -15,6 +15,11 @@ pub check Viewer { reader: Reader, seat: Seat }
 
 pub fn viewer_for(state: State, caller: http.SignedIn<Text>, investigation_id: Str) -> Viewer {
   claim if succeeds { state.seats.has((result.reader.owner, caller.id)) }
+  claim if state.seats.has((investigation_id, caller.id)) {
+    succeeds and result.reader.owner == investigation_id
+  } else {
+    fails error.Error { status: 404, .. }
+  }
 
   // Outsiders get 404, as if the investigation didn't exist.
   seat = error.found(state.seats.get((investigation_id, caller.id)))
@@ -24,6 +29,13 @@ pub fn viewer_for(state: State, caller: http.SignedIn<Text>, investigation_id: S
 // Like `viewer_for`, inside a change. Anyone on the team may do an engineer's work.
 pub fn writer_for(state: State, tx: Tx, investigation_id: Str) -> Viewer {
   claim if succeeds { state.seats.has((result.reader.owner, tx.user_id)) }
+  claim if state.seats.has((investigation_id, tx.user_id)) {
+    succeeds
+      and result.reader.owner == investigation_id
+      and state.seats.row((investigation_id, tx.user_id)) == result.seat
+  } else {
+    fails error.Error { status: 404, .. }
+  }
 
   seat = error.found(state.seats.get((investigation_id, tx.user_id)))
   Viewer { reader: private_rows.read_as(investigation_id), seat }
@@ -68,17 +80,47 @@ pub fn Viewer.job(self, state: State, name: Str) -> Job {
   @read(state.jobs.get((@reader.owner, name)))
 }
 
+spec fn Viewer.has_stored(self, state: State, job: Job) -> Bool {
+  any key: (Text, Text) {
+    key.0 == @reader.owner
+      and state.jobs.row(key) is some(row)
+      and row.read(@reader) is some(stored)
+      and identical(stored, job)
+  }
+}
+
+// A job that was left out would lose its findings, and the protection of its parts.
+spec fn Viewer.are_all_jobs(self, state: State, jobs: [Job]) -> Bool {
+  (every job in jobs { @has_stored(state, job) }) and every name: Text {
+    if state.jobs.row((@reader.owner, name)) is some(row) {
+      row.read(@reader) is some(job) and jobs.has(job)
+    }
+  }
+}
+
 // Returns them in the order of their names.
 pub fn Viewer.jobs(self, state: State) -> List<Job> {
+  claim @are_all_jobs(state, result)
+
   var jobs = List<Job>()
   for row in state.jobs.all().under(@reader.owner) {
+    invariant every job in jobs { @has_stored(state, job) }
+
     jobs.push(row.value().read(@reader) else panic("a job is filed under its owner"))
   }
 
   jobs
 }
 
-pub fn Viewer.inquiry(self, state: State) -> Inquiry { Inquiry(@tree(state), @jobs(state)) }
+pub fn Viewer.inquiry(self, state: State) -> Inquiry {
+  claim if succeeds {
+    state.trees.row(@reader.owner)?.read(@reader) is some(tree) and identical(result.tree, tree)
+  }
+
+  claim if succeeds { @are_all_jobs(state, result.queue.jobs) }
+
+  Inquiry(@tree(state), @jobs(state))
+}
 
 pub fn Viewer.save(self, edit state: State, take job: Job) {
   state.jobs.put((@reader.owner, job.name), Private(@reader.owner, job))
