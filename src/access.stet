@@ -8,7 +8,7 @@ import ./core/inquiry { Inquiry }
 import ./core/job { Holder, Job }
 import ./core/tree { Tree }
 import ./state { Seat, State }
-import ./words { Reason }
+import ./words { Name, Reason }
 
 // A member of one investigation's team.
 pub check Viewer { reader: Reader, seat: Seat }
@@ -42,6 +42,9 @@ pub fn writer_for(state: State, tx: Tx, investigation_id: Str) -> Viewer {
 }
 
 pub fn board_member_for(state: State, tx: Tx, investigation_id: Str) -> Viewer {
+  claim succeeds == (state.seats.row((investigation_id, tx.user_id))?.role == :board)
+  claim if succeeds { result.reader.owner == investigation_id }
+
   viewer = writer_for(state, tx, investigation_id)
   if viewer.seat.role is not :board {
     fail error.forbidden("Only the board may do that.", code: "board_only")
@@ -76,17 +79,17 @@ pub fn Viewer.tree(self, state: State) -> Tree {
   @read(row)
 }
 
-pub fn Viewer.job(self, state: State, name: Str) -> Job {
-  @read(state.jobs.get((@reader.owner, name)))
+spec fn Viewer.has_stored(self, state: State, job: Job) -> Bool {
+  state.jobs.row((@reader.owner, job.name))?.read(@reader) is some(stored)
+    and identical(stored, job)
 }
 
-spec fn Viewer.has_stored(self, state: State, job: Job) -> Bool {
-  any key: (Text, Text) {
-    key.0 == @reader.owner
-      and state.jobs.row(key) is some(row)
-      and row.read(@reader) is some(stored)
-      and identical(stored, job)
-  }
+pub fn Viewer.job(self, state: State, name: Str) -> Job {
+  claim if succeeds { @has_stored(state, result) }
+
+  job = @read(state.jobs.get((@reader.owner, name)))
+  if job.name != name { panic("a job is filed under its name") }
+  job
 }
 
 // A job that was left out would lose its findings, and the protection of its parts.
@@ -106,7 +109,9 @@ pub fn Viewer.jobs(self, state: State) -> List<Job> {
   for row in state.jobs.all().under(@reader.owner) {
     invariant every job in jobs { @has_stored(state, job) }
 
-    jobs.push(row.value().read(@reader) else panic("a job is filed under its owner"))
+    found = row.value().read(@reader) else panic("a job is filed under its owner")
+    if found.name != row.key().1 { panic("a job is filed under its name") }
+    jobs.push(found)
   }
 
   jobs
@@ -122,6 +127,37 @@ pub fn Viewer.inquiry(self, state: State) -> Inquiry {
   Inquiry(@tree(state), @jobs(state))
 }
 
+pub spec fn Viewer.has_saved(self, was: State, now: State, job: Job) -> Bool {
+  @has_stored(now, job) and now.jobs.differs_only_at(was.jobs, (@reader.owner, job.name))
+}
+
 pub fn Viewer.save(self, edit state: State, take job: Job) {
+  claim @has_saved(old state, state, old job)
+
   state.jobs.put((@reader.owner, job.name), Private(@reader.owner, job))
+}
+
+// Whether `now` has the same jobs as `was`, but for the precedences in this investigation.
+spec fn Viewer.changed_only_precedences(self, was: State, now: State) -> Bool {
+  every key: (Text, Text) {
+    identical(now.jobs.row(key), was.jobs.row(key))
+      or (key.0 == @reader.owner
+        and was.jobs.row(key)?.read(@reader) is some(earlier)
+        and now.jobs.row(key)?.read(@reader) is some(later)
+        and identical(later.plan, earlier.plan)
+        and identical(later.progress, earlier.progress))
+  }
+}
+
+pub fn Viewer.end_precedences_over(self, edit state: State, name: Name) {
+  claim @changed_only_precedences(old state, state)
+
+  for other in take @jobs(state) {
+    invariant @changed_only_precedences(old state, state)
+
+    if not other.has_precedence_over(name) { continue }
+    var rival = other
+    rival.lose_precedence_over(name)
+    @save(edit state, rival)
+  }
 }

@@ -64,8 +64,7 @@ fn State.is_on_board(self, investigation_id: Str, member_id: Str) -> Bool {
 
 // A job is claimed in the caller's own name, and leaves its holder by their own report or release,
 // or the board's release. Only the board sets its plan and its precedences.
-fn is_theirs_to_change(was: Job?, now: Job, member_id: Str, is_on_board: Bool) -> Bool {
-  earlier = was else return is_on_board and now.progress is :unclaimed
+fn is_theirs_to_change(earlier: Job, now: Job, member_id: Str, is_on_board: Bool) -> Bool {
   if not is_on_board and (now.plan != earlier.plan or now.precedences != earlier.precedences) {
     return false
   }
@@ -106,49 +105,51 @@ pub State is saved_state.Stored {
     // A new table won't compile until it's listed here.
     State { investigations, seats, trees, jobs } = after
 
-    tx.guard_rule(
+    kept_investigations = tx.keeps_rule(
       "an investigation is kept",
       investigations.all_old_rows(before.investigations, _ => false),
     )
+    proved require kept_investigations
 
-    tx.guard_rule(
+    kept_teams = tx.keeps_rule(
       "only the board changes the team",
       seats.all_changes(before.seats, ((id, _), _, _) => {
         before.is_on_board(id, tx.user_id) or not before.investigations.has(id)
       }),
     )
+    proved require kept_teams
 
-    tx.guard_rule(
+    kept_trees = tx.keeps_rule(
       "only the board draws the tree",
       trees.all_changes(
         before.trees,
         (id, _, new) => new is not none and before.is_on_board(id, tx.user_id),
       ),
     )
+    proved require kept_trees
 
-    tx.guard_rule(
+    kept_jobs = tx.keeps_rule(
       "a job is kept, and only its team changes it",
       jobs.all_changes(
         before.jobs,
         ((id, _), _, new) => new?.owner == id and before.seats.has((id, tx.user_id)),
       ),
     )
+    proved require kept_jobs
 
-    tx.guard_rule(
+    kept_rights = tx.keeps_rule(
       "a job is changed only by those with the right to",
       jobs.all_changes(before.jobs, ((id, _), old_row, new_row) => {
         reader = private_rows.read_as(id)
-        new_row?.read(reader) is some(now)
-          and is_theirs_to_change(
-            old_row?.read(reader),
-            now,
-            tx.user_id,
-            before.is_on_board(id, tx.user_id),
-          )
+        is_on_board = before.is_on_board(id, tx.user_id)
+        now = new_row?.read(reader) else return false
+        was = old_row?.read(reader) else return is_on_board and now.progress is :unclaimed
+        is_theirs_to_change(was, now, tx.user_id, is_on_board)
       }),
     )
+    proved require kept_rights
 
-    tx.guard_rule(
+    kept_results = tx.keeps_rule(
       "a result is never rewritten",
       jobs.all_changes(before.jobs, ((id, _), old_row, new_row) => {
         reader = private_rows.read_as(id)
@@ -156,6 +157,7 @@ pub State is saved_state.Stored {
         new_row?.read(reader) is some(now) and keeps_result(was, now)
       }),
     )
+    proved require kept_results
 
     tx.guard_rule(
       "a precedence ends when either plan changes",

@@ -144,6 +144,18 @@ pub fn Job.set_aside(edit self, cause: Str, take ruling: Ruling) {
     }
   }
 
+  claim identical(self, Job { ..old self, progress: @progress })
+  claim if succeeds {
+    (old @progress) is :reported(was)
+      and @progress is :reported(now)
+      and now.by == was.by
+      and now.at == was.at
+      and now.findings.size == was.findings.size
+      and every at, finding in now.findings {
+        was.findings[at] == finding or was.findings[at] == Finding { ..finding, set_aside: none }
+      }
+  }
+
   if edit @progress is :reported(reported) {
     for edit finding in reported.findings {
       if finding.cause == cause and finding.set_aside is none {
@@ -164,6 +176,7 @@ pub fn Job.has_precedence_over(self, other: Name) -> Bool {
 pub fn Job.add_precedence(edit self, take precedence: Precedence) { @precedences.push(precedence) }
 
 pub fn Job.lose_precedence_over(edit self, other: Name) {
+  claim identical(self, Job { ..old self, precedences: @precedences })
   claim if @progress is not :reported(_) {
     every name: Name {
       @has_precedence_over(name) == (name != other and (old self).has_precedence_over(name))

@@ -53,13 +53,7 @@ fn amend(
     viewer.save(edit state, job)
 
     // A precedence was a choice between the plans as they were.
-    for other in take viewer.jobs(state) {
-      if not other.has_precedence_over(job.name) { continue }
-      var rival = other
-      rival.lose_precedence_over(job.name)
-      viewer.save(edit state, rival)
-    }
-
+    viewer.end_precedences_over(edit state, job.name)
     http.json_of(200, job.plan)
   })
 }

@@ -67,6 +67,8 @@ pub fn details(queue: Queue, at: Size) -> TestDetails {
 
 // Saves a job, and responds with it as it then stands.
 pub fn save_and_show(edit state: State, viewer: Viewer, job: Job) -> http.Response {
+  claim viewer.has_saved(old state, state, job)
+
   viewer.save(edit state, job)
   queue = viewer.inquiry(state).queue
   http.json_of(200, details(queue, queue.position_of(job.name)))
