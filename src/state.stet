@@ -128,6 +128,14 @@ pub State is saved_state.Stored {
     )
     proved require kept_trees
 
+    // The claims about the report and the queue rely on this, and it's too slow to test.
+    if not tx.skips_proof {
+      proved require every id: Text {
+        identical(trees.row(id), before.trees.row(id))
+          or (trees.row(id)?.read(private_rows.read_as(id)) is some(tree) and tree.is_sound())
+      }
+    }
+
     kept_jobs = tx.keeps_rule(
       "a job is kept, and only its team changes it",
       jobs.all_changes(

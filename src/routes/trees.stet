@@ -7,7 +7,7 @@ import server/verbs { Verbs }
 import ../access
 import ../core/report { Report }
 import ../core/tree { DrawnNode, Tree }
-import ../state { database }
+import ../state { database, State }
 
 pub fn add_routes(edit router: http.Router<Text>) {
   router.read("GET /investigations/:id/tree", show)
@@ -28,11 +28,17 @@ fn show(caller: SignedIn<Text>, request: Request, id: Str) -> Drawing {
   })
 }
 
+// Carries what `Tree.new` guarantees into the change that saves the tree.
+type SoundTree { tree: Tree }
+  claim @tree.is_sound()
+
+fn SoundTree.save(self, edit state: State, id: Str) { state.trees.put(id, Private(id, @tree)) }
+
 fn draw(caller: SignedIn<Text>, request: Request, id: Str, drawing: Drawing) -> Response {
-  tree = request.compute(() => Tree(drawing.nodes))
+  drawn = request.compute(() => SoundTree { tree: Tree(drawing.nodes) })
   database.write(request, caller, (state, tx) => {
     viewer = access.board_member_for(state, tx, id)
-    kept = tree.cause_positions()
+    kept = drawn.tree.cause_positions()
     if not viewer.jobs(state).all(job => job.plan.causes.all(cause => kept.has(cause))) {
       fail error.conflict(
         "Each cause that a test bears on has to stay a cause.",
@@ -40,7 +46,7 @@ fn draw(caller: SignedIn<Text>, request: Request, id: Str, drawing: Drawing) -> 
       )
     }
 
-    state.trees.put(id, Private(id, tree))
+    drawn.save(edit state, id)
     http.empty(204)
   })
 }
