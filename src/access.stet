@@ -53,6 +53,45 @@ pub fn board_member_for(state: State, tx: Tx, investigation_id: Str) -> Viewer {
   viewer
 }
 
+// An outsider gets the same refusal whatever is stored, even if there's no such investigation.
+pub fn refusals_tell_nothing(
+  state: State,
+  other: State,
+  caller: http.SignedIn<Text>,
+  tx: Tx,
+  id: Str,
+) -> ProofOnly<Bool> fails nothing {
+  claim result
+
+  if caller.id != tx.user_id
+      or state.seats.has((id, caller.id))
+      or other.seats.has((id, caller.id)) {
+    return proof_only(true)
+  }
+
+  first = refusals(state, caller, tx, id)
+  second = refusals(other, caller, tx, id)
+  proof_only(identical(first, second))
+}
+
+fn refusals(
+  state: State,
+  caller: http.SignedIn<Text>,
+  tx: Tx,
+  id: Str,
+) -> (error.Error?, error.Error?, error.Error?) {
+  (
+    refusal(() => viewer_for(state, caller, id)),
+    refusal(() => writer_for(state, tx, id)),
+    refusal(() => board_member_for(state, tx, id)),
+  )
+}
+
+fn refusal(admit: fn() -> Viewer fails error.Error) -> error.Error? {
+  _ = admit() catch refused { return refused }
+  none
+}
+
 // The board may release anyone's claim, as when its holder has left.
 pub fn Viewer.permit_release(self, tx: Tx, holder: Holder) {
   if holder.id != tx.user_id and @seat.role is not :board {

@@ -2,7 +2,8 @@
 import json
 import server/access_test { Customer }
 import server/request_search
-import server/scenarios
+import server/scenarios { anonymous }
+import server/two_worlds
 import ./core/samples
 import ./scene { Team, appointment, batch, drawing, sign_up, with_server }
 
@@ -46,4 +47,29 @@ test "each route keeps investigations apart" with scenarios {
 
 test "no sequence of requests breaks a rule" (seed: request_search.Seed) with scenarios {
   request_search.run(with_server, seed, set_up_customer)
+}
+
+test "an outsider can't tell what a test found, or that it was reported" with scenarios {
+  set_time_limit(5m)
+
+  two_worlds.run(with_server, worlds => {
+    Team { path, bo, .. } = scene.antenna_team()
+    expect bo.post("{path}/tests/telemetry/claim", "").status() == 200
+
+    // Eve chairs an investigation of her own, whose causes and tests have the same names.
+    eve = sign_up("eve")
+    own = "/investigations/{eve.post("/investigations", `{"title":"Mine"}`).text_at("id")}"
+    expect eve.put("{own}/tree", drawing(samples.antenna)).status() == 204
+    expect eve.post("{own}/tests", batch(scene.antenna_tests)).status() == 201
+
+    _ = worlds.secretly(owner: bo, outsiders: [eve, anonymous()], () => {
+      bo.post("{path}/tests/telemetry/result", scene.result_of("primary:excluded"))
+    })
+
+    // The search can't make up these two, and what they respond depends on the findings.
+    for target in [path, own] {
+      _ = eve.post("{target}/tests/telemetry/set-aside", `{"cause":"primary","reason":"Noise"}`)
+      _ = eve.post("{target}/tests/section/precedence", `{"reason":"Sooner"}`)
+    }
+  })
 }
