@@ -83,6 +83,36 @@ test "engineers who ask at the same time get different tests" with scenarios {
   })
 }
 
+test "of those who claim one test at the same time, one gets it" with scenarios {
+  with_server(() => {
+    Team { path, ann, bo, cy } = antenna_team()
+    (people, names, photos) = ([ann, bo, cy], ["ann", "bo", "cy"], "{path}/tests/photos")
+    replies =
+      simulate(only: [], () => tasks.map_index(3, i => people[i].post("{photos}/claim", "")))
+    statuses = replies.map(reply => reply.status())
+    expect statuses.sorted() == [200, 409, 409]
+    expect statuses.find(200) == names.find(ann.get(photos).text_at("held_by"))
+  })
+}
+
+test "a result that races the board's release is either kept or refused" with scenarios {
+  with_server(() => {
+    team = antenna_team()
+    photos = "{team.path}/tests/photos"
+    expect team.bo.post("{photos}/claim", "").status() == 200
+    replies = simulate(only: [], () => tasks.map_index(2, i => {
+      if i == 0 {
+        team.bo.post("{photos}/result", result_of("cable:excluded"))
+      } else {
+        team.ann.delete("{photos}/claim")
+      }
+    }))
+
+    expect (replies[0].status(), replies[1].status(), team.status("photos")) is (200, 409, "done")
+      | (409, 200, "ready")
+  })
+}
+
 test "whatever fails, an acknowledged result is kept, and a retry succeeds" with scenarios {
   with_server(() => {
     team = antenna_team()
