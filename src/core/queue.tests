@@ -63,6 +63,17 @@ test "one ruling breaks a ring of three" {
   expect statuses(jobs, "hinge") == [:ready, :withheld, :withheld]
 }
 
+test "a precedence stands when a third test leaves the ring" {
+  var jobs: List<Job> = [
+    Job("winner", plan("hinge", needs_intact: "a", destroys: "b")),
+    Job("rival", plan("hinge", needs_intact: "b", destroys: "c")),
+    Job("third", plan("cable", needs_intact: "c", destroys: "a")),
+  ]
+
+  jobs[0] = queue_of(jobs, "hinge cable").give_precedence(0, ruling)
+  expect statuses(jobs, "hinge") == [:ready, :ready, :withdrawn]
+}
+
 test "no ruling takes a part from an engineer who holds it" {
   expect queue_of([section, claimed(crush)], "hinge cable")
     .give_precedence(each(0, 1), ruling) fails error.Error { code: "no_deadlock", .. }

@@ -32,6 +32,16 @@ test "setting aside the only finding reopens its branch" with scenarios {
   })
 }
 
+test "setting one finding aside leaves the test's others standing" with scenarios {
+  with_server(() => {
+    team = antenna_team()
+    team.run("swing", "hinge:excluded cable:excluded")
+    order = `{"cause":"cable","reason":"It wasn't fitted."}`
+    expect team.ann.post("{team.path}/tests/swing/set-aside", order).json_at("open_causes")
+      == `["cable"]`
+  })
+}
+
 const crush = `{"name":"crush","title":"Crush it","cost":5,"causes":["hinge"],"destroys":["spare"]}`
 const choice = `{"reason":"It tells us more."}`
 
@@ -69,5 +79,20 @@ test "amending either test ends a precedence" with scenarios {
       expect team.ann.patch("{team.path}/tests/{amended}", `{"cost":7}`).status() == 200
       expect team.status("section") == "withheld"
     }
+  })
+}
+
+test "a precedence is on record, and covers no test that's proposed later" with scenarios {
+  with_server(() => {
+    team = antenna_team()
+    team.run("swing", "hinge:unclear cable:unclear")
+    expect team.ann.post("{team.path}/tests", batch([crush])).status() == 201
+    ruled = team.ann.post("{team.path}/tests/section/precedence", choice)
+    expect ruled.text_at("precedences.0.ruling.by") == "ann"
+    expect ruled.text_at("precedences.0.ruling.reason") == "It tells us more."
+
+    expect team.ann.post("{team.path}/tests", batch([crush.replace("crush", "melt")])).status()
+      == 201
+    expect team.ann.get("{team.path}/tests/section").json_at("withheld_for") == `["melt"]`
   })
 }

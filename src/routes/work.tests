@@ -1,5 +1,5 @@
 import tasks
-import server/scenarios
+import server/scenarios { wait }
 import ../scene { Team, antenna_team, batch, drawing, new_team, result_of, with_server }
 
 test "the queue has the ready tests in order, and a withheld one says what it waits for"
@@ -12,6 +12,35 @@ test "the queue has the ready tests in order, and a withheld one says what it wa
     expect team.status("section") == "withheld"
     expect team.bo.get("{team.path}/tests/section").json_at("withheld_for") == `["swing"]`
     expect team.bo.get("{team.path}/tests/nothing").status() == 404
+  })
+}
+
+test "an engineer is shown the plan as it was proposed, and who holds it" with scenarios {
+  with_server(() => {
+    team = antenna_team()
+    plan = [
+      ("name", `"pry"`),
+      ("title", `"Pry it open"`),
+      ("cost", "7"),
+      ("causes", `["cable","backup"]`),
+      ("needs_intact", `["jig"]`),
+      ("destroys", `["cover","seal"]`),
+    ]
+
+    proposal = "\{" + plan.map(((field, value)) => "\"{field}\":{value}").join(",") + "}"
+    expect team.ann.post("{team.path}/tests", batch([proposal])).status() == 201
+    team.run("photos", "cable:excluded")
+    wait(1h)
+    shown = team.cy.post("{team.path}/tests/pry/claim", "")
+    for (field, value) in plan { expect shown.json_at(field) == value }
+    expect shown.json_at("open_causes") == `["backup"]`
+    expect shown.text_at("held_by") == "cy"
+      and shown.text_at("held_since").starts_with("2027-03-01T10")
+
+    wait(1h)
+    done = team.cy.post("{team.path}/tests/pry/result", result_of("cable:unclear backup:unclear"))
+    expect done.text_at("result.by") == "cy"
+      and done.text_at("result.at").starts_with("2027-03-01T11")
   })
 }
 
