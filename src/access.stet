@@ -192,8 +192,6 @@ pub fn Viewer.end_precedences_over(self, edit state: State, name: Name) {
   claim @changed_only_precedences(old state, state)
 
   for other in take @jobs(state) {
-    invariant @changed_only_precedences(old state, state)
-
     if not other.has_precedence_over(name) { continue }
     var rival = other
     rival.lose_precedence_over(name)

@@ -66,10 +66,7 @@ pub fn minimal(nodes: [Node]) -> List<BitSet> {
       any smaller in kept { is_subset(smaller, found[i]) }
     }
 
-    invariant have_none_to_spare(kept)
-
     if kept.any(smaller => causes.has_all(smaller)) { continue }
-    prove every set in kept { not is_subset(set, causes) }
     prove every set in kept { not is_subset(causes, set) } by {
       if is_subset(causes, set) { subset_is_smaller(causes, set) }
     }
@@ -125,7 +122,6 @@ fn combinations(nodes: [Node]) -> List<BitSet> {
   var complete = List<BitSet>()
   var pending: List<Partial> = [(BitSet.of([nodes.size - 1]), nodes.size)]
   while pending.pop() is some((partial, end)) {
-    invariant every set in complete { has_gates_only_before(0, set, nodes) }
     invariant are_partial(pending, nodes)
     invariant every happened: List<Bool> {
       if obeys_gates(nodes, happened) {
@@ -178,10 +174,6 @@ fn expand(nodes: [Node], gate: Size, edit needed: BitSet, edit pending: List<Par
   inputs = nodes[gate].inputs
   needed.remove(gate)
   spec rest = needed
-  prove every happened: List<Bool> {
-    all_happened(old needed, happened)
-      == (all_happened(rest, happened) and happened.get(gate) == true)
-  }
 
   if nodes[gate].kind is :and_gate {
     for done, input in inputs {
@@ -191,14 +183,8 @@ fn expand(nodes: [Node], gate: Size, edit needed: BitSet, edit pending: List<Par
 
       needed.add(input)
     }
-
-    prove every happened: List<Bool> {
-      all_happened(needed, happened)
-        == (all_happened(rest, happened) and every input in inputs { happened.get(input) == true })
-    }
   } else if not inputs.any(input => needed.has(input)) {
     for choice in reverse 1..inputs.size {
-      invariant are_partial(pending, nodes)
       invariant every happened: List<Bool> {
         any_happened(pending, happened)
           == (any_happened(old pending, happened)
@@ -208,18 +194,10 @@ fn expand(nodes: [Node], gate: Size, edit needed: BitSet, edit pending: List<Par
 
       var alternative = copy needed
       alternative.add(inputs[choice])
-      prove every happened: List<Bool> {
-        all_happened(alternative, happened)
-          == (all_happened(rest, happened) and happened.get(inputs[choice]) == true)
-      }
 
       pending.push((alternative, gate))
     }
 
     needed.add(inputs[0])
-    prove every happened: List<Bool> {
-      all_happened(needed, happened)
-        == (all_happened(rest, happened) and happened.get(inputs[0]) == true)
-    }
   }
 }

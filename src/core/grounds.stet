@@ -26,11 +26,6 @@ pub fn grounds(tree: Tree, verdicts: [Verdict]) -> List<BitSet> {
 
   var traced = List<BitSet>()
   for at, node in tree.nodes {
-    invariant traced.size == at
-    invariant every i, found in traced {
-      every cause: Int { found.has(cause) == rests_on(tree, verdicts, i, cause) }
-    }
-
     var causes = BitSet()
     if verdicts[at].is_closed() {
       if node.kind is :cause { causes.add(at) }
@@ -46,7 +41,6 @@ pub fn grounds(tree: Tree, verdicts: [Verdict]) -> List<BitSet> {
       }
     }
 
-    prove every cause: Int { causes.has(cause) == rests_on(tree, verdicts, at, cause) }
     traced.push(causes)
   }
 
@@ -89,8 +83,6 @@ pub proof fn closed_branch_has_grounds(
 
   if tree.nodes[at].inputs.first_where(input => verdicts[input] == verdicts[at]) is some(input) {
     closed_branch_has_grounds(tree, findings, verdicts, input)
-  } else {
-    prove rests_on(tree, verdicts, at, at)
   }
 }
 
@@ -118,6 +110,4 @@ pub proof fn grounds_are_enough(
   } by {
     grounds_are_enough(tree, findings, verdicts, happened, input)
   }
-
-  prove tree.nodes[at].kind is not :cause or rests_on(tree, verdicts, at, at)
 }

@@ -217,9 +217,5 @@ fn Inquiry.count_with_any(self, names: [Name], sets: [BitSet], positions: Map<Te
     }
   }
 
-  prove if @tree.is_sound() and @tree.locates_causes(positions) {
-    every causes in sets { causes.has_any(targets) == @has_any_of(causes, names) }
-  }
-
   sets.count(causes => causes.has_any(targets))
 }

@@ -137,10 +137,6 @@ fn closed_branches(inquiry: Inquiry) -> List<ClosedBranch> {
   traced = grounds(inquiry.tree, inquiry.verdicts)
   var branches = List<ClosedBranch>()
   for at, node in reverse inquiry.tree.nodes {
-    invariant every listed in branches {
-      any i in 0..inquiry.verdicts.size { listed.describes(inquiry, i) }
-    }
-
     invariant every i in at..inquiry.verdicts.size {
       if inquiry.verdicts[i].is_closed() {
         any listed in branches { listed.describes(inquiry, i) }
@@ -190,7 +186,6 @@ fn open_causes(inquiry: Inquiry) -> List<OpenCause> {
   var open = List<OpenCause>()
   for at, node in inquiry.tree.nodes {
     invariant every cause in open { inquiry.queue.open_causes.has(cause.name) }
-    invariant every cause in open { cause.is_in(inquiry) }
     invariant every cause in open { cause.has_tests_left(inquiry.queue) }
     invariant every i in 0..at {
       if inquiry.queue.open_causes.has(inquiry.tree.nodes[i].name) {

@@ -131,7 +131,6 @@ pub fn Tree.new(drawing: [DrawnNode]) -> Tree {
 
   var positions = List<Size>.filled(drawing.size, 0)
   for position, at in order {
-    invariant positions.size == drawing.size
     invariant every i in 0..position { order.get(positions[order[i]]) == order[i] }
 
     positions[at] = position

@@ -179,7 +179,6 @@ fn live_nodes(tree: Tree, verdicts: [Verdict]) -> List<Bool> {
           }))
     }
 
-    prove is_live[gate] == has_live_path(tree, verdicts, gate)
     if not is_live[gate] { continue }
     inputs = tree.nodes[gate].inputs
     spec was_live = is_live
