@@ -9,6 +9,9 @@
   the spec says, and would be for good. So in such a deadlock, and only there, the board may give
   one test precedence, with a reason. Its rivals in the deadlock then no longer hold it back, and
   aren't withdrawn. This is the one exception to rule 4.
+- **Should a precedence outlast its deadlock?** Here it does. If a ring of three ends because its
+  third test is withdrawn or amended, the chosen test may still destroy its rival's part, though the
+  rival could now go first. The board can end the precedence by amending either of the two.
 - **Who may have an account?** Anyone who can reach the server. They see an investigation only once
   its board has put them on the team.
 

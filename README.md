@@ -101,20 +101,51 @@ combinations of causes. An investigation has up to 500 members and 1,000 tests, 
 ## How sure it is
 
 **Proved,** of the functions that the routes call, for every tree and every set of tests and findings:
-- The same branches are closed with unclear results as without them.
-- A cause is closed just when its standing findings include a clear one and don't conflict. A gate
-  is closed just when its inputs close it by AND or OR.
-- If the clear, unopposed findings are right, nothing that happened is excluded, and nothing that
-  didn't is confirmed.
-- Each test has the status in the table above, so one that isn't done is withdrawn just when it
-  bears on no open cause. A test can be claimed just when it's ready.
-- A test isn't handed out if it would destroy a part that a needed test requires, unless the board
-  gave it precedence over that test. Even then, it isn't while an engineer holds that test.
-- A route can read a stored title, tree or test only for a member of that investigation's team.
+- **The tree.** An accepted tree is the one that was drawn. Its explanations are exactly the minimal
+  sets of causes that lead to the fault, and no route saves a tree with any others.
+- **Verdicts.** A cause is closed just when its standing findings include a clear one and don't
+  conflict, and is disputed just when they do conflict. A gate is closed just when its inputs close
+  it by AND or OR. An unclear result changes no verdict.
+- **The truth isn't lost.** If the clear, unopposed findings are right, nothing that happened is
+  excluded, and nothing that didn't is confirmed. Every true explanation survives, and no test of a
+  cause that led to the fault is withdrawn before that cause is confirmed.
+- **The report's** pages have each surviving explanation once, with its unconfirmed causes. It lists
+  just the closed branches, the open causes and the moot ones, and `tests_left` has just the tests
+  that aren't done or impossible. Its conclusion is the verdict on the fault.
+- **Each closed branch** rests on at least one cause. Each of those has a standing finding that
+  agrees with the branch and none against it, and together they're enough to close it.
+- **The evidence** has each finding once, with its test, outcome, note, author, time and any ruling
+  that set it aside. A result records the findings that were sent, and setting one aside changes no
+  other.
+- **Statuses.** Each test has the status in the table above, so one that isn't done is withdrawn just
+  when it bears on no open cause. A test can be claimed just when it's ready.
+- **The queue** has just the ready tests, with the right `could_rule_out`, in the order given above.
+  Ties go by open causes per unit of cost, and then stay in the order that they were loaded in.
+- **Parts.** A test isn't handed out if it would destroy a part that a needed test requires, unless
+  the board gave it precedence over that test. Even then, it isn't while an engineer holds that test.
+- **Precedence** can be given just when the test is in a deadlock, and covers exactly the tests in
+  that deadlock that it's withheld for. Each of them is then unclaimed and withheld too. There's no
+  other way to gain a precedence.
+- **Privacy.** A route can read a stored title, tree or test only for a member of that
+  investigation's team. The test for membership gives anyone else the same 404, whatever is stored.
 
-**Checked on every change:** a result is never removed or rewritten, a claim is never taken over,
-only its holder reports a test, and only the board changes the team, the tree and the plans.
+**Proved of every route, and checked again on every change:** a result is never removed or
+rewritten, a claim is never taken over, only its holder reports a test, only the team changes a
+test, and only the board changes the team, the tree and the plans.
 
-**Only tested:** turning a drawing into a tree, finding the explanations (against brute force), the
-ranking, that precedence is given only in a deadlock, the report, that the routes load and save the
-right rows, simultaneous claims, and recovery from crashes and disk faults.
+**Where the proofs stop.** They take the store's word that a row is read back as it was saved. Given
+that, the report and the queue are worked out from the stored tree and every stored test. They don't
+cover signing in, reading a request or writing JSON, nor that a route sends the answer that it
+worked out. Most say nothing of a request that panics or runs out of time.
+
+**Only checked on every change:** that a precedence ends when either test's plan changes, that the
+board keeps a member, and the quotas on members, tests and investigations.
+
+**Only tested:**
+- That a valid drawing is accepted and a flawed one refused, and that the routes accept valid
+  requests and save the change that was asked for.
+- That tests are loaded in order of name, which settles the queue's last ties.
+- The order of the report's explanations and branches, its list of `deadlocks` (against the proved
+  search), and how a single test is shown.
+- That no whole reply to an outsider depends on a finding. How long a reply takes isn't tested.
+- Simultaneous claims, results and releases, and recovery from crashes and disk faults.
