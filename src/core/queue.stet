@@ -8,6 +8,7 @@ import graph
 import json { Json }
 import ./evidence { Ruling }
 import ./job { Holder, Job, Precedence }
+import ./waits { Waits, chain_starts_with_wait }
 import ../words { Name }
 
 // A job has the first of these that applies.
@@ -48,19 +49,57 @@ spec fn is_needed(jobs: [Job], open_causes: Set<Text>, job: Job) -> Bool {
   }
 }
 
+// Whether running the job at `at` would destroy a part that a needed job at `other` requires.
+spec fn endangers(jobs: [Job], open_causes: Set<Text>, at: Size, other: Size) -> Bool {
+  at != other
+    and jobs.get(at) is some(job)
+    and jobs.get(other) is some(victim)
+    and is_needed(jobs, open_causes, victim)
+    and any part in job.plan.destroys { victim.plan.requires(part) }
+}
+
 pub type Queue {
   pub readonly jobs: List<Job>,
   pub readonly open_causes: Set<Text>,
+  // For each job, the positions of the jobs that it's withheld for.
+  pub readonly blockers: List<BitSet>,
   destroyed: Set<Name>,
   being_destroyed: Set<Name>,
-  // For each part, the positions of the needed jobs that require it.
-  users: Map<Name, BitSet>,
+  waits: Waits,
 }
   claim every part: Name { @destroyed.has(part) == is_destroyed(@jobs, part) }
   claim every part: Name {
     @being_destroyed.has(part) == is_being_destroyed(@jobs, part)
   }
-  claim lists_users(@users, @jobs, @open_causes, @jobs.size)
+  claim @blockers.size == @jobs.size and every at, blocking in @blockers {
+    every other: Size { blocking.has(other) == @would_spoil(at, other) }
+  }
+  claim every at: Size, other: Size {
+    @waits.has(at, other) == (@jobs.get(at)?.progress == :unclaimed and @would_spoil(at, other))
+  }
+
+// Whether the job at `at` endangers the one at `other`, without the board's leave.
+spec fn Queue.would_spoil(self, at: Size, other: Size) -> Bool {
+  endangers(@jobs, @open_causes, at, other) and not is_given_up(@jobs, other, at)
+}
+
+pub fn Queue.new(take jobs: List<Job>, take open_causes: Set<Text>) -> Queue {
+  claim identical(result.jobs, old jobs) and identical(result.open_causes, old open_causes)
+
+  destroyed = parts_destroyed(jobs, job => job.progress is :reported(_))
+  being_destroyed = parts_destroyed(jobs, job => job.progress is :claimed(_))
+  users = users_by_part(jobs, open_causes, destroyed)
+  endangered = List.filled_by(jobs.size, at => other_users(users, jobs[at].plan.destroys, at))
+  prove every at, victims in endangered {
+    every other: Size {
+      victims.has(other) == endangers(jobs, open_causes, at, other)
+    }
+  }
+
+  blockers = List.filled_by(jobs.size, at => not_given_up(jobs, endangered[at], at))
+  waits = waits_among(jobs, blockers)
+  Queue { jobs, open_causes, blockers, destroyed, being_destroyed, waits }
+}
 
 spec fn is_listed(users: Map<Name, BitSet>, part: Name, at: Size) -> Bool {
   users.get(part) is some(positions) and positions.has(at)
@@ -82,11 +121,11 @@ spec fn lists_users(
   }
 }
 
-pub fn Queue.new(take jobs: List<Job>, take open_causes: Set<Text>) -> Queue {
-  claim identical(result.jobs, old jobs) and identical(result.open_causes, old open_causes)
+// Returns, for each part, the positions of the needed jobs that require it.
+fn users_by_part(jobs: [Job], open_causes: Set<Text>, destroyed: Set<Name>) -> Map<Name, BitSet> {
+  proved require every part: Name { destroyed.has(part) == is_destroyed(jobs, part) }
+  claim lists_users(result, jobs, open_causes, jobs.size)
 
-  destroyed = parts_destroyed(jobs, job => job.progress is :reported(_))
-  being_destroyed = parts_destroyed(jobs, job => job.progress is :claimed(_))
   var users = Map<Name, BitSet>()
   for at, job in jobs {
     invariant lists_users(users, jobs, open_causes, at)
@@ -101,7 +140,7 @@ pub fn Queue.new(take jobs: List<Job>, take open_causes: Set<Text>) -> Queue {
     if keeps_its_parts { add_user(edit users, job.plan.required_parts(), at) }
   }
 
-  Queue { jobs, open_causes, destroyed, being_destroyed, users }
+  users
 }
 
 fn parts_destroyed(jobs: [Job], counts: fn(Job) -> Bool) -> Set<Name> {
@@ -126,6 +165,24 @@ fn add_user(edit users: Map<Name, BitSet>, parts: [Name], user: Size) {
   for part in parts { users.get_or_insert(part, BitSet()).add(user) }
 }
 
+fn other_users(users: Map<Name, BitSet>, parts: [Name], user: Size) -> BitSet {
+  claim every other: Size {
+    result.has(other) == (other != user and any part in parts { is_listed(users, part, other) })
+  }
+
+  var others = BitSet()
+  for done, part in parts {
+    invariant every other: Size {
+      others.has(other) == any seen in parts[..done] { is_listed(users, seen, other) }
+    }
+
+    if users.get(part) is some(positions) { others.add_all(positions) }
+  }
+
+  others.remove(user)
+  others
+}
+
 pub fn Queue.open_causes_of(self, job: Job) -> List<Name> {
   job.plan.causes.filter(cause => @open_causes.has(cause))
 }
@@ -134,51 +191,6 @@ fn requires_any(job: Job, parts: Set<Name>) -> Bool {
   claim result == any part: Name { job.plan.requires(part) and parts.has(part) }
 
   job.plan.required_parts().any(part => parts.has(part))
-}
-
-spec fn is_given_up_for(victim: Job, job: Job) -> Bool {
-  victim.progress is :unclaimed
-    and any precedence in job.precedences { precedence.over.has(victim.name) }
-}
-
-// Whether running the job at `at` would spoil a needed job at `other`, without the board's leave.
-spec fn Queue.would_spoil(self, at: Size, other: Size) -> Bool {
-  at != other
-    and @jobs.get(at) is some(job)
-    and @jobs.get(other) is some(victim)
-    and is_needed(@jobs, @open_causes, victim)
-    and not is_given_up_for(victim, job)
-    and any part in job.plan.destroys { victim.plan.requires(part) }
-}
-
-// Returns the positions of the jobs that this one is withheld for.
-pub fn Queue.blockers(self, at: Size) -> BitSet {
-  require at < @jobs.size
-  claim every other: Size { result.has(other) == @would_spoil(at, other) }
-
-  var blockers = BitSet()
-  parts = @jobs[at].plan.destroys
-  for done, part in parts {
-    invariant every other: Size {
-      blockers.has(other) == any seen in parts[..done] { is_listed(@users, seen, other) }
-    }
-
-    if @users.get(part) is some(positions) { blockers.add_all(positions) }
-  }
-
-  spec users = blockers
-  for other, victim in @jobs {
-    invariant every user: Size {
-      blockers.has(user)
-        == (users.has(user)
-          and (user >= other or (user != at and not is_given_up_for(@jobs[user], @jobs[at]))))
-    }
-
-    gives_way = victim.progress is :unclaimed and @jobs[at].has_precedence_over(victim.name)
-    if other == at or gives_way { blockers.remove(other) }
-  }
-
-  blockers
 }
 
 pub spec fn Queue.can_still_run(self, job: Job) -> Bool {
@@ -212,7 +224,7 @@ pub fn Queue.status(self, at: Size) -> Status {
   if job.progress is :reported(_) { return :done }
   if @open_causes_of(job).is_empty() { return :withdrawn }
   if requires_any(job, @destroyed) { return :impossible }
-  if not @blockers(at).is_empty() { return :withheld }
+  if not @blockers[at].is_empty() { return :withheld }
   if job.progress is :claimed(_) { return :claimed }
   if requires_any(job, @being_destroyed) { :waiting } else { :ready }
 }

@@ -125,7 +125,7 @@ test "the deadlocks in the report are just those that the board may break" (
   jobs[1] = claimed(jobs[1])
   queue = queue_of(jobs, "hinge")
   deadlocks = queue.deadlocks()
-  chained = List.filled_by(choices.size, at => queue.chained_to(at))
+  chained = List.filled_by(choices.size, at => queue.waits.chained_to(at))
   for at, deadlock in deadlocks {
     expect (deadlock is none) == queue.rivals(at).is_empty()
     for other in 0..at {

@@ -52,7 +52,7 @@ pub fn details(queue: Queue, at: Size) -> TestDetails {
     needs_intact: job.plan.needs_intact,
     destroys: job.plan.destroys,
     withheld_for: if status is :withheld {
-      queue.blockers(at).list().map(other => queue.jobs[other].name)
+      queue.blockers[at].list().map(other => queue.jobs[other].name)
     } else {
       []
     },
