@@ -63,7 +63,7 @@ test "one ruling breaks a ring of three" {
   expect statuses(jobs, "hinge") == [:ready, :withheld, :withheld]
 }
 
-test "a precedence stands when a third test leaves the ring" {
+test "a precedence counts only while its deadlock lasts" {
   var jobs: List<Job> = [
     Job("winner", plan("hinge", needs_intact: "a", destroys: "b")),
     Job("rival", plan("hinge", needs_intact: "b", destroys: "c")),
@@ -71,7 +71,13 @@ test "a precedence stands when a third test leaves the ring" {
   ]
 
   jobs[0] = queue_of(jobs, "hinge cable").give_precedence(0, ruling)
-  expect statuses(jobs, "hinge") == [:ready, :ready, :withdrawn]
+  expect statuses(jobs, "hinge") == [:withheld, :ready, :withdrawn]
+  expect statuses(jobs, "hinge cable") == [:ready, :withheld, :withheld]
+
+  // Its holder is told to stop, if the ring ends after they've claimed it.
+  jobs[0] = claimed(jobs[0])
+  expect statuses(jobs, "hinge cable")[0] is :claimed
+  expect statuses(jobs, "hinge")[0] is :withheld
 }
 
 test "no ruling takes a part from an engineer who holds it" {

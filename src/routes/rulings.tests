@@ -96,3 +96,29 @@ test "a precedence is on record, and covers no test that's proposed later" with 
     expect team.ann.get("{team.path}/tests/section").json_at("withheld_for") == `["melt"]`
   })
 }
+
+// Each destroys the part that the next one needs.
+const ring = [
+  `{"name":"one","title":"1","cost":1,"causes":["hinge"],"needs_intact":["a"],"destroys":["b"]}`,
+  `{"name":"two","title":"2","cost":2,"causes":["hinge"],"needs_intact":["b"],"destroys":["c"]}`,
+  `{"name":"three","title":"3","cost":3,"causes":["cable"],"needs_intact":["c"],"destroys":["a"]}`,
+]
+
+test "once a ring has ended, the chosen test waits for its rival, and both are run" with scenarios {
+  with_server(() => {
+    team = antenna_team()
+    expect team.ann.post("{team.path}/tests", batch(ring)).status() == 201
+    expect team.ann.post("{team.path}/tests/one/precedence", choice).text_at("status") == "ready"
+
+    if each("withdrawn", "amended") == "withdrawn" {
+      team.run("photos", "cable:excluded")
+    } else {
+      expect team.ann.patch("{team.path}/tests/three", `{"needs_intact":[]}`).status() == 200
+    }
+
+    expect team.cy.post("{team.path}/tests/one/claim", "").status() == 409
+    expect team.cy.get("{team.path}/tests/one").json_at("withheld_for") == `["two"]`
+    team.run("two", "hinge:unclear")
+    team.run("one", "hinge:unclear")
+  })
+}
