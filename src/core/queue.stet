@@ -66,6 +66,8 @@ pub type Queue {
   destroyed: Set<Name>,
   being_destroyed: Set<Name>,
   waits: Waits,
+  // Who would wait for whom if the board had given no precedence.
+  unruled_waits: Waits,
 }
   claim every part: Name { @destroyed.has(part) == is_destroyed(@jobs, part) }
   claim every part: Name {
@@ -76,6 +78,10 @@ pub type Queue {
   }
   claim every at: Size, other: Size {
     @waits.has(at, other) == (@jobs.get(at)?.progress == :unclaimed and @would_spoil(at, other))
+  }
+  claim every at: Size, other: Size {
+    @unruled_waits.has(at, other)
+      == (@jobs.get(at)?.progress == :unclaimed and endangers(@jobs, @open_causes, at, other))
   }
 
 // Whether the job at `at` endangers the one at `other`, without the board's leave.
@@ -96,9 +102,10 @@ pub fn Queue.new(take jobs: List<Job>, take open_causes: Set<Text>) -> Queue {
     }
   }
 
+  unruled_waits = waits_among(jobs, endangered)
   blockers = List.filled_by(jobs.size, at => not_given_up(jobs, endangered[at], at))
   waits = waits_among(jobs, blockers)
-  Queue { jobs, open_causes, blockers, destroyed, being_destroyed, waits }
+  Queue { jobs, open_causes, blockers, destroyed, being_destroyed, waits, unruled_waits }
 }
 
 spec fn is_listed(users: Map<Name, BitSet>, part: Name, at: Size) -> Bool {
@@ -256,6 +263,14 @@ pub fn Queue.hand_out(self, at: Size, take holder: Holder) -> Job {
   // Nor is anybody sent to destroy what a needed test requires.
   claim if succeeds {
     every other in 0..@jobs.size { not @would_spoil(at, other) }
+  }
+
+  // Whatever the board has ruled, a needed test loses a part only if it can't go first, because
+  // it's stuck behind this very job.
+  claim if succeeds {
+    every other in 0..@jobs.size {
+      if endangers(@jobs, @open_causes, at, other) { @unruled_waits.leads_to(other, at) }
+    }
   }
 
   // Whatever the board has ruled, nobody is sent to destroy a part that an engineer is using.

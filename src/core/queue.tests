@@ -140,3 +140,40 @@ test "the deadlocks in the report are just those that the board may break" (
     }
   }
 }
+
+fn destroys_part_of(job: Job, victim: Job) -> Bool {
+  job.name != victim.name and job.plan.destroys.any(part => victim.plan.required_parts().has(part))
+}
+
+// Runs each test that spoils no other until there's none, and returns those that are left.
+fn stuck_among(take jobs: List<Job>) -> List<Job> {
+  while jobs.find_where(job => not jobs.any(victim => destroys_part_of(job, victim))) is some(at) {
+    _ = jobs.remove(at)
+  }
+
+  jobs
+}
+
+test "whatever was ruled and has closed since, no test is spoiled that could have gone first" (
+  choices: [PartChoice; 6],
+) {
+  var jobs = List.filled_by(choices.size, at => {
+    PartChoice { needs_intact, destroys } = choices[at]
+    Job("test-{at}", plan("c{at}", 1, "p{needs_intact % 8}", "p{destroys % 8}"))
+  })
+
+  all_causes = "c0 c1 c2 c3 c4 c5"
+  for at in 0..jobs.size {
+    jobs[at] = queue_of(jobs, all_causes).give_precedence(at, ruling) catch _ { continue }
+  }
+
+  for closed in 0..jobs.size {
+    needed = jobs[..closed] + jobs[closed + 1..]
+    stuck = stuck_among(needed)
+    for at, status in statuses(jobs, all_causes.replace("c{closed}", "")) {
+      if status is :ready {
+        expect needed.all(victim => stuck.has(victim) or not destroys_part_of(jobs[at], victim))
+      }
+    }
+  }
+}
