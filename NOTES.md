@@ -9,9 +9,6 @@
   the spec says, and would be for good. So in such a deadlock, and only there, the board may give
   one test precedence, with a reason. Its rivals in the deadlock then no longer hold it back, and
   aren't withdrawn. This is the one exception to rule 4.
-- **Should a precedence outlast its deadlock?** Here it does. If a ring of three ends because its
-  third test is withdrawn or amended, the chosen test may still destroy its rival's part, though the
-  rival could now go first. The board can end the precedence by amending either of the two.
 - **Who may have an account?** Anyone who can reach the server. They see an investigation only once
   its board has put them on the team.
 
@@ -35,6 +32,9 @@
   input stays closed.
 - A precedence covers just the tests that were in the deadlock when it was given, and none that an
   engineer holds. Amending either test ends it, unless the chosen test is already done.
+- A precedence counts only while the two tests would be in a deadlock without the board's rulings.
+  Otherwise the chosen test is withheld again, even if it's held. The ruling stays on record, and
+  counts again if they're back in one.
 - Tests that tie in the queue go by their open causes per unit of cost, and then by name. Every
   explanation weighs the same, since the spec gives no probabilities.
 - A redrawn tree keeps all findings, by their causes' names, so each cause that a test bears on has

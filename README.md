@@ -79,7 +79,7 @@ of these that applies:
 | `done` | Its result is in |
 | `withdrawn` | It bears on no open cause. It comes back if one reopens |
 | `impossible` | A part that it needs or would destroy is gone |
-| `withheld` | It would destroy a part that a needed test needs or would destroy. A test is needed if someone holds it, or if none of the rows above applies to it |
+| `withheld` | It would destroy a part that a needed test needs or would destroy. A test is needed if someone holds it, or if none of the rows above applies to it. A precedence lifts this for the rivals that it names, while their deadlock lasts |
 | `claimed` | An engineer holds it |
 | `waiting` | An engineer holds a test that destroys one of its parts |
 | `ready` | It may be claimed |
@@ -122,7 +122,8 @@ combinations of causes. An investigation has up to 500 members and 1,000 tests, 
 - **The queue** has just the ready tests, with the right `could_rule_out`, in the order given above.
   Ties go by open causes per unit of cost, and then stay in the order that they were loaded in.
 - **Parts.** A test isn't handed out if it would destroy a part that a needed test requires, unless
-  the board gave it precedence over that test. Even then, it isn't while an engineer holds that test.
+  the board gave it precedence over that test, and the two would still be in a deadlock without the
+  board's rulings. Even then, it isn't while an engineer holds that test.
 - **Precedence** can be given just when the test is in a deadlock, and covers exactly the tests in
   that deadlock that it's withheld for. Each of them is then unclaimed and withheld too. There's no
   other way to gain a precedence.

@@ -14,30 +14,34 @@ fn waits_among(jobs: [Job], blockers: [BitSet]) -> Waits {
   }))
 }
 
-// Whether the board has given up the job at `victim` for the one at `chosen`.
-spec fn is_given_up(jobs: [Job], victim: Size, chosen: Size) -> Bool {
+// Whether the board has given up the job at `victim` for the one at `chosen`. That counts only
+// while the victim is still stuck behind it.
+spec fn is_given_up(jobs: [Job], unruled_waits: Waits, victim: Size, chosen: Size) -> Bool {
   jobs.get(victim) is some(loser)
     and jobs.get(chosen) is some(job)
     and loser.progress is :unclaimed
+    and unruled_waits.leads_to(victim, chosen)
     and any precedence in job.precedences { precedence.over.has(loser.name) }
 }
 
-fn not_given_up(jobs: [Job], victims: BitSet, chosen: Size) -> BitSet {
+fn not_given_up(jobs: [Job], unruled_waits: Waits, victims: BitSet, chosen: Size) -> BitSet {
   require chosen < jobs.size
   claim every at: Size {
-    result.has(at) == (victims.has(at) and not is_given_up(jobs, at, chosen))
+    result.has(at) == (victims.has(at) and not is_given_up(jobs, unruled_waits, at, chosen))
   }
 
   var kept = copy victims
   if jobs[chosen].precedences.is_empty() { return kept }
-  for done, victim in jobs {
+
+  stuck = unruled_waits.chained_to(chosen)
+  for other, victim in jobs {
     invariant every at: Size {
-      kept.has(at) == (victims.has(at) and (at >= done or not is_given_up(jobs, at, chosen)))
+      kept.has(at)
+        == (victims.has(at) and (at >= other or not is_given_up(jobs, unruled_waits, at, chosen)))
     }
 
-    if victim.progress is :unclaimed and jobs[chosen].has_precedence_over(victim.name) {
-      kept.remove(done)
-    }
+    is_stuck = victim.progress is :unclaimed and stuck.has(other)
+    if is_stuck and jobs[chosen].has_precedence_over(victim.name) { kept.remove(other) }
   }
 
   kept

@@ -86,7 +86,7 @@ pub type Queue {
 
 // Whether the job at `at` endangers the one at `other`, without the board's leave.
 spec fn Queue.would_spoil(self, at: Size, other: Size) -> Bool {
-  endangers(@jobs, @open_causes, at, other) and not is_given_up(@jobs, other, at)
+  endangers(@jobs, @open_causes, at, other) and not is_given_up(@jobs, @unruled_waits, other, at)
 }
 
 pub fn Queue.new(take jobs: List<Job>, take open_causes: Set<Text>) -> Queue {
@@ -103,7 +103,7 @@ pub fn Queue.new(take jobs: List<Job>, take open_causes: Set<Text>) -> Queue {
   }
 
   unruled_waits = waits_among(jobs, endangered)
-  blockers = List.filled_by(jobs.size, at => not_given_up(jobs, endangered[at], at))
+  blockers = List.filled_by(jobs.size, at => not_given_up(jobs, unruled_waits, endangered[at], at))
   waits = waits_among(jobs, blockers)
   Queue { jobs, open_causes, blockers, destroyed, being_destroyed, waits, unruled_waits }
 }
