@@ -16,6 +16,19 @@ test "the board draws the tree, and the team reads it" with scenarios {
   })
 }
 
+test "the board can put back the tree that it's shown" with scenarios {
+  with_server(() => {
+    Team { path, ann, .. } = new_team()
+
+    // Each `either` is already met by its `needed`, but doubles the combinations if it goes first.
+    inputs = List.filled_by(14, i => "needed{i} either{i}").join(" ")
+    pairs = List.filled_by(14, i => "b{i}; a{i}; either{i} or a{i} b{i}; needed{i} and a{i}")
+    expect ann.put("{path}/tree", drawing("{pairs.join("; ")}; top and {inputs}")).status() == 204
+    expect ann.get("{path}/report").int_at("explanation_count") == 1
+    expect ann.put("{path}/tree", ann.get("{path}/tree").body).status() == 204
+  })
+}
+
 test "the report has the surviving explanations, and the evidence for what's closed"
     with scenarios {
   with_server(() => {
