@@ -106,6 +106,7 @@ spec fn is_drawn_as(node: Node, drawn: DrawnNode, nodes: [Node]) -> Bool {
 // Takes the nodes in any order. Fails with a 400 that points to the flaw.
 pub fn Tree.new(drawing: [DrawnNode]) -> Tree {
   claim if succeeds { result.is_sound() }
+  claim if succeeds { result.drawing() == drawing }
   claim if succeeds { result.nodes.size == drawing.size }
   claim if succeeds {
     every drawn in drawing {

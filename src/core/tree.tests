@@ -1,4 +1,5 @@
-import ./samples { antenna, sketch }
+import random
+import ./samples { GateChoice, antenna, generated_tree, sketch }
 
 fn flaw_in(drawing: [DrawnNode]) -> Text? {
   _ = Tree(drawing) catch e { return "{e.public_message()}" }
@@ -10,6 +11,12 @@ test "a tree keeps what was drawn, in whatever order" {
   tree = Tree(drawn)
   expect tree.nodes[tree.top()].name == "stuck"
   expect tree.drawing().sorted_by(node => node.name) == drawn.sorted_by(node => node.name)
+}
+
+test "a tree is shown just as it was drawn" (gates: [GateChoice; 6], seed: u32) {
+  var drawn = generated_tree(gates).drawing(), rng = random.new(seed)
+  rng.shuffle(edit drawn)
+  expect Tree(drawn).drawing() == drawn
 }
 
 test "a node may feed several gates" {
