@@ -54,7 +54,7 @@ api GET $at/report        # only the hinge survives
 | `POST /team` | board | Gives the account `name` a `role`, `board` or `engineer` |
 | `DELETE /team/:member_id` | board | Removes a member |
 | `PUT /tree` | board | Draws or redraws the tree. A node may feed several gates |
-| `GET /tree` | team | The tree as drawn |
+| `GET /tree` | team | The tree as drawn, in the same order |
 | `POST /tests` | board | Proposes tests, all or none |
 | `PATCH /tests/:name` | board | Amends a test that's neither claimed nor done |
 | `GET /tests`, `GET /tests/:name` | team | Every test's status, or one test in full |
@@ -101,8 +101,9 @@ combinations of causes. An investigation has up to 500 members and 1,000 tests, 
 ## How sure it is
 
 **Proved,** of the functions that the routes call, for every tree and every set of tests and findings:
-- **The tree.** An accepted tree is the one that was drawn. Its explanations are exactly the minimal
-  sets of causes that lead to the fault, and no route saves a tree with any others.
+- **The tree.** An accepted tree is the one that was drawn, and is shown just as it was drawn. Its
+  explanations are exactly the minimal sets of causes that lead to the fault, and no route saves a
+  tree with any others.
 - **Verdicts.** A cause is closed just when its standing findings include a clear one and don't
   conflict, and is disputed just when they do conflict. A gate is closed just when its inputs close
   it by AND or OR. An unclear result changes no verdict.

@@ -34,7 +34,7 @@ test "in a large tree, the truth survives, and each closed branch cites enough" 
 ) {
   nodes = large_drawing(gates)
   drawing = Map.of(nodes, node => (Text(node.name), node))
-  top = nodes[0].name
+  top = "gate-{gates.size - 1}"
   causes = nodes.filter(node => node.kind is :cause).map(node => node.name)
   var rng = random.new(seed), world = List<Name>(), jobs = List<Job>()
   for cause in causes {

@@ -29,6 +29,8 @@ pub type Tree {
   pub readonly nodes: List<Node>,
   // Each set of causes that could explain the fault, before any test. They're slow to find.
   pub readonly explanations: List<BitSet>,
+  // The nodes' positions, in the order that the board listed them. Older rows don't have it.
+  drawn_order: List<Size>? = none,
 }
   where nodes.size > 0,
     every at in 0..nodes.size {
@@ -106,7 +108,10 @@ spec fn is_drawn_as(node: Node, drawn: DrawnNode, nodes: [Node]) -> Bool {
 // Takes the nodes in any order. Fails with a 400 that points to the flaw.
 pub fn Tree.new(drawing: [DrawnNode]) -> Tree {
   claim if succeeds { result.is_sound() }
-  claim if succeeds { result.drawing() == drawing }
+  claim if succeeds {
+    if result.drawing() returns shown { shown == drawing }
+  }
+
   claim if succeeds { result.nodes.size == drawing.size }
   claim if succeeds {
     every drawn in drawing {
@@ -148,7 +153,7 @@ pub fn Tree.new(drawing: [DrawnNode]) -> Tree {
   })
 
   prove every at, drawn in drawing { is_drawn_as(nodes[positions[at]], drawn, nodes) }
-  Tree { explanations: cut_sets.minimal(nodes), nodes }
+  Tree { explanations: cut_sets.minimal(nodes), nodes, drawn_order: positions }
 }
 
 spec fn resolves_to(node: DrawnNode, inputs: [Int], drawing: [DrawnNode]) -> Bool {
@@ -210,9 +215,11 @@ fn flaw(at: Int, problem: error.Sentence) -> error.Error {
   error.with_field(error.bad_request(problem, code: "bad_tree"), "nodes[{at}]")
 }
 
-// Returns a drawing of the tree, with the fault first.
+// Keeps the board's order, since a tree that's near the quota may only fit in some orders.
 pub fn Tree.drawing(self) -> List<DrawnNode> {
-  @nodes.reversed().map(node => {
+  order = @drawn_order else List<Size>.filled_by(@nodes.size, at => @top() - at)
+  order.map(at => {
+    node = @nodes[at]
     inputs = node.inputs.map(input => @nodes[input].name)
     DrawnNode { name: node.name, title: node.title, kind: node.kind, inputs }
   })

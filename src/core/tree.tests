@@ -19,6 +19,11 @@ test "a tree is shown just as it was drawn" (gates: [GateChoice; 6], seed: u32) 
   expect Tree(drawn).drawing() == drawn
 }
 
+test "a tree that was saved without its order is shown with the fault first" {
+  tree = Tree { ..Tree(sketch("a; top or a")), drawn_order: none }
+  expect tree.drawing() == sketch("top or a; a")
+}
+
 test "a node may feed several gates" {
   expect flaw_in(sketch("top and x y; x or a power; y or b power; a; b; power")) is none
 }
