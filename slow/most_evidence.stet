@@ -1,0 +1,29 @@
+// Fills an investigation with the most evidence that it can hold, and reads its report. This takes
+// about five minutes.
+import exec
+import json { Json }
+import ../test/largest { call, join, open_largest, run_best, start }
+
+data Entry is Json { note: Text }
+data Report is Json { evidence: Map<Text, List<Entry>> }
+
+// JSON takes six bytes for each of these.
+const longest_note = "\u{1}".repeat(1_000)
+
+fn main() {
+  server = start()
+  api = join()
+  id = open_largest(api, shares_parts: false)
+  for _ in 0..1_000 {
+    (test, causes) = run_best(api, id, "unclear", longest_note)
+    for cause in causes {
+      order = json.object().put("cause", cause).put("reason", longest_note).finish()
+      _ = call(api, "POST", "/investigations/{id}/tests/{test}/set-aside", order)
+    }
+  }
+
+  report = json.decode<Report>(call(api, "GET", "/investigations/{id}/report"))
+  if report.evidence.values().sum(entries => entries.size) != 10_000 { panic("a finding is lost") }
+
+  _ = exec.stop(server, :term, 10s)
+}
