@@ -150,4 +150,7 @@ board keeps a member, and the quotas on members, tests and investigations.
 - The order of the report's explanations and branches, its list of `deadlocks` (against the proved
   search), and how a single test is shown.
 - That no whole reply to an outsider depends on a finding. How long a reply takes isn't tested.
+- That the largest investigations fit the server's limits on time and memory. The one with the most
+  evidence isn't in the gate, so run it by hand, after `stet build`:
+  `PROGRAM=$PWD/tmp/main PORT=8090 URL=http://127.0.0.1:8090 DATA=$(mktemp -d) stet run slow/most_evidence.stet`
 - Simultaneous claims, results and releases, and recovery from crashes and disk faults.

@@ -1,5 +1,5 @@
-// Fills an investigation with the most evidence that it can hold, and reads its report. This takes
-// about five minutes.
+// Fills an investigation with the most evidence that it can hold, and reads all of it back. This
+// takes about five minutes.
 import exec
 import json { Json }
 import ../test/largest { call, join, open_largest, run_best, start }
@@ -22,6 +22,7 @@ fn main() {
     }
   }
 
+  for page in ["tree", "tests", "queue"] { _ = call(api, "GET", "/investigations/{id}/{page}") }
   report = json.decode<Report>(call(api, "GET", "/investigations/{id}/report"))
   if report.evidence.values().sum(entries => entries.size) != 10_000 { panic("a finding is lost") }
 

@@ -54,8 +54,11 @@ fn draw(caller: SignedIn<Text>, request: Request, id: Str, drawing: Drawing) -> 
 type PageSize = Int where 1 <= it <= 200
 data Wanted is http.Query { offset: Size = 0, limit: PageSize = 200 }
 
-fn show_report(caller: SignedIn<Text>, request: Request, id: Str, wanted: Wanted) -> Report {
+fn show_report(caller: SignedIn<Text>, request: Request, id: Str, wanted: Wanted) -> Response {
   database.read(request, state => {
-    Report(access.viewer_for(state, caller, id).inquiry(state), wanted.offset, wanted.limit)
+    inquiry = access.viewer_for(state, caller, id).inquiry(state)
+
+    // The largest report takes more time to encode than a request may use outside a read.
+    http.json_of(200, Report(inquiry, wanted.offset, wanted.limit))
   })
 }
