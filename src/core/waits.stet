@@ -61,6 +61,7 @@ pub fn Waits.chained_to(self, last: Size) -> BitSet {
       if found.has(at) { pending.has(at) or @has_all_waiting_for(found, at) }
     }
 
+    if found.has_all(@waiters[next]) { continue }
     var fresh = copy @waiters[next]
     fresh.remove_all(found)
     prove every at: Size {
