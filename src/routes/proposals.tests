@@ -44,3 +44,12 @@ test "a cause stays in the tree while a test bears on it" with scenarios {
     expect ann.put("{path}/tree", without_cable).status() == 204
   })
 }
+
+test "a batch that could never fit is refused as it's read" with scenarios {
+  with_server(() => {
+    Team { path, ann, .. } = antenna_team()
+    tests = List.filled_by(1_001, i => shake.replace("shake", "t{i}"))
+    refused = ann.post("{path}/tests", batch(tests.map(test => test[..])))
+    expect refused.status() == 400 and refused.text_at("field") == "tests"
+  })
+}
