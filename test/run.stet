@@ -9,6 +9,17 @@ data Report is Json { explanation_count: Int, deadlocks: List<List<Text>> }
 
 fn confirm_best(api: web.Client, id: Str) { _ = run_best(api, id, "confirmed", "n".repeat(1_000)) }
 
+// A body that's as large as the route takes, and slow to read, is still refused for its flaw.
+fn propose_too_much(api: web.Client, id: Str) {
+  plan = json.object().put("name", "wide").put("title", "Look").put("cost", 1)
+  test = plan.put("causes", List.filled_by(900_000, i => "{i}")).finish()
+  body = `{"tests":[` + test + "]}"
+  request = web.Request { method: "POST", body: :bytes("application/json", body.bytes) }
+  :response(reply) =
+    api.send("/investigations/{id}/tests", request) else panic("there was no reply")
+  if reply.status != 400 { panic("too many causes weren't refused with 400") }
+}
+
 fn main() {
   var server = start()
   api = join()
@@ -25,6 +36,7 @@ fn main() {
   confirm_best(api, stuck)
 
   id = open_largest(api, shares_parts: false)
+  propose_too_much(api, id)
   for _ in 0..3 { confirm_best(api, id) }
   report = call(api, "GET", "/investigations/{id}/report")
   if json.decode<Report>(report).explanation_count != 10_000 { panic("an explanation is lost") }

@@ -1,3 +1,4 @@
+import json
 import server/scenarios
 import ../core/samples { antenna }
 import ../scene { Team, antenna_team, batch, drawing, new_team, with_server }
@@ -51,5 +52,34 @@ test "a batch that could never fit is refused as it's read" with scenarios {
     tests = List.filled_by(1_001, i => shake.replace("shake", "t{i}"))
     refused = ann.post("{path}/tests", batch(tests.map(test => test[..])))
     expect refused.status() == 400 and refused.text_at("field") == "tests"
+  })
+}
+
+// Returns a plan with this many causes, and a name if it's for a proposal.
+fn plan_with(count: Size, name: Str? = none) -> Text {
+  plan = json.object().put("title", "Look").put("cost", 1).put("causes", causes(count))
+  if name is some(given) { plan.put("name", given).finish() } else { plan.finish() }
+}
+
+fn causes(count: Size) -> List<Text> { List.filled_by(count, i => "{i}".pad_start(64, 'c')) }
+
+test "a change, which other writers wait for, is given plans up to the quotas and no more"
+    with scenarios {
+  with_server(() => {
+    Team { path, ann, .. } = new_team()
+    tree = drawing("top and {causes(999).join(" ")}; {causes(999).join("; ")}")
+    expect ann.put("{path}/tree", tree).status() == 204
+
+    (count, width) = each((1_000, 1), (1_000, 10), (20, 500))
+    tests = List.filled_by(count, i => plan_with(width, "t{i}"))
+    extra = plan_with(1, "extra")
+    refused = ann.post("{path}/tests", batch([tests.join(","), extra]))
+    expect refused.status() == 400 and refused.text_at("field") == "tests"
+    expect ann.post("{path}/tests", batch([tests.join(",")])).status() == 201
+    expect ann.post("{path}/tests", batch([extra])).status() == 409
+
+    expect ann.patch("{path}/tests/t0", plan_with(20_000)).status() == 413
+    expect ann.patch("{path}/tests/t0", plan_with(999)).status()
+      == if count * width < 10_000 { 200 } else { 409 }
   })
 }
