@@ -42,3 +42,5 @@
 - A part exists by being named in a test, so two spellings are two parts.
 - The board appoints any account by its name, without asking, and always keeps at least one member.
 - No test, investigation or account can be deleted.
+- A batch of tests that's over a quota by itself gets 400. One that only overfills its investigation
+  gets 409.

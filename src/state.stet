@@ -10,8 +10,8 @@ import ./words { Name, Title }
 
 const max_investigations_founded = 100
 const max_team_size = 500
-const max_tests = 1_000
-const max_findings = 10_000
+pub const max_tests = 1_000
+pub const max_findings = 10_000
 
 pub data Investigation { title: Title, founder_id: Text }
 

@@ -6,18 +6,29 @@ import server/http { Created, Reply, Request, Response, SignedIn }
 import server/verbs { Verbs }
 import ../access
 import ../core/job { Job, Plan }
-import ../state { database }
+import ../state { database, max_findings, max_tests }
 import ../words { Name }
 
 pub fn add_routes(edit router: http.Router<Text>) {
-  router.with(http.Options { max_body: 8 << 20 }, group => {
+  router.with(http.Options { max_body: 8 << 20, cpu: 2s }, group => {
     group.write("POST /investigations/:id/tests", propose)
+  })
+
+  // A patch is parsed inside its change. The largest plan takes about 70 KB.
+  router.with(http.Options { max_body: 1 << 20 }, group => {
     group.write("PATCH /investigations/:id/tests/:name", amend)
   })
 }
 
 data Proposal { name: Name, plan: format.Flat<Plan> }
-data Proposals is Json { tests: List<Proposal> }
+
+// Every other writer waits while a batch is saved, so one that could never fit is refused first.
+type Batch = List<Proposal>
+  where it.size <= max_tests
+      and it.sum(proposal => proposal.plan.value.causes.size) <= max_findings,
+    "has more tests, or bears on more causes, than an investigation may"
+
+data Proposals is Json { tests: Batch }
 
 // Tests come in together, so that nobody claims a teardown before the inspection that has to
 // precede it has been entered.
