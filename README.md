@@ -116,8 +116,8 @@ combinations of causes. An investigation has up to 500 members and 1,000 tests, 
 - **Each closed branch** rests on at least one cause. Each of those has a standing finding that
   agrees with the branch and none against it, and together they're enough to close it.
 - **The evidence** has each finding once, with its test, outcome, note, author, time and any ruling
-  that set it aside. A result records the findings that were sent, and setting one aside changes no
-  other.
+  that set it aside. A result records the findings that were sent, which have to be one for each of
+  the test's causes. Setting one aside changes no other.
 - **Statuses.** Each test has the status in the table above, so one that isn't done is withdrawn just
   when it bears on no open cause. A test can be claimed just when it's ready.
 - **The queue** has just the ready tests, with the right `could_rule_out`, in the order given above.
@@ -132,8 +132,9 @@ combinations of causes. An investigation has up to 500 members and 1,000 tests, 
   investigation's team. The test for membership gives anyone else the same 404, whatever is stored.
 
 **Proved of every route, and checked again on every change:** a result is never removed or
-rewritten, a claim is never taken over, only its holder reports a test, only the team changes a
-test, and only the board changes the team, the tree and the plans.
+rewritten, a claim is never taken over, a plan changes only while its test is unclaimed, only its
+holder reports a test, only the team changes a test, and only the board changes the team, the tree
+and the plans.
 
 **Where the proofs stop.** They take the store's word that a row is read back as it was saved. Given
 that, the report and the queue are worked out from the stored tree and every stored test. They don't
@@ -146,6 +147,8 @@ board keeps a member, and the quotas on members, tests and investigations.
 **Only tested:**
 - That a valid drawing is accepted and a flawed one refused, and that the routes accept valid
   requests and save the change that was asked for.
+- That a test bears only on causes in the tree, and that a redrawn tree keeps them.
+- That a precedence frees its test from its rivals when it's given, so any deadlock can be ended.
 - That tests are loaded in order of name, which settles the queue's last ties.
 - The order of the report's explanations and branches, its list of `deadlocks` (against the proved
   search), and how a single test is shown.

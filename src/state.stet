@@ -167,6 +167,18 @@ pub State is saved_state.Stored {
     )
     proved require kept_results
 
+    // The queue looked at a job's parts when it handed the job out, and doesn't get to look again.
+    kept_plans = tx.keeps_rule(
+      "a plan changes only while its job is unclaimed",
+      jobs.all_changes(before.jobs, ((id, _), old_row, new_row) => {
+        reader = private_rows.read_as(id)
+        was = old_row?.read(reader) else return true
+        now = new_row?.read(reader) else return true
+        now.plan == was.plan or (was.progress is :unclaimed and now.progress is :unclaimed)
+      }),
+    )
+    proved require kept_plans
+
     tx.guard_rule(
       "a precedence ends when either plan changes",
       jobs.all_changes(before.jobs, ((id, _), old_row, new_row) => {

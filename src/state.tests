@@ -117,6 +117,12 @@ test "a result is never rewritten" {
   expect broken_rule("bo", state => put_job(edit state, ruled)) is not none
 }
 
+test "a plan changes only while its job is unclaimed" {
+  amended = Job("photos", samples.plan("cable", destroys: "spare"))
+  expect broken_rule("ann", state => put_job(edit state, each(amended, samples.claimed(amended))))
+    == "a plan changes only while its job is unclaimed"
+}
+
 test "a precedence ends when either plan changes" {
   ruling = evidence.Ruling { by: "ann", at: Moment.epoch(), reason: "Sooner" }
   var section = Job("section", samples.plan("hinge"))

@@ -114,6 +114,13 @@ pub fn Job.report(edit self, engineer_id: Str, now: Moment, take findings: List<
       and (old @progress) == :claimed(reported.by)
   }
 
+  // A test settles nothing that it doesn't bear on, and leaves out nothing that it does.
+  claim if succeeds {
+    (old findings).size == @plan.causes.size and every cause in @plan.causes {
+      any finding in old findings { finding.cause == cause }
+    }
+  }
+
   holder = @holder()
   if holder.id != engineer_id {
     fail error.forbidden("Someone else holds that test.", code: "not_yours")
