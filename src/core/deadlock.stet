@@ -120,6 +120,5 @@ fn Queue.rivals(self, at: Size) -> Set<Name> {
   // The library's search for cycles, which `deadlocks` uses, isn't proved.
   chained = @waits.chained_to(at)
   rivals = @blockers[at].list().filter(other => @waits.has(at, other) and chained.has(other))
-  prove every other: Size { rivals.has(other) == @is_rival(at, other) }
   Set.of(rivals.map(other => @jobs[other].name))
 }

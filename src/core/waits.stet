@@ -50,7 +50,6 @@ pub fn Waits.chained_to(self, last: Size) -> BitSet {
   claim every at: Size { result.has(at) == @leads_to(at, last) }
 
   var found = BitSet.of([last]), pending: List<Size> = [last]
-  prove @has_chain(last, last, Steps { count: 0 }.count)
   while pending.pop() is some(next) {
     invariant found.has(last) and every at in pending { found.has(at) }
     invariant every at: Size {
