@@ -32,7 +32,14 @@ data Proposals is Json { tests: Batch }
 
 // Tests come in together, so that nobody claims a teardown before the inspection that has to
 // precede it has been entered.
-fn propose(caller: SignedIn<Text>, request: Request, id: Str, proposals: Proposals) -> Response {
+fn propose(
+  caller: SignedIn<Text>,
+  request: Request,
+  id: Str,
+  body: http.Later<Proposals>,
+) -> Response {
+  // The largest body takes long enough to read that it would hold up the others on this core.
+  proposals = request.compute(() => body.read())
   database.write(request, caller, (state, tx) => {
     viewer = access.board_member_for(state, tx, id)
     known = viewer.tree(state).cause_positions()
