@@ -9,8 +9,21 @@
   the spec says, and would be for good. So in such a deadlock, and only there, the board may give
   one test precedence, with a reason. Its rivals in the deadlock then no longer hold it back, and
   aren't withdrawn. This is the one exception to rule 4.
+- **Who records a teardown whose engineer has gone?** Nobody can. Only its holder reports a test,
+  and the board's release says that the parts are intact, so tests that need them are handed out.
+  The board can claim the test and report it as unclear, but not if it's withheld or withdrawn by
+  then. The alternative is to let the board report a held test as unclear.
 - **Who may have an account?** Anyone who can reach the server. They see an investigation only once
-  its board has put them on the team.
+  its board has put them on the team. The quotas are for each investigation, and let one account
+  store several GB, which is never freed. A full store refuses everyone's results, so a public server
+  needs invitations.
+- **Should joining a team need consent?** Here the board appoints any account by its name, and an
+  engineer can't leave. So a stranger can add to someone's list of investigations. By dismissing
+  them, a stranger also makes their retries of earlier writes get 409 `already_done`, in any
+  investigation, instead of the first reply. Nothing is done twice.
+- **Is 10,000 combinations enough?** They're counted before those with a cause to spare are dropped,
+  so a tree with many shared causes can be refused though it has few explanations. Such a tree may
+  fit with its nodes in another order. The alternative is a quota on the explanations themselves.
 
 ## Rules that must always hold
 1. An unclear result never closes a branch.
@@ -40,7 +53,7 @@
 - A redrawn tree keeps all findings, by their causes' names, so each cause that a test bears on has
   to stay a cause.
 - A part exists by being named in a test, so two spellings are two parts.
-- The board appoints any account by its name, without asking, and always keeps at least one member.
+- The board always keeps at least one member.
 - No test, investigation or account can be deleted.
 - A batch of tests that's over a quota by itself gets 400. One that only overfills its investigation
   gets 409.
