@@ -52,6 +52,7 @@
   explanation weighs the same, since the spec gives no probabilities.
 - A redrawn tree keeps all findings, by their causes' names, so each cause that a test bears on has
   to stay a cause.
+- A tree that was saved without its order, by an earlier release, is shown with the fault first.
 - A part exists by being named in a test, so two spellings are two parts.
 - The board always keeps at least one member.
 - No test, investigation or account can be deleted.
