@@ -1,29 +1,7 @@
 # Notes
 
 ## Open questions
-- **Does confirming one cause end the search for others?** Here it doesn't. The other inputs of a
-  confirmed OR gate stay open until they're settled, since two things may have gone wrong.
-- **What ends a conflict?** No number of further results outvotes a finding. The board sets one
-  aside, with a reason, and it stays in the evidence.
-- **What if two needed tests would each destroy a part that the other needs?** Both are withheld, as
-  the spec says, and would be for good. So in such a deadlock, and only there, the board may give
-  one test precedence, with a reason. Its rivals in the deadlock then no longer hold it back, and
-  aren't withdrawn. This is the one exception to rule 4.
-- **Who records a teardown whose engineer has gone?** Nobody can. Only its holder reports a test,
-  and the board's release says that the parts are intact, so tests that need them are handed out.
-  The board can claim the test and report it as unclear, but not if it's withheld or withdrawn by
-  then. The alternative is to let the board report a held test as unclear.
-- **Who may have an account?** Anyone who can reach the server. They see an investigation only once
-  its board has put them on the team. The quotas are for each investigation, and let one account
-  store several GB, which is never freed. A full store refuses everyone's results, so a public server
-  needs invitations.
-- **Should joining a team need consent?** Here the board appoints any account by its name, and an
-  engineer can't leave. So a stranger can add to someone's list of investigations. By dismissing
-  them, a stranger also makes their retries of earlier writes get 409 `already_done`, in any
-  investigation, instead of the first reply. Nothing is done twice.
-- **Is 10,000 combinations enough?** They're counted before those with a cause to spare are dropped,
-  so a tree with many shared causes can be refused though it has few explanations. Such a tree may
-  fit with its nodes in another order. The alternative is a quota on the explanations themselves.
+None.
 
 ## Rules that must always hold
 1. An unclear result never closes a branch.
@@ -31,18 +9,35 @@
 3. No branch is closed without evidence, so the true explanation is never lost while the findings
    are right.
 4. Nobody is handed a test that destroys a part while a needed test still requires that part intact.
+   The one exception is a precedence, below.
 5. A job is withdrawn only when it bears on no open cause.
-6. Two engineers never hold the same test, and only its holder reports it.
+6. Two engineers never hold the same test, and only its holder reports it. The board may write it off.
 7. A reported finding is never lost or rewritten, and nobody outside the team sees or changes it.
+8. A write-off never closes or reopens a branch, and never replaces a result.
+9. Only a test's holder can confirm or exclude a cause with it, and no finding is shown as the work
+   of someone who didn't enter it.
+10. Once a teardown is written off, nobody is handed a test that requires a part that it destroys.
 
 ## Other rules
 - A test bears on causes, and never on a gate. Its result has exactly one finding for each of them.
 - A test is run once, even if its result is unclear or set aside. To repeat it, the board proposes it
   under a new name. Any result means that the parts in its `destroys` are gone.
-- A claim never expires, and outlasts its holder's place on the team, until the board releases it.
-  Releasing a test says that its parts are still intact. If they aren't, report it as unclear.
+- A claim never expires, and outlasts its holder's place on the team, until the board releases it or
+  writes it off. Releasing a test says that its parts are still intact. If they aren't, its holder
+  reports it as unclear, or the board writes it off.
+- The board may write off any test that someone holds, whatever its status, and even if the holder is
+  on the board or has left the team. That's a result like any other, with an unclear finding on each
+  cause, so it can't be undone, and its findings can be set aside.
+- If a write-off meets a result or a release, one takes effect, and the other gets 409 `not_claimed`.
+- Confirming a cause leaves its rivals open until they're settled, since two things may have gone
+  wrong.
+- Only a set-aside ends a conflict. No number of further results outvotes a finding, and one that's
+  set aside stays in the evidence.
 - A disputed cause reopens only the branches that rested on it. An AND gate with another excluded
   input stays closed.
+- Needed tests that would each destroy a part that another needs are in a deadlock, and are all
+  withheld. There, and only there, the board may give one precedence, with a reason. Its rivals in
+  the deadlock then no longer hold it back, and aren't withdrawn.
 - A precedence covers just the tests that were in the deadlock when it was given, and none that an
   engineer holds. Amending either test ends it, unless the chosen test is already done.
 - A precedence counts only while the two tests would be in a deadlock without the board's rulings.
@@ -54,7 +49,12 @@
   to stay a cause.
 - A tree that was saved without its order, by an earlier release, is shown with the fault first.
 - A part exists by being named in a test, so two spellings are two parts.
+- Anyone who can reach the server may sign up. They see an investigation only once its board has put
+  them on the team.
+- The board appoints any account by its name, without consent, and an engineer can't leave.
 - The board always keeps at least one member.
 - No test, investigation or account can be deleted.
+- A tree's quota is 10,000 combinations, which are counted before those with a cause to spare are
+  dropped.
 - A batch of tests that's over a quota by itself gets 400. One that only overfills its investigation
   gets 409.
