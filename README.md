@@ -12,6 +12,10 @@ findings up the tree, reranks the queue, and withdraws the tests that no longer 
 It listens on 127.0.0.1:8080 and keeps its data in data/. `HOST`, `PORT` and `DATA` change those.
 Set `HOSTS` to the names that it should answer to, if it's reached by one.
 
+**It's meant for a trusted network.** Anyone who can reach it may sign up. The quotas let one account
+store several GB, which is never freed, and a full store refuses everyone's results. Any account can
+also open an investigation and appoint others to it, without their consent.
+
 ## An investigation
 
 ```sh
@@ -68,6 +72,9 @@ api GET $at/report        # only the hinge survives
 | `GET /report` | team | The board's report. `?offset=` and `?limit=` page its explanations, 200 at most |
 
 An error is `{"error": code, "message": …}`. Send an `Idempotency-Key` header to retry a write safely.
+Once someone is removed from any team, their retry of an earlier write, in any investigation, gets
+409 `already_done` instead of the first reply. That write was saved, so don't send it again under a
+new key. Read how things stand instead: `GET /tests` shows who holds each test, for example.
 
 **A cause is open** while it's unresolved or disputed, and some path from it to the top meets no
 excluded gate. **The queue** is ordered by `could_rule_out` per unit of `cost`, where that is the
@@ -94,9 +101,11 @@ cause, with its test, author and time. It also lists the `open_causes` with thei
 `moot_causes` that were never settled but no longer matter, and any `deadlocks`.
 
 **Quotas.** A tree has up to 1,000 nodes and 5,000 inputs, and multiplies out to at most 10,000
-combinations of causes. An investigation has up to 500 members and 1,000 tests, which name up to
-10,000 causes between them. A test needs up to 20 parts, and destroys up to 20. A member opens up to
-100 investigations.
+combinations of causes. Those are counted before the ones with a cause to spare are dropped, so a
+tree with many shared causes can be refused though it has few explanations. The order of the nodes
+can matter, so such a tree may fit in another order. An investigation has up to 500 members and 1,000
+tests, which name up to 10,000 causes between them. A test needs up to 20 parts, and destroys up to
+20. A member opens up to 100 investigations.
 
 ## How sure it is
 

@@ -1,5 +1,5 @@
 import server/scenarios
-import ../scene { Team, appointment, new_team, sign_up, with_server }
+import ../scene { Team, antenna_team, appointment, new_team, sign_up, with_server }
 
 test "an investigation needs a title" with scenarios {
   with_server(() => {
@@ -34,5 +34,25 @@ test "the board chooses the team, and can't be left empty" with scenarios {
     expect ann.post("{path}/team", appointment("ann", "engineer")).status() == 409
     expect ann.post("{path}/team", appointment("bo", "board")).status() == 200
     expect ann.post("{path}/team", appointment("ann", "engineer")).status() == 200
+  })
+}
+
+test "once someone is removed from any team, their retry gets already_done" with scenarios {
+  with_server(() => {
+    Team { path, bo, .. } = antenna_team()
+    retrying = bo.with_header("idempotency-key", "once")
+    for _ in 0..2 {
+      expect retrying.post("{path}/queue/claim", "").text_at("name") == "telemetry"
+    }
+
+    eve = sign_up("eve")
+    own = "/investigations/{eve.post("/investigations", `{"title":"Mine"}`).text_at("id")}"
+    bo_id = eve.post("{own}/team", appointment("bo", "engineer")).text_at("id")
+    expect eve.delete("{own}/team/{bo_id}").status() == 204
+
+    refused = retrying.post("{path}/queue/claim", "")
+    expect refused.status() == 409 and refused.text_at("error") == "already_done"
+    expect bo.get("{path}/tests/telemetry").text_at("held_by") == "bo"
+    expect bo.get("{path}/queue").int_at("tests.size") == 3
   })
 }
