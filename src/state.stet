@@ -4,7 +4,7 @@ import server/private_rows { Private }
 import server/saved_state { Tx }
 import server/store
 import ./core/evidence { Finding }
-import ./core/job { Job }
+import ./core/job { Holder, Job, TestResult }
 import ./core/tree { Tree }
 import ./words { Name, Title }
 
@@ -62,8 +62,18 @@ fn State.is_on_board(self, investigation_id: Str, member_id: Str) -> Bool {
   @seats.get((investigation_id, member_id))?.role == :board
 }
 
+// A result names whoever entered it, and only the job's holder can settle a cause with it.
+fn may_enter(reported: TestResult, holder: Holder, member_id: Str, is_on_board: Bool) -> Bool {
+  reported.by.id == member_id and match reported.written_off_from {
+    none => reported.by == holder
+    some(former) => is_on_board
+      and former == holder
+      and reported.findings.all(finding => finding.outcome is :unclear)
+  }
+}
+
 // A job is claimed in the caller's own name, and leaves its holder by their own report or release,
-// or the board's release. Only the board sets its plan and its precedences.
+// or the board's release or write-off. Only the board sets its plan and its precedences.
 fn is_theirs_to_change(earlier: Job, now: Job, member_id: Str, is_on_board: Bool) -> Bool {
   if not is_on_board and (now.plan != earlier.plan or now.precedences != earlier.precedences) {
     return false
@@ -72,7 +82,7 @@ fn is_theirs_to_change(earlier: Job, now: Job, member_id: Str, is_on_board: Bool
   match (earlier.progress, now.progress) {
     (:unclaimed, :claimed(holder)) => holder.id == member_id
     (:claimed(holder), :unclaimed) => holder.id == member_id or is_on_board
-    (:claimed(holder), :reported(reported)) => holder.id == member_id and reported.by == holder
+    (:claimed(holder), :reported(reported)) => may_enter(reported, holder, member_id, is_on_board)
     (:reported(_), :reported(_)) => is_on_board
     else => now.progress == earlier.progress
   }
@@ -85,6 +95,7 @@ fn keeps_result(was: Job, now: Job) -> Bool {
   now.plan == was.plan
     and later.by == earlier.by
     and later.at == earlier.at
+    and later.written_off_from == earlier.written_off_from
     and later.findings.size == earlier.findings.size
     and every at, finding in later.findings {
       earlier.findings[at] == finding

@@ -99,10 +99,36 @@ test "a job is changed only by those with the right to" {
     (Job("swing", samples.plan("cable")), "ann", "bo"),
     (samples.claimed(swing), "bo", "ann"),
     (samples.reported(photos, "cable:excluded"), "bo", "ann"),
+    (samples.written_off(photos), "ann", "bo"),
   )
 
   expect broken_rule(allowed, state => put_job(edit state, job)) is none
   expect broken_rule(refused, state => put_job(edit state, job)) == rule
+}
+
+fn entered(by: Str, found: Str, written_off_from: Str?) -> TestResult {
+  TestResult {
+    by: samples.holder(by),
+    at: Moment.epoch(),
+    findings: samples.findings(found),
+    written_off_from: written_off_from.map(name => samples.holder(name)),
+  }
+}
+
+test "only the board writes a job off, in its own name, from its holder, and as unclear" {
+  (held, bo) = (samples.holder("bo"), some("bo"))
+  expect may_enter(entered("ann", "a:unclear b:unclear", bo), held, "ann", is_on_board: true)
+  expect not may_enter(entered("bo", "a:unclear", bo), held, "bo", is_on_board: false)
+
+  forged = each(
+    entered("ann", "a:unclear b:confirmed", bo),
+    entered("ann", "a:excluded b:unclear", bo),
+    entered("bo", "a:unclear", bo),
+    entered("ann", "a:unclear", "cy"),
+    entered("ann", "a:unclear", none),
+  )
+
+  expect not may_enter(forged, held, "ann", is_on_board: true)
 }
 
 test "a result is never rewritten" {
@@ -110,6 +136,8 @@ test "a result is never rewritten" {
   expect broken_rule("ann", state => put_job(edit state, rewritten))
     == "a result is never rewritten"
   expect broken_rule("ann", state => put_job(edit state, telemetry)) is not none
+  expect broken_rule("ann", state => put_job(edit state, samples.written_off(telemetry)))
+    == "a result is never rewritten"
 
   var ruled = samples.reported(telemetry, "primary:excluded")
   ruled.set_aside("primary", evidence.Ruling { by: "ann", at: Moment.epoch(), reason: "Noise" })

@@ -3,7 +3,7 @@ import error
 import json { Json }
 import server/store
 import ./evidence { Finding, Ruling }
-import ../words { Name, Title }
+import ../words { Name, Reason, Title }
 
 // In whatever unit the board likes, such as hours or dollars.
 pub type Cost = Int where 1 <= it <= 1_000_000_000_000
@@ -38,7 +38,15 @@ pub spec fn Plan.requires(self, part: Name) -> Bool {
 }
 
 pub data Holder { id: Text, name: Text, since: Moment }
-pub data TestResult { by: Holder, at: Moment, findings: List<Finding> }
+
+// `by` is whoever entered it. That's the job's holder, or the board member who wrote the job off.
+pub data TestResult {
+  by: Holder,
+  at: Moment,
+  findings: List<Finding>,
+  written_off_from: Holder? = none,
+}
+
 pub type Progress = unclaimed | claimed(Holder) | reported(TestResult)
 
 // The board's choice to run a job even though it will spoil the jobs in `over`.
@@ -112,6 +120,7 @@ pub fn Job.report(edit self, engineer_id: Str, now: Moment, take findings: List<
       and reported.findings == old findings
       and reported.at == now
       and (old @progress) == :claimed(reported.by)
+      and reported.written_off_from is none
   }
 
   // A test settles nothing that it doesn't bear on, and leaves out nothing that it does.
@@ -136,6 +145,27 @@ pub fn Job.report(edit self, engineer_id: Str, now: Moment, take findings: List<
   @progress = :reported(TestResult { by: holder, at: now, findings })
 }
 
+// Ends the job without its holder's result. Its parts count as destroyed, and it settles nothing.
+pub fn Job.write_off(edit self, take member: Holder, now: Moment, reason: Reason) {
+  claim succeeds == ((old @progress) is :claimed(_))
+  claim identical(self, Job { ..old self, progress: @progress })
+  claim if succeeds {
+    (old @progress) is :claimed(holder)
+      and @progress is :reported(reported)
+      and reported.by == old member
+      and reported.at == now
+      and reported.written_off_from == holder
+      and reported.findings.size == @plan.causes.size
+      and every at, cause in @plan.causes {
+        reported.findings[at] == Finding { cause, outcome: :unclear, note: reason, set_aside: none }
+      }
+  }
+
+  holder = @holder()
+  findings = @plan.causes.map(cause => Finding { cause, outcome: :unclear, note: reason })
+  @progress = :reported(TestResult { by: member, at: now, findings, written_off_from: holder })
+}
+
 spec fn is_standing_on(finding: Finding, cause: Str) -> Bool {
   finding.cause == cause and finding.set_aside is none
 }
@@ -157,6 +187,7 @@ pub fn Job.set_aside(edit self, cause: Str, take ruling: Ruling) {
       and @progress is :reported(now)
       and now.by == was.by
       and now.at == was.at
+      and now.written_off_from == was.written_off_from
       and now.findings.size == was.findings.size
       and every at, finding in now.findings {
         was.findings[at] == finding or was.findings[at] == Finding { ..finding, set_aside: none }

@@ -37,3 +37,25 @@ test "a plan can't change under its holder" {
   job.amend(plan("hinge"))
   expect job.plan == plan("hinge")
 }
+
+test "a write-off is the board member's result, and is unclear on each cause" {
+  var job = claimed_job()
+  now = Moment.epoch() + 1h
+  job.write_off(holder("ann"), now, "No record")
+  found = findings("hinge:unclear cable:unclear").map(bare => Finding { ..bare, note: "No record" })
+  expect job.progress == :reported(TestResult {
+    by: holder("ann"),
+    at: now,
+    findings: found,
+    written_off_from: holder("bo"),
+  })
+}
+
+test "only a held test can be written off" {
+  swing = Job("swing", plan("hinge"))
+  var job = each(swing, samples.reported(swing, "hinge:confirmed"), samples.written_off(swing))
+  expect job.write_off(holder("ann"), Moment.epoch(), "Gone") fails error.Error {
+    code: "not_claimed",
+    ..,
+  }
+}

@@ -82,3 +82,9 @@ pub fn reported(take job: Job, found: Str) -> Job {
   job.report("bo", Moment.epoch(), findings(found))
   job
 }
+
+pub fn written_off(take job: Job) -> Job {
+  job.assign(holder("bo"))
+  job.write_off(holder("ann"), Moment.epoch(), "No record")
+  job
+}
