@@ -67,6 +67,7 @@ api GET $at/report        # only the hinge survives
 | `POST /tests/:name/claim` | team | Claims that test |
 | `DELETE /tests/:name/claim` | holder, board | Releases it, not yet run |
 | `POST /tests/:name/result` | holder | Reports each cause `confirmed`, `excluded` or `unclear` |
+| `POST /tests/:name/write-off` | board | Ends a held test without its holder's result, with a `reason` |
 | `POST /tests/:name/set-aside` | board | Stops its finding on a `cause` from counting, with a `reason` |
 | `POST /tests/:name/precedence` | board | Chooses it over the tests in its deadlock, with a `reason` |
 | `GET /report` | team | The board's report. `?offset=` and `?limit=` page its explanations, 200 at most |
@@ -93,6 +94,11 @@ of these that applies:
 
 A test can become `withdrawn` or `withheld` while it's held, so look again before you cut anything.
 Its holder should then release it, but may still report it if the work is done.
+
+**If a test's holder has gone,** the board releases it if its parts are intact, and otherwise writes
+it off. It's then `done`: the parts that it destroys are gone, and each of its causes gets an
+`unclear` finding, with the reason as its note. Its `result` and its `evidence` have the board member
+as `by`, and the former holder as `written_off_from`. A write-off can't be undone.
 
 **The report** has a `conclusion` (`undecided`, `explained` or `unexplained`) and the surviving
 `explanations`, which are the minimal sets of causes that could still have led to the fault. Each of
@@ -142,8 +148,8 @@ tests, which name up to 10,000 causes between them. A test needs up to 20 parts,
 
 **Proved of every route, and checked again on every change:** a result is never removed or
 rewritten, a claim is never taken over, a plan changes only while its test is unclaimed, only its
-holder reports a test, only the team changes a test, and only the board changes the team, the tree
-and the plans.
+holder reports a test, only the board writes one off, only the team changes a test, and only the
+board changes the team, the tree and the plans.
 
 **Where the proofs stop.** They take the store's word that a row is read back as it was saved. Given
 that, the report and the queue are worked out from the stored tree and every stored test. They don't

@@ -28,6 +28,8 @@ fn set_up_customer(name: Str) -> Customer {
     == 200
   expect engineer.post("{path}/tests/photos/claim", "").status() == 200
   expect engineer.delete("{path}/tests/photos/claim").status() == 200
+  expect engineer.post("{path}/tests/photos/claim", "").status() == 200
+  expect chair.post("{path}/tests/photos/write-off", `{"reason":"Gone"}`).status() == 200
   expect engineer.post("{path}/queue/claim", "").status() == 200
 
   Customer {
@@ -66,9 +68,10 @@ test "an outsider can't tell what a test found, or that it was reported" with sc
       bo.post("{path}/tests/telemetry/result", scene.result_of("primary:excluded"))
     })
 
-    // The search can't make up these two, and what they respond depends on the findings.
+    // The search can't make up these, and what they respond depends on the findings.
     for target in [path, own] {
       _ = eve.post("{target}/tests/telemetry/set-aside", `{"cause":"primary","reason":"Noise"}`)
+      _ = eve.post("{target}/tests/telemetry/write-off", `{"reason":"Gone"}`)
       _ = eve.post("{target}/tests/section/precedence", `{"reason":"Sooner"}`)
     }
   })

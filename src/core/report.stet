@@ -28,6 +28,7 @@ pub data Evidence {
   note: Text,
   by: Text,
   at: Moment,
+  written_off_from: Text?,
   set_aside: Ruling?,
 }
 
@@ -282,6 +283,7 @@ spec fn as_evidence(
     note: finding.note,
     by: reported.by.name,
     at: reported.at,
+    written_off_from: reported.written_off_from?.name,
     set_aside: finding.set_aside,
   })
 }
@@ -324,6 +326,7 @@ fn evidence_by_cause(inquiry: Inquiry) -> Map<Text, List<Evidence>> {
         note: finding.note,
         by: reported.by.name,
         at: reported.at,
+        written_off_from: reported.written_off_from?.name,
         set_aside: finding.set_aside,
       })
     }

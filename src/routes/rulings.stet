@@ -1,4 +1,4 @@
-// The board's rulings on conflicts and deadlocks.
+// The board's rulings on conflicts, deadlocks and abandoned tests.
 import json { Json }
 import server/http { Request, Response, SignedIn }
 import server/verbs { Verbs }
@@ -10,6 +10,7 @@ import ./views
 pub fn add_routes(edit router: http.Router<Text>) {
   router.write("POST /investigations/:id/tests/:name/set-aside", set_aside)
   router.write("POST /investigations/:id/tests/:name/precedence", give_precedence)
+  router.write("POST /investigations/:id/tests/:name/write-off", write_off)
 }
 
 data SetAside is Json { cause: Name, reason: Reason }
@@ -42,6 +43,23 @@ fn give_precedence(
     viewer = access.board_member_for(state, tx, id)
     queue = viewer.inquiry(state).queue
     job = queue.give_precedence(queue.position_of(name), viewer.ruling(tx, choice.reason))
+    views.save_and_show(edit state, viewer, job)
+  })
+}
+
+data WriteOff is Json { reason: Reason }
+
+fn write_off(
+  caller: SignedIn<Text>,
+  request: Request,
+  id: Str,
+  name: Str,
+  order: WriteOff,
+) -> Response {
+  database.write(request, caller, (state, tx) => {
+    viewer = access.board_member_for(state, tx, id)
+    var job = viewer.job(state, name)
+    job.write_off(viewer.as_holder(tx), tx.now, order.reason)
     views.save_and_show(edit state, viewer, job)
   })
 }

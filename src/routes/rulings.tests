@@ -1,5 +1,8 @@
-import server/scenarios
-import ../scene { antenna_team, batch, result_of, with_server }
+import json
+import server/scenarios { kill, start, wait }
+import ../scene {
+  Team, antenna_team, appointment, batch, drawing, new_team, result_of, sign_up, with_server,
+}
 
 test "setting a finding aside ends a conflict, and keeps the finding on record" with scenarios {
   with_server(() => {
@@ -120,5 +123,187 @@ test "once a ring has ended, the chosen test waits for its rival, and both are r
     expect team.cy.get("{team.path}/tests/one").json_at("withheld_for") == `["two"]`
     team.run("two", "hinge:unclear")
     team.run("one", "hinge:unclear")
+  })
+}
+
+fn Team.propose(self, test: Str) {
+  expect @ann.post("{@path}/tests", batch([test])).status() == 201
+}
+
+// The fault is the hinge or the bolt, and the only test so far would destroy the spare.
+fn teardown_team() -> Team {
+  team = new_team()
+  expect team.ann.put("{team.path}/tree", drawing("stuck or hinge bolt; hinge; bolt")).status()
+    == 204
+  team.propose(`{"name":"section","title":"Cut","cost":1,"causes":["hinge"],"destroys":["spare"]}`)
+  team
+}
+
+// Returns the path of `section`.
+fn Team.claim_section(self) -> Text {
+  expect @bo.post("{@path}/tests/section/claim", "").text_at("status") == "claimed"
+  "{@path}/tests/section"
+}
+
+const swing =
+  `{"name":"swing","title":"Swing","cost":5,"causes":["hinge"],"needs_intact":["spare"]}`
+
+const no_record = `{"reason":"Cut open, no record"}`
+
+test "a teardown that's written off has destroyed its part, and settles nothing" with scenarios {
+  with_server(() => {
+    team = teardown_team()
+    section = team.claim_section()
+    team.propose(swing)
+    expect team.status("swing") == "waiting" and team.status("section") == "withheld"
+
+    wait(1h)
+    done = team.ann.post("{section}/write-off", no_record)
+    expect done.status() == 200 and done.text_at("status") == "done"
+    expect done.body == team.ann.get(section).body
+    expect done.text_at("result.at").starts_with("2027-03-01T10")
+    signed = `"by":"ann","at":` + done.json_at("result.at") + `,"written_off_from":"bo"`
+    found = `"outcome":"unclear","note":"Cut open, no record"`
+    expect done.json_at("result") == `{` + signed + `,"findings":[{"cause":"hinge",` + found + "}]}"
+
+    expect team.status("swing") == "impossible"
+    expect team.cy.post("{team.path}/queue/claim", "").status() == 204
+    expect team.cy.post("{team.path}/tests/swing/claim", "").text_at("error") == "impossible"
+
+    report = team.ann.get("{team.path}/report")
+    expect report.text_at("conclusion") == "undecided" and report.int_at("explanations.size") == 2
+    expect report.json_at("closed_branches") == "[]"
+    expect report.text_at("open_causes.0.name") == "hinge"
+    expect report.json_at("open_causes.0.tests_left") == "[]"
+    expect report.json_at("evidence") == `{"hinge":[{"test":"section",` + "{found},{signed}" + "}]}"
+  })
+}
+
+test "a write-off is final, and outlasts a restart" with scenarios {
+  with_server(() => {
+    team = teardown_team()
+    section = team.claim_section()
+    team.propose(swing)
+    expect team.ann.post("{section}/write-off", no_record).status() == 200
+    pages = ["tests", "tests/section", "report"].map(page => "{team.path}/{page}")
+    shown = pages.map(page => team.ann.get(page).body)
+
+    for late in [
+      team.bo.post("{section}/result", result_of("hinge:confirmed")),
+      team.bo.delete("{section}/claim"),
+      team.ann.post("{section}/write-off", `{"reason":"Again"}`),
+    ] {
+      expect late.status() == 409 and late.text_at("error") == "not_claimed"
+    }
+
+    kill()
+    start([])
+    expect pages.map(page => team.ann.get(page).body) == shown
+  })
+}
+
+test "a release says that the parts are intact, and leaves nothing to write off" with scenarios {
+  with_server(() => {
+    team = teardown_team()
+    section = team.claim_section()
+    team.propose(swing)
+    expect team.ann.delete("{section}/claim").status() == 200
+    expect team.status("swing") == "ready" and team.status("section") == "withheld"
+    expect team.ann.get("{team.path}/report").json_at("evidence") == `{}`
+
+    refused = team.ann.post("{section}/write-off", no_record)
+    expect refused.status() == 409 and refused.text_at("error") == "not_claimed"
+  })
+}
+
+test "a withdrawn test is written off after its holder has left, and reopens nothing"
+    with scenarios {
+  with_server(() => {
+    team = teardown_team()
+    Team { path, ann, .. } = team
+    section = team.claim_section()
+    team.propose(`{"name":"photo","title":"Look","cost":1,"causes":["hinge"]}`)
+    expect ann.post("{path}/tests/photo/claim", "").status() == 200
+    reported = ann.post("{path}/tests/photo/result", result_of("hinge:excluded"))
+    expect reported.status() == 200 and not reported.contains("written_off_from")
+    expect team.status("section") == "withdrawn"
+
+    team.propose(`{"name":"fit","title":"Fit","cost":5,"causes":["bolt"],"needs_intact":["spare"]}`)
+    bo_id = ann.post("{path}/team", appointment("bo", "engineer")).text_at("id")
+    expect ann.delete("{path}/team/{bo_id}").status() == 204
+    expect ann.post("{section}/write-off", no_record).status() == 200
+    expect team.status("fit") == "impossible"
+
+    report = ann.get("{path}/report")
+    expect report.text_at("closed_branches.0.name") == "hinge"
+    expect report.text_at("closed_branches.0.verdict") == "excluded"
+    expect report.int_at("evidence.hinge.size") == 2
+    expect not report.json_at("evidence.hinge.0").contains("written_off_from")
+    expect report.text_at("evidence.hinge.1.test") == "section"
+    expect report.text_at("evidence.hinge.1.written_off_from") == "bo"
+  })
+}
+
+test "a write-off leaves each cause open, and the parts that were only needed intact"
+    with scenarios {
+  with_server(() => {
+    team = teardown_team()
+    team.propose(
+      `{"name":"scan","title":"Scan","cost":2,"causes":["hinge","bolt"],"needs_intact":["spare"]}`
+    )
+    expect team.status("section") == "withheld"
+    expect team.bo.post("{team.path}/tests/scan/claim", "").status() == 200
+    expect team.ann.post("{team.path}/tests/scan/write-off", no_record).status() == 200
+
+    report = team.ann.get("{team.path}/report")
+    for at, cause in ["hinge", "bolt"] {
+      expect report.int_at("evidence.{cause}.size") == 1
+      expect report.text_at("evidence.{cause}.0.outcome") == "unclear"
+      expect report.text_at("open_causes.{at}.name") == cause
+    }
+
+    expect team.status("section") == "ready"
+  })
+}
+
+test "only the board writes off, with a reason, and never in place of a result" with scenarios {
+  with_server(() => {
+    team = teardown_team()
+    Team { path, ann, bo, cy } = team
+    section = team.claim_section()
+    write_off = "{section}/write-off"
+    for engineer in [bo, cy] {
+      refused = engineer.post(write_off, no_record)
+      expect refused.status() == 403 and refused.text_at("error") == "board_only"
+    }
+
+    expect sign_up("eve").post(write_off, no_record).status() == 404
+    expect ann.post("{path}/tests/nothing/write-off", no_record).status() == 404
+    for body in [`{}`, `{"reason":"Gone","outcome":"excluded"}`] {
+      expect ann.post(write_off, body).status() == 400
+    }
+
+    for reason in ["", " ", "r".repeat(1_001)] {
+      expect ann.post(write_off, json.object().put("reason", reason).finish()).status() == 400
+    }
+
+    not_hers = ann.post("{section}/result", result_of("hinge:unclear"))
+    expect not_hers.status() == 403 and not_hers.text_at("error") == "not_yours"
+
+    expect bo.post("{section}/result", result_of("hinge:confirmed")).status() == 200
+    too_late = ann.post(write_off, no_record)
+    expect too_late.status() == 409 and too_late.text_at("error") == "not_claimed"
+    expect ann.get("{path}/report").text_at("conclusion") == "explained"
+  })
+}
+
+test "the board can write off its own test, and a set-aside keeps whose it was" with scenarios {
+  with_server(() => {
+    Team { path, ann, .. } = teardown_team()
+    section = "{path}/tests/section"
+    expect ann.post("{section}/claim", "").status() == 200
+    expect ann.post("{section}/write-off", no_record).status() == 200
+    ruled = ann.post("{section}/set-aside", `{"cause":"hinge","reason":"It says nothing."}`)
+    expect ruled.text_at("result.by") == "ann" and ruled.text_at("result.written_off_from") == "ann"
   })
 }

@@ -23,7 +23,7 @@ pub fn summary(queue: Queue, at: Size) -> TestSummary {
   }
 }
 
-pub data ResultView { by: Text, at: Moment, findings: List<Finding> }
+pub data ResultView { by: Text, at: Moment, written_off_from: Text?, findings: List<Finding> }
 
 pub data TestDetails {
   summary: format.Flat<TestSummary>,
@@ -58,7 +58,12 @@ pub fn details(queue: Queue, at: Size) -> TestDetails {
     },
     precedences: job.precedences,
     result: if job.progress is :reported(reported) {
-      ResultView { by: reported.by.name, at: reported.at, findings: reported.findings }
+      ResultView {
+        by: reported.by.name,
+        at: reported.at,
+        written_off_from: reported.written_off_from?.name,
+        findings: reported.findings,
+      }
     } else {
       none
     },
