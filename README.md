@@ -171,4 +171,4 @@ board keeps a member, and the quotas on members, tests and investigations.
 - That the largest investigations fit the server's limits on time and memory. The one with the most
   evidence isn't in the gate, so run it by hand, after `stet build`:
   `PROGRAM=$PWD/tmp/main PORT=8090 URL=http://127.0.0.1:8090 DATA=$(mktemp -d) stet run slow/most_evidence.stet`
-- Simultaneous claims, results and releases, and recovery from crashes and disk faults.
+- Simultaneous claims, results, releases and write-offs, and recovery from crashes and disk faults.

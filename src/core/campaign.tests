@@ -10,7 +10,15 @@ import ./tree { Tree }
 type Cause = a | b | c | d | e
 type Part = bolt | hinge | spring
 data Proposal { causes: [Cause; 2], cost: u8, needs_intact: Part?, destroys: Part? }
-type Step = take_best | take_named | release | report(Outcome) | set_aside | give_precedence
+
+type Step =
+  | take_best
+  | take_named
+  | release
+  | report(Outcome)
+  | write_off
+  | set_aside
+  | give_precedence
 
 const ruling = Ruling { by: "ann", at: Moment.epoch(), reason: "So ruled" }
 
@@ -38,6 +46,11 @@ fn take_step(tree: Tree, edit jobs: List<Job>, at: Size, step: Step) {
     :report(outcome) => {
       if jobs[at].progress is :unclaimed { jobs[at] = inquiry.queue.hand_out(at, holder("bo")) }
       report(edit jobs[at], outcome)
+    }
+    :write_off => {
+      if jobs[at].progress is :unclaimed { jobs[at] = inquiry.queue.hand_out(at, holder("bo")) }
+      jobs[at].write_off(holder("ann"), Moment.epoch(), "No record")
+      expect Inquiry(tree, jobs).verdicts == inquiry.verdicts
     }
     :set_aside => jobs[at].set_aside(jobs[at].plan.causes[0], ruling)
     :give_precedence => jobs[at] = inquiry.queue.give_precedence(at, ruling)
@@ -92,6 +105,13 @@ fn compare_with_model(tree: Tree, jobs: List<Job>) {
   for world in worlds {
     is_explained = surviving.any(causes => causes.all(cause => world.has(cause)))
     expect is_explained == happens(tree, tree.top(), world)
+  }
+
+  gone = jobs.filter(job => job.progress is :reported(_)).flat_map(job => job.plan.destroys)
+  for at, job in jobs {
+    if job.progress is :claimed(_) or inquiry.queue.status(at) is :ready {
+      expect not gone.any(part => job.plan.needs_intact.has(part) or job.plan.destroys.has(part))
+    }
   }
 }
 

@@ -1,4 +1,5 @@
 import json
+import tasks
 import server/scenarios { kill, start, wait }
 import ../scene {
   Team, antenna_team, appointment, batch, drawing, new_team, result_of, sign_up, with_server,
@@ -305,5 +306,39 @@ test "the board can write off its own test, and a set-aside keeps whose it was" 
     expect ann.post("{section}/write-off", no_record).status() == 200
     ruled = ann.post("{section}/set-aside", `{"cause":"hinge","reason":"It says nothing."}`)
     expect ruled.text_at("result.by") == "ann" and ruled.text_at("result.written_off_from") == "ann"
+  })
+}
+
+test "of a write-off, a result and a release at the same time, just one takes effect"
+    with scenarios {
+  with_server(() => {
+    team = teardown_team()
+    section = team.claim_section()
+    team.propose(swing)
+    replies = simulate(only: [], () => tasks.map_index(3, i => match i {
+      0 => team.ann.post("{section}/write-off", no_record)
+      1 => team.bo.post("{section}/result", result_of("hinge:confirmed"))
+      else => team.bo.delete("{section}/claim")
+    }))
+
+    statuses = replies.map(reply => reply.status())
+    expect statuses.sorted() == [200, 409, 409]
+    winner = statuses.find(200) else panic("one succeeded")
+    expect team.ann.get(section).body == replies[winner].body
+    expect team.status("swing") == ["impossible", "withdrawn", "ready"][winner]
+  })
+}
+
+test "whatever fails, an acknowledged write-off is kept, and a retry succeeds" with scenarios {
+  with_server(() => {
+    team = teardown_team()
+    write_off = "{team.claim_section()}/write-off"
+    ann = team.ann.with_header("idempotency-key", "once")
+
+    reply = simulate(() => ann.post(write_off, no_record))
+    if reply.end is :status(200) { expect team.status("section") == "done" }
+
+    expect ann.post(write_off, no_record).status() == 200
+    expect team.ann.get("{team.path}/report").int_at("evidence.hinge.size") == 1
   })
 }
