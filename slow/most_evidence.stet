@@ -2,20 +2,17 @@
 // takes about five minutes.
 import exec
 import json { Json }
-import ../test/largest { call, join, open_largest, run_best, start }
+import ../test/largest { call, join, longest_note, open_largest, start, write_off_best }
 
 data Entry is Json { note: Text }
 data Report is Json { evidence: Map<Text, List<Entry>> }
-
-// JSON takes six bytes for each of these.
-const longest_note = "\u{1}".repeat(1_000)
 
 fn main() {
   server = start()
   api = join()
   id = open_largest(api, shares_parts: false)
   for _ in 0..1_000 {
-    (test, causes) = run_best(api, id, "unclear", longest_note)
+    (test, causes) = write_off_best(api, id)
     for cause in causes {
       order = json.object().put("cause", cause).put("reason", longest_note).finish()
       _ = call(api, "POST", "/investigations/{id}/tests/{test}/set-aside", order)

@@ -23,6 +23,9 @@ data Finding is Json { cause: Text, outcome: Text, note: Text }
 
 const title = "t".repeat(200)
 
+// JSON takes six bytes for each of these.
+pub const longest_note = "\u{1}".repeat(1_000)
+
 pub fn name(kind: Str, number: Int) -> Text { "{kind}-{number.zero_pad(5)}".pad_start(64, 'x') }
 
 fn names(kind: Str, first: Int, count: Size) -> List<Text> {
@@ -115,11 +118,32 @@ pub fn open_largest(api: web.Client, shares_parts: Bool) -> Text {
   id
 }
 
-// Claims the best test and reports it. Returns its name and its causes.
-pub fn run_best(api: web.Client, id: Str, outcome: Str, note: Str) -> (Text, List<Text>) {
+// Its one test bears on the most causes that a tree can have.
+pub fn open_widest(api: web.Client) -> Text {
+  id = api.post_json<Opened>("/investigations", `{"title":"Antenna"}`).id
+  causes = names("cause", 0, 999)
+  nodes = causes.map(cause => Node { name: cause, title, kind: "cause", inputs: [] })
+    + [Node { name: "top", title, kind: "or", inputs: causes }]
+  tests: List<Proposal> = [
+    Proposal { name: "wide", title, cost: 1, causes, needs_intact: [], destroys: [] },
+  ]
+  _ = call(api, "PUT", "/investigations/{id}/tree", json.object().put("nodes", nodes).finish())
+  _ = call(api, "POST", "/investigations/{id}/tests", json.object().put("tests", tests).finish())
+  id
+}
+
+// Claims the best test and reports it.
+pub fn run_best(api: web.Client, id: Str, outcome: Str, note: Str) {
   job = json.decode<Claimed>(call(api, "POST", "/investigations/{id}/queue/claim"))
   findings = job.causes.map(cause => Finding { cause, outcome, note })
   body = json.object().put("findings", findings).finish()
   _ = call(api, "POST", "/investigations/{id}/tests/{job.name}/result", body)
+}
+
+// Claims the best test and writes it off. Returns its name and its causes.
+pub fn write_off_best(api: web.Client, id: Str) -> (Text, List<Text>) {
+  job = json.decode<Claimed>(call(api, "POST", "/investigations/{id}/queue/claim"))
+  body = json.object().put("reason", longest_note).finish()
+  _ = call(api, "POST", "/investigations/{id}/tests/{job.name}/write-off", body)
   (job.name, job.causes)
 }

@@ -3,11 +3,11 @@ import exec
 import json { Json }
 import unix
 import web
-import ./largest { call, join, name, open_largest, run_best, start }
+import ./largest { call, join, name, open_largest, open_widest, run_best, start, write_off_best }
 
 data Report is Json { explanation_count: Int, deadlocks: List<List<Text>> }
 
-fn confirm_best(api: web.Client, id: Str) { _ = run_best(api, id, "confirmed", "n".repeat(1_000)) }
+fn confirm_best(api: web.Client, id: Str) { run_best(api, id, "confirmed", "n".repeat(1_000)) }
 
 // A body that's as large as the route takes, and slow to read, is still refused for its flaw.
 fn propose_too_much(api: web.Client, id: Str) {
@@ -35,9 +35,12 @@ fn main() {
   )
   confirm_best(api, stuck)
 
+  _ = write_off_best(api, open_widest(api))
+
   id = open_largest(api, shares_parts: false)
   propose_too_much(api, id)
   for _ in 0..3 { confirm_best(api, id) }
+  _ = write_off_best(api, id)
   report = call(api, "GET", "/investigations/{id}/report")
   if json.decode<Report>(report).explanation_count != 10_000 { panic("an explanation is lost") }
 
