@@ -130,16 +130,19 @@ tests, which name up to 10,000 causes between them. A test needs up to 20 parts,
   that aren't done or impossible. Its conclusion is the verdict on the fault.
 - **Each closed branch** rests on at least one cause. Each of those has a standing finding that
   agrees with the branch and none against it, and together they're enough to close it.
-- **The evidence** has each finding once, with its test, outcome, note, author, time and any ruling
-  that set it aside. A result records the findings that were sent, which have to be one for each of
-  the test's causes. Setting one aside changes no other.
+- **The evidence** has each finding once, with its test, outcome, note, author, time, any holder that
+  it was written off from, and any ruling that set it aside. A result records the findings that were
+  sent, which have to be one for each of the test's causes. Setting one aside changes no other.
+- **A write-off** takes effect just when the test is held. It gives each of the test's causes one
+  unclear finding, with the reason that was sent as its note, and closes and reopens no branch.
 - **Statuses.** Each test has the status in the table above, so one that isn't done is withdrawn just
   when it bears on no open cause. A test can be claimed just when it's ready.
 - **The queue** has just the ready tests, with the right `could_rule_out`, in the order given above.
   Ties go by open causes per unit of cost, and then stay in the order that they were loaded in.
 - **Parts.** A test isn't handed out if it would destroy a part that a needed test requires, unless
   the board gave it precedence over that test, and the two would still be in a deadlock without the
-  board's rulings. Even then, it isn't while an engineer holds that test.
+  board's rulings. Even then, it isn't while an engineer holds that test. Nor is a test handed out if
+  it requires a part that's destroyed by a test that was reported or written off.
 - **Precedence** can be given just when the test is in a deadlock, and covers exactly the tests in
   that deadlock that it's withheld for. Each of them is then unclaimed and withheld too. There's no
   other way to gain a precedence.
@@ -148,8 +151,9 @@ tests, which name up to 10,000 causes between them. A test needs up to 20 parts,
 
 **Proved of every route, and checked again on every change:** a result is never removed or
 rewritten, a claim is never taken over, a plan changes only while its test is unclaimed, only its
-holder reports a test, only the board writes one off, only the team changes a test, and only the
-board changes the team, the tree and the plans.
+holder reports a test, only the team changes a test, and only the board changes the team, the tree
+and the plans. Only the board writes a test off, naming its holder, and with no finding but unclear.
+A claim or a write-off has the id of whoever made it, and the name that the team has for them.
 
 **Where the proofs stop.** They take the store's word that a row is read back as it was saved. Given
 that, the report and the queue are worked out from the stored tree and every stored test. They don't

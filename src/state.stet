@@ -63,10 +63,11 @@ fn State.is_on_board(self, investigation_id: Str, member_id: Str) -> Bool {
 }
 
 // A result names whoever entered it, and only the job's holder can settle a cause with it.
-fn may_enter(reported: TestResult, holder: Holder, member_id: Str, is_on_board: Bool) -> Bool {
+fn may_enter(reported: TestResult, holder: Holder, member_id: Str, seat: Seat) -> Bool {
   reported.by.id == member_id and match reported.written_off_from {
     none => reported.by == holder
-    some(former) => is_on_board
+    some(former) => seat.role is :board
+      and reported.by.name == seat.name
       and former == holder
       and reported.findings.all(finding => finding.outcome is :unclear)
   }
@@ -74,15 +75,16 @@ fn may_enter(reported: TestResult, holder: Holder, member_id: Str, is_on_board: 
 
 // A job is claimed in the caller's own name, and leaves its holder by their own report or release,
 // or the board's release or write-off. Only the board sets its plan and its precedences.
-fn is_theirs_to_change(earlier: Job, now: Job, member_id: Str, is_on_board: Bool) -> Bool {
+fn is_theirs_to_change(earlier: Job, now: Job, member_id: Str, seat: Seat) -> Bool {
+  is_on_board = seat.role is :board
   if not is_on_board and (now.plan != earlier.plan or now.precedences != earlier.precedences) {
     return false
   }
 
   match (earlier.progress, now.progress) {
-    (:unclaimed, :claimed(holder)) => holder.id == member_id
+    (:unclaimed, :claimed(holder)) => holder.id == member_id and holder.name == seat.name
     (:claimed(holder), :unclaimed) => holder.id == member_id or is_on_board
-    (:claimed(holder), :reported(reported)) => may_enter(reported, holder, member_id, is_on_board)
+    (:claimed(holder), :reported(reported)) => may_enter(reported, holder, member_id, seat)
     (:reported(_), :reported(_)) => is_on_board
     else => now.progress == earlier.progress
   }
@@ -160,10 +162,10 @@ pub State is saved_state.Stored {
       "a job is changed only by those with the right to",
       jobs.all_changes(before.jobs, ((id, _), old_row, new_row) => {
         reader = private_rows.read_as(id)
-        is_on_board = before.is_on_board(id, tx.user_id)
+        seat = before.seats.get((id, tx.user_id)) else return false
         now = new_row?.read(reader) else return false
-        was = old_row?.read(reader) else return is_on_board and now.progress is :unclaimed
-        is_theirs_to_change(was, now, tx.user_id, is_on_board)
+        was = old_row?.read(reader) else return seat.role is :board and now.progress is :unclaimed
+        is_theirs_to_change(was, now, tx.user_id, seat)
       }),
     )
     proved require kept_rights

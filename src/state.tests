@@ -117,8 +117,9 @@ fn entered(by: Str, found: Str, written_off_from: Str?) -> TestResult {
 
 test "only the board writes a job off, in its own name, from its holder, and as unclear" {
   (held, bo) = (samples.holder("bo"), some("bo"))
-  expect may_enter(entered("ann", "a:unclear b:unclear", bo), held, "ann", is_on_board: true)
-  expect not may_enter(entered("bo", "a:unclear", bo), held, "bo", is_on_board: false)
+  (chair, engineer) = (Seat { name: "ann", role: :board }, Seat { name: "bo", role: :engineer })
+  expect may_enter(entered("ann", "a:unclear b:unclear", bo), held, "ann", chair)
+  expect not may_enter(entered("bo", "a:unclear", bo), held, "bo", engineer)
 
   forged = each(
     entered("ann", "a:unclear b:confirmed", bo),
@@ -128,7 +129,16 @@ test "only the board writes a job off, in its own name, from its holder, and as 
     entered("ann", "a:unclear", none),
   )
 
-  expect not may_enter(forged, held, "ann", is_on_board: true)
+  expect not may_enter(forged, held, "ann", chair)
+}
+
+test "nobody claims or writes off a job under another member's name" {
+  var swing = Job("swing", samples.plan("hinge")), abandoned = samples.claimed(photos)
+  disguised = Holder { ..samples.holder("ann"), name: "bo" }
+  swing.assign(disguised)
+  abandoned.write_off(disguised, Moment.epoch(), "Gone")
+  expect broken_rule("ann", state => put_job(edit state, each(swing, abandoned)))
+    == "a job is changed only by those with the right to"
 }
 
 test "a result is never rewritten" {

@@ -8,7 +8,7 @@ import ./tree { Tree }
 import ../words { Name }
 import ./verdicts {
   Verdict, are_open, carry_upward, follow_from, is_possible_world, led_to_fault, real_cause_is_live,
-  open_causes, verdicts_are_true,
+  open_causes, added_unclear_findings_change_nothing, verdicts_are_true,
 }
 
 pub type Inquiry {
@@ -110,6 +110,23 @@ pub proof fn real_cause_keeps_its_tests(
     inquiry.verdicts,
     happened,
     cause,
+  )
+}
+
+// Writing off the job at `at` closes no branch, and reopens none.
+pub proof fn write_off_changes_no_verdict(was: Inquiry, now: Inquiry, at: Size, job: Job) {
+  require identical(now.tree, was.tree), was.queue.jobs.get(at)?.progress is some(:claimed(_))
+  require identical(now.queue.jobs, was.queue.jobs.with_item_at(at, job))
+  require job.progress is :reported(reported)
+    and every finding in reported.findings { finding.outcome is :unclear }
+  claim now.verdicts == was.verdicts
+
+  earlier = all_findings(was.queue.jobs)
+  later = all_findings(now.queue.jobs)
+  prove every finding in earlier { later.has(finding) }
+  prove every finding in later { finding.outcome is :unclear or earlier.has(finding) }
+  added_unclear_findings_change_nothing(
+    was.tree, earlier, later, was.verdicts, now.verdicts, was.verdicts.size,
   )
 }
 

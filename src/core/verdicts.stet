@@ -124,6 +124,25 @@ pub proof fn unclear_results_change_nothing(
   }
 }
 
+pub proof fn added_unclear_findings_change_nothing(
+  tree: Tree,
+  earlier: [Finding],
+  later: [Finding],
+  was: [Verdict],
+  now: [Verdict],
+  count: Size,
+) {
+  require follow_from(tree, earlier, was), follow_from(tree, later, now)
+  require every finding in earlier { later.has(finding) }
+  require every finding in later { finding.outcome is :unclear or earlier.has(finding) }
+  require count <= was.size
+  claim every at in 0..count { now[at] == was[at] }
+
+  if count > 0 {
+    added_unclear_findings_change_nothing(tree, earlier, later, was, now, count - 1)
+  }
+}
+
 // A node is live if some path from it to the top meets nothing that's excluded.
 pub spec fn has_live_path(tree: Tree, verdicts: [Verdict], at: Size) -> Bool {
   decreases tree.nodes.size - at

@@ -3,6 +3,7 @@ import json { Json }
 import server/http { Request, Response, SignedIn }
 import server/verbs { Verbs }
 import ../access
+import ../core/job { Job }
 import ../state { database }
 import ../words { Name, Reason }
 import ./views
@@ -56,6 +57,8 @@ fn write_off(
   name: Str,
   order: WriteOff,
 ) -> Response {
+  claim before Job.write_off(_, _, _, reason) { reason == order.reason }
+
   database.write(request, caller, (state, tx) => {
     viewer = access.board_member_for(state, tx, id)
     var job = viewer.job(state, name)
