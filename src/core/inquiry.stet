@@ -123,8 +123,6 @@ pub proof fn write_off_changes_no_verdict(was: Inquiry, now: Inquiry, at: Size, 
 
   earlier = all_findings(was.queue.jobs)
   later = all_findings(now.queue.jobs)
-  prove every finding in earlier { later.has(finding) }
-  prove every finding in later { finding.outcome is :unclear or earlier.has(finding) }
   added_unclear_findings_change_nothing(
     was.tree, earlier, later, was.verdicts, now.verdicts, was.verdicts.size,
   )
