@@ -75,7 +75,8 @@ api GET $at/report        # only the hinge survives
 An error is `{"error": code, "message": …}`. Send an `Idempotency-Key` header to retry a write safely.
 Once someone is removed from any team, their retry of an earlier write, in any investigation, gets
 409 `already_done` instead of the first reply. That write was saved, so don't send it again under a
-new key. Read how things stand instead: `GET /tests` shows who holds each test, for example.
+new key. Read how things stand instead: `GET /tests` shows who holds each test, for example. A retry
+also gets `already_done` if the first reply was too large to keep.
 
 **A cause is open** while it's unresolved or disputed, and some path from it to the top meets no
 excluded gate. **The queue** is ordered by `could_rule_out` per unit of `cost`, where that is the
