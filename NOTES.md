@@ -17,6 +17,11 @@ None.
 9. Only a test's holder can confirm or exclude a cause with it, and no finding is shown as the work
    of someone who didn't enter it.
 10. Once a teardown is written off, nobody is handed a test that requires a part that it destroys.
+11. An estimate is never evidence. It changes no verdict, no conclusion and no test's status, and no
+    explanation is left out for being unlikely.
+12. Whenever an explanation survives, the shares add up to 1, and they follow the current tree,
+    findings and estimates.
+13. With no estimates, the queue and the explanations are in exactly their unweighted order, below.
 
 ## Other rules
 - A test bears on causes, and never on a gate. Its result has exactly one finding for each of them.
@@ -43,8 +48,19 @@ None.
 - A precedence counts only while the two tests would be in a deadlock without the board's rulings.
   Otherwise the chosen test is withheld again, even if it's held. The ruling stays on record, and
   counts again if they're back in one.
-- Tests that tie in the queue go by their open causes per unit of cost, and then by name. Every
-  explanation weighs the same, since the spec gives no probabilities.
+- The queue goes by share per unit of cost, and the explanations by share. Ties stay in the
+  unweighted order. For tests, that's by `could_rule_out` per unit of cost, then by open causes per
+  unit of cost, and then by name. For explanations, it's the fewest unconfirmed causes first.
+- Shares are right to one part in a billion. Figures that are closer than that may be swapped, but
+  the same state always gives the same order. A share below 1e-100 may be shown and ranked as 0.
+- Any cause may be estimated, open or not. A request's estimates are saved all or none, and one that
+  names a cause twice, or none at all, gets 400. Its reason has a set-aside's limits.
+- Only a cause's latest estimate is kept, and nothing records that one was taken away. Taking away
+  an estimate that isn't there succeeds.
+- Before the tree is drawn, giving estimates gets 404 `no_tree`, as proposing tests does, and the
+  list of estimates is empty.
+- A redrawn tree keeps estimates by their causes' names. A name that stops being a cause loses its
+  estimate for good, so an estimate never stops a redrawing.
 - A redrawn tree keeps all findings, by their causes' names, so each cause that a test bears on has
   to stay a cause.
 - A tree that was saved without its order, by an earlier release, is shown with the fault first.
