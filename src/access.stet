@@ -3,6 +3,7 @@ import error
 import server/http
 import server/private_rows { Private, Reader }
 import server/saved_state { Tx }
+import ./core/estimate { Estimate }
 import ./core/evidence { Ruling }
 import ./core/inquiry { Inquiry }
 import ./core/job { Holder, Job }
@@ -196,5 +197,24 @@ pub fn Viewer.end_precedences_over(self, edit state: State, name: Name) {
     var rival = other
     rival.lose_precedence_over(name)
     @save(edit state, rival)
+  }
+}
+
+// Returns them by their causes, in order of name.
+pub fn Viewer.estimates(self, state: State) -> Map<Text, Estimate> {
+  var estimates = Map<Text, Estimate>()
+  for row in state.estimates.all().under(@reader.owner) {
+    estimates[row.key().1] =
+      row.value().read(@reader) else panic("an estimate is filed under its owner")
+  }
+
+  estimates
+}
+
+// Replaces the cause's estimate, or with none, takes it away.
+pub fn Viewer.set_estimate(self, edit state: State, cause: Str, take estimate: Estimate?) {
+  match take estimate {
+    some(given) => state.estimates.put((@reader.owner, cause), Private(@reader.owner, given))
+    none => state.estimates.remove((@reader.owner, cause))
   }
 }

@@ -18,6 +18,7 @@ import ./routes/trees
 import ./routes/proposals
 import ./routes/work
 import ./routes/rulings
+import ./routes/estimates
 import ./state { database }
 
 // An investigation's rows are only opened for a member of its team, or to check a change.
@@ -38,6 +39,7 @@ fn add_routes(edit router: http.Router<Text>) {
   proposals.add_routes(edit router)
   work.add_routes(edit router)
   rulings.add_routes(edit router)
+  estimates.add_routes(edit router)
   router.health("/healthz", () => true)
 }
 

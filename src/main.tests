@@ -19,6 +19,8 @@ fn set_up_customer(name: Str) -> Customer {
   expect chair.put("{path}/tree", drawing(samples.antenna).replace("About", name)).status() == 204
   tests = batch(scene.antenna_tests).replace(`"title":"`, `"title":"` + "{name}: ")
   expect chair.post("{path}/tests", tests).status() == 201
+  estimates = scene.estimates_of("hinge:0.01 cable:0.02").replace("Life", name)
+  expect chair.post("{path}/estimates", estimates).status() == 204
   expect chair.patch("{path}/tests/fire", `{"destroys":["spare"]}`).status() == 200
   expect chair.post("{path}/tests/fire/precedence", `{"reason":"Sooner"}`).status() == 200
 
@@ -73,6 +75,7 @@ test "an outsider can't tell what a test found, or that it was reported" with sc
       _ = eve.post("{target}/tests/telemetry/set-aside", `{"cause":"primary","reason":"Noise"}`)
       _ = eve.post("{target}/tests/telemetry/write-off", `{"reason":"Gone"}`)
       _ = eve.post("{target}/tests/section/precedence", `{"reason":"Sooner"}`)
+      _ = eve.post("{target}/estimates", scene.estimates_of("primary:0.05"))
     }
   })
 }

@@ -67,3 +67,13 @@ pub fn Team.run(self, name: Str, found: Str) {
   expect @bo.post("{@path}/tests/{name}/claim", "").text_at("status") == "claimed"
   expect @bo.post("{@path}/tests/{name}/result", result_of(found)).text_at("status") == "done"
 }
+
+// Returns the body for estimates such as "hinge:0.01 cable:null".
+pub fn estimates_of(given: Str) -> Text {
+  estimates = given.words().map(word => {
+    (cause, likelihood) = word.cut(':')
+    "\{\"cause\":\"{cause}\",\"likelihood\":{likelihood else panic("no likelihood")}}"
+  })
+
+  `{"reason":"Life test data","estimates":[` + estimates.join(",") + "]}"
+}

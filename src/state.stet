@@ -3,6 +3,7 @@ import json { Json }
 import server/private_rows { Private }
 import server/saved_state { Tx }
 import server/store
+import ./core/estimate { Estimate }
 import ./core/evidence { Finding }
 import ./core/job { Holder, Job, TestResult }
 import ./core/tree { Tree }
@@ -52,6 +53,8 @@ pub type State {
   pub trees: store.Table<Text, Private<Tree>> = store.Table(),
   // By investigation and name.
   pub jobs: store.Table<(Text, Text), Private<Job>, store.InMemory, JobIndexes> = store.Table(),
+  // By investigation and cause.
+  pub estimates: store.Table<(Text, Text), Private<Estimate>> = store.Table(),
 }
 
 pub State is store.Tables
@@ -60,6 +63,14 @@ pub const database = saved_state.Database<State>.new()
 
 fn State.is_on_board(self, investigation_id: Str, member_id: Str) -> Bool {
   @seats.get((investigation_id, member_id))?.role == :board
+}
+
+fn State.has_cause(self, investigation_id: Str, name: Str) -> Bool {
+  // `get` would copy the whole tree, once for each estimate.
+  @trees.read(investigation_id, row => {
+    row.read(private_rows.read_as(investigation_id)) is some(tree)
+      and tree.nodes.any(node => node.kind is :cause and node.name == name)
+  }) == true
 }
 
 // A result names whoever entered it, and only the job's holder can settle a cause with it.
@@ -116,7 +127,7 @@ pub State is saved_state.Stored {
 
   fn rules(before: State, after: State, edit tx: Tx) {
     // A new table won't compile until it's listed here.
-    State { investigations, seats, trees, jobs } = after
+    State { investigations, seats, trees, jobs, estimates } = after
 
     kept_investigations = tx.keeps_rule(
       "an investigation is kept",
@@ -202,6 +213,26 @@ pub State is saved_state.Stored {
           row.read(reader) is some(other) and not holds_precedence_involving(other, now.name)
         })
       }),
+    )
+
+    kept_estimates = tx.keeps_rule(
+      "only the board changes an estimate",
+      estimates.all_changes(
+        before.estimates,
+        ((id, _), _, _) => before.is_on_board(id, tx.user_id),
+      ),
+    )
+    proved require kept_estimates
+
+    tx.guard_rule(
+      "only a cause has an estimate",
+      estimates.all_changes(
+        before.estimates,
+        ((id, cause), _, new) => new is none or after.has_cause(id, cause),
+      )
+        and trees.all_changes(before.trees, (id, _, _) => {
+          estimates.all().under(id).keys().all(((_, cause)) => after.has_cause(id, cause))
+        }),
     )
 
     // A request may break the rules from here on, and then gets 409 with the message.

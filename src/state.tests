@@ -17,12 +17,15 @@ fn put_job(edit state: State, take job: Job) {
 const photos = Job("photos", samples.plan("cable"))
 const telemetry = Job("telemetry", samples.plan("primary"))
 
-// Ann is on the board. Bo holds the photos, and has reported the telemetry.
+// Ann is on the board, and has estimated the hinge. Bo holds the photos, and has reported the
+// telemetry.
 fn sample_state() -> State {
   var state = State {}
   found(edit state, "antenna")
   seat(edit state, "ann", :board)
   seat(edit state, "bo", :engineer)
+  put_tree(edit state, samples.antenna)
+  put_estimate(edit state, "hinge")
   put_job(edit state, Job("swing", samples.plan("hinge")))
   put_job(edit state, samples.claimed(photos))
   put_job(edit state, samples.reported(telemetry, "primary:excluded"))
@@ -62,9 +65,8 @@ test "a team has at most 500 members" {
 }
 
 test "only the board draws the tree" {
-  row = Private("antenna", Tree(samples.sketch(samples.antenna)))
-  expect broken_rule("ann", state => state.trees.put("antenna", row)) is none
-  expect broken_rule("bo", state => state.trees.put("antenna", row))
+  expect broken_rule("ann", state => put_tree(edit state, "hinge")) is none
+  expect broken_rule("bo", state => put_tree(edit state, "hinge"))
     == "only the board draws the tree"
 }
 
@@ -177,4 +179,26 @@ test "a precedence ends when either plan changes" {
   swing.add_precedence(job.Precedence { over: Set.of(samples.names("photos")), ruling })
   expect broken_rule("ann", state => put_job(edit state, swing))
     == "a precedence ends when either plan changes"
+}
+
+fn put_estimate(edit state: State, cause: Str) {
+  ruling = evidence.Ruling { by: "ann", at: Moment.epoch(), reason: "Life test data" }
+  state.estimates.put(("antenna", cause), Private("antenna", Estimate { likelihood: 0.5, ruling }))
+}
+
+fn put_tree(edit state: State, drawn: Str) {
+  state.trees.put("antenna", Private("antenna", Tree(samples.sketch(drawn))))
+}
+
+test "only the board changes an estimate" {
+  (rule, user_id) = ("only the board changes an estimate", each("bo", "eve"))
+  expect broken_rule("ann", state => put_estimate(edit state, "cable")) is none
+  expect broken_rule(user_id, state => put_estimate(edit state, "cable")) == rule
+  expect broken_rule(user_id, state => state.estimates.remove(("antenna", "hinge"))) == rule
+}
+
+test "only a cause has an estimate" {
+  rule = "only a cause has an estimate"
+  expect broken_rule("ann", state => put_estimate(edit state, each("release", "ice"))) == rule
+  expect broken_rule("ann", state => put_tree(edit state, each("ice", "hinge or ice; ice"))) == rule
 }

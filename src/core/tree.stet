@@ -215,6 +215,11 @@ fn flaw(at: Int, problem: error.Sentence) -> error.Error {
   error.with_field(error.bad_request(problem, code: "bad_tree"), "nodes[{at}]")
 }
 
+// The refusal of a request whose `field` should have named a cause.
+pub fn unknown_cause(field: Str) -> error.Error {
+  error.with_field(error.bad_request("isn't a cause in the tree", code: "unknown_cause"), field)
+}
+
 // Keeps the board's order, since a tree that's near the quota may only fit in some orders.
 pub fn Tree.drawing(self) -> List<DrawnNode> {
   order = @drawn_order else List<Size>.filled_by(@nodes.size, at => @top() - at)

@@ -6,6 +6,7 @@ import server/http { Created, Reply, Request, Response, SignedIn }
 import server/verbs { Verbs }
 import ../access
 import ../core/job { Job, Plan }
+import ../core/tree { unknown_cause }
 import ../state { database, max_findings, max_tests }
 import ../words { Name }
 
@@ -78,9 +79,6 @@ fn amend(
 
 fn check_causes(plan: Plan, known: Map<Text, Size>, field: Str) {
   if plan.causes.find_where(cause => not known.has(cause)) is some(at) {
-    fail error.with_field(
-      error.bad_request("isn't a cause in the tree", code: "unknown_cause"),
-      "{field}[{at}]",
-    )
+    fail unknown_cause("{field}[{at}]")
   }
 }

@@ -46,6 +46,10 @@ fn draw(caller: SignedIn<Text>, request: Request, id: Str, drawing: Drawing) -> 
       )
     }
 
+    for cause in viewer.estimates(state).keys() {
+      if not kept.has(cause) { viewer.set_estimate(edit state, cause, none) }
+    }
+
     drawn.save(edit state, id)
     http.empty(204)
   })

@@ -1,0 +1,181 @@
+import tasks
+import server/scenarios { Reply, power_loss, start, wait }
+import ../scene { Team, appointment, batch, drawing, estimates_of, new_team, sign_up, with_server }
+
+const two_ways = "stuck or hinge release; release and primary backup; hinge; primary; backup"
+const three_ways = two_ways.replace("or hinge release", "or hinge release cable") + "; cable"
+const usual = "hinge:0.01 primary:0.05 backup:0.05"
+
+fn Team.draw(self, drawn: Str) {
+  expect @ann.put("{@path}/tree", drawing(drawn)).status() == 204
+}
+
+fn Team.propose(self, tests: [Str]) {
+  expect @ann.post("{@path}/tests", batch(tests)).status() == 201
+}
+
+fn two_ways_team() -> Team {
+  team = new_team()
+  team.draw(two_ways)
+  team.propose([
+    `{"name":"swing","title":"Swing it","cost":6,"causes":["hinge"],"needs_intact":["spare"]}`,
+    `{"name":"telemetry","title":"Read the currents","cost":2,"causes":["primary"]}`,
+    `{"name":"fire","title":"Fire a bolt","cost":9,"causes":["backup"]}`,
+  ])
+
+  team
+}
+
+fn Team.estimate(self, given: Str) {
+  expect @ann.post("{@path}/estimates", estimates_of(given)).status() == 204
+}
+
+fn number_at(reply: Reply, path: Str) -> F64 {
+  reply.json_at(path).to_float() else panic("not a number")
+}
+
+// Returns them as Bo is shown them, in the form that `estimate` takes.
+fn Team.estimates(self) -> Text {
+  reply = @bo.get("{@path}/estimates")
+  List
+    .filled_by(reply.int_at("estimates.size"), at => {
+      "{reply.text_at("estimates.{at}.cause")}:{number_at(reply, "estimates.{at}.likelihood")}"
+    })
+    .join(" ")
+}
+
+test "an estimate replaces only its cause's, and says who gave it, when and why" with scenarios {
+  with_server(() => {
+    team = two_ways_team()
+    Team { path, ann, bo, cy } = team
+    expect bo.get("{path}/estimates").body == `{"estimates":[]}`
+    team.estimate(usual)
+    expect ann.post("{path}/team", appointment("cy", "board")).status() == 200
+    wait(1h)
+    revised = `{"reason":"Cold soak","estimates":[{"cause":"hinge","likelihood":2.5e-4}]}`
+    expect cy.post("{path}/estimates", revised).status() == 204
+
+    power_loss()
+    start([])
+    expect team.estimates() == "backup:0.05 hinge:0.00025 primary:0.05"
+    shown = bo.get("{path}/estimates")
+    rulings = List.filled_by(3, at => {
+      fields = ["reason", "by", "at"].map(field => shown.text_at("estimates.{at}.{field}"))
+      line = fields.join(" | ")
+      copy line.cut(':').0
+    })
+
+    first = "Life test data | ann | 2027-03-01T09"
+    expect rulings == [first, "Cold soak | cy | 2027-03-01T10", first]
+  })
+}
+
+test "a null or missing likelihood takes an estimate away, if there's one" with scenarios {
+  with_server(() => {
+    team = two_ways_team()
+    team.estimate(usual)
+    team.estimate("hinge:null backup:1")
+    expect team.estimates() == "backup:1 primary:0.05"
+
+    missing = `{"reason":"Unsure","estimates":[{"cause":"hinge"},{"cause":"primary"}]}`
+    expect team.ann.post("{team.path}/estimates", missing).status() == 204
+    expect team.estimates() == "backup:1"
+  })
+}
+
+test "a cause can be estimated once it's closed or moot, but not before it's drawn" with scenarios {
+  with_server(() => {
+    team = new_team()
+    early = team.ann.post("{team.path}/estimates", estimates_of(usual))
+    expect early.status() == 404 and early.text_at("error") == "no_tree"
+    expect team.estimates() == ""
+
+    team.draw(two_ways)
+    team.propose([`{"name":"telemetry","title":"Read","cost":2,"causes":["primary"]}`])
+    team.run("telemetry", "primary:excluded")
+    team.estimate(usual)
+    expect team.estimates() == "backup:0.05 hinge:0.01 primary:0.05"
+  })
+}
+
+test "only the board estimates, and a request with any flaw saves nothing" with scenarios {
+  with_server(() => {
+    team = two_ways_team()
+    Team { path, ann, bo, .. } = team
+    team.estimate(usual)
+    (route, valid) = ("{path}/estimates", estimates_of("hinge:0.5"))
+    for likelihood in ["0", "1.5", "1e-10", `"high"`, `"0.5"`, "-0.5", "1e999"] {
+      expect ann.post(route, estimates_of("hinge:0.5 primary:{likelihood}")).status() == 400
+    }
+
+    for given in ["hinge:0.5 hinge:0.5", "hinge:0.5 hinge:null", ""] {
+      expect ann.post(route, estimates_of(given)).status() == 400
+    }
+
+    for unknown in ["release:0.1", "nothing:0.1", "nothing:null", "Primary:0.1"] {
+      refused = ann.post(route, estimates_of("hinge:0.5 {unknown}"))
+      expect refused.status() == 400 and refused.text_at("error") == "unknown_cause"
+      expect refused.text_at("field") == "estimates[1].cause"
+    }
+
+    for reason in ["", " ", "r".repeat(1_001)] {
+      expect ann.post(route, valid.replace("Life test data", reason)).status() == 400
+    }
+
+    not_his = bo.post(route, valid)
+    expect not_his.status() == 403 and not_his.text_at("error") == "board_only"
+    eve = sign_up("eve")
+    expect eve.post(route, valid).status() == 404 and eve.get(route).status() == 404
+    expect team.estimates() == "backup:0.05 hinge:0.01 primary:0.05"
+  })
+}
+
+test "a name that stops being a cause loses its estimate for good" with scenarios {
+  with_server(() => {
+    team = two_ways_team()
+    for without_cable in [two_ways, three_ways + " or ice; ice"] {
+      team.draw(three_ways)
+      team.estimate("{usual} cable:0.0375")
+
+      // A redrawing that's refused loses nothing.
+      expect team.ann.put("{team.path}/tree", drawing("ice")).status() == 409
+      expect team.estimates() == "backup:0.05 cable:0.0375 hinge:0.01 primary:0.05"
+
+      for drawn in [without_cable, three_ways] {
+        team.draw(drawn)
+        expect team.estimates() == "backup:0.05 hinge:0.01 primary:0.05"
+      }
+    }
+  })
+}
+
+test "estimates that race a redrawing are saved whole, and none outlasts its cause" with scenarios {
+  with_server(() => {
+    team = two_ways_team()
+    team.draw(three_ways)
+    replies = simulate(only: [], () => tasks.map_index(3, i => match i {
+      0 => team.ann.post("{team.path}/estimates", estimates_of("hinge:0.5 backup:0.5 cable:0.5"))
+      1 => team.ann.post("{team.path}/estimates", estimates_of("hinge:0.25 backup:0.25"))
+      else => team.ann.put("{team.path}/tree", drawing(two_ways))
+    }))
+
+    expect replies[1].status() == 204 and replies[2].status() == 204
+    expect (replies[0].status(), team.estimates()) is (204, "backup:0.5 hinge:0.5")
+      | (204 | 400, "backup:0.25 hinge:0.25")
+  })
+}
+
+test "whatever fails, estimates are kept all or none, and a retry succeeds" with scenarios {
+  with_server(() => {
+    team = two_ways_team()
+    ann = team.ann.with_header("idempotency-key", "once")
+    (route, all_three) = ("{team.path}/estimates", "backup:0.05 hinge:0.01 primary:0.05")
+
+    reply = simulate(() => ann.post(route, estimates_of(usual)))
+    kept = team.estimates()
+    expect kept == all_three or (kept == "" and reply.end is not :status(204))
+
+    expect ann.post(route, estimates_of(usual)).status() == 204
+    expect team.estimates() == all_three
+  })
+}
