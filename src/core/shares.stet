@@ -1,0 +1,66 @@
+// Weighs explanations by the likelihoods of their causes, and works out their shares of the whole.
+import bitset { BitSet }
+import ./estimate { Likelihood }
+
+// Floats lose their precision near 1e-308, so a share that's below this is given as 0.
+const least_share = 1e-200
+
+// Weights only matter in proportion to each other, so they're scaled to make the largest about 1.
+pub data Weighted { causes: BitSet, weight: F64 }
+
+pub type Weighing { pub readonly explanations: List<Weighted>, total: F64 }
+
+// `factors` has what each node multiplies a weight by.
+pub fn Weighing.new(sets: [BitSet], factors: [Likelihood]) -> Weighing {
+  products = sets.map(causes => Product(causes, factors))
+  largest = products.max_by(product => product.exponent)
+    else return Weighing { explanations: [], total: 0.0 }
+  explanations = List.filled_by(sets.size, at => Weighted {
+    causes: sets[at],
+    weight: products[at].fraction.ldexp(products[at].exponent - largest.exponent),
+  })
+
+  Weighing { total: explanations.sum(explanation => explanation.weight), explanations }
+}
+
+// It's fraction * 2^exponent, since a few dozen likelihoods can multiply to less than any float.
+data Product { fraction: F64, exponent: Int }
+
+fn Product.new(causes: BitSet, factors: [Likelihood]) -> Product {
+  var product = Product { fraction: 1.0, exponent: 0 }
+  for at in causes.iter() {
+    product.fraction *= factors[at]
+    if product.fraction < 1e-250 { product = product.normalized() }
+  }
+
+  product.normalized()
+}
+
+// Returns the same number, with a fraction from 0.5 up to 1.
+fn Product.normalized(self) -> Product {
+  (fraction, shift) = @fraction.frexp()
+  Product { fraction, exponent: @exponent + shift }
+}
+
+pub fn Weighing.share_of(self, weight: F64) -> F64 {
+  share = weight / @total
+  if share < least_share { 0.0 } else { share }
+}
+
+// How many of the explanations meet some test, and their share between them.
+pub data Tally { count: Size, share: F64 }
+
+pub fn Weighing.tally(self, is_counted: fn(BitSet) -> Bool) -> Tally {
+  var count = 0, weight = 0.0
+  for explanation in @explanations {
+    if not is_counted(explanation.causes) { continue }
+    count += 1
+    weight += explanation.weight
+  }
+
+  Tally { count, share: @share_of(weight) }
+}
+
+// Sorts the largest figure first. It rounds to about two parts in ten billion, so that figures such
+// as 0.1 * 0.1 and 0.01 tie, though their floats differ in the last place.
+pub fn rank(figure: F64) -> Int { -Int((figure.bits() + (1 << 19)) >> 20) }
