@@ -1,9 +1,11 @@
 // Where an investigation stands, which follows from its tree and its jobs alone.
 import bitset { BitSet }
 import ./cut_sets { all_happened }
+import ./estimate { Estimate, Likelihood }
 import ./evidence { Finding }
 import ./job { Cost, Job }
 import ./queue { Queue }
+import ./shares { Weighing }
 import ./tree { Tree }
 import ../words { Name }
 import ./verdicts {
@@ -68,6 +70,17 @@ pub fn Inquiry.surviving_explanations(self) -> List<BitSet> {
 
   excluded = @nodes_with(:excluded)
   @tree.explanations.filter(causes => not causes.has_any(excluded))
+}
+
+// Estimates are passed in, and are no part of an Inquiry, so no verdict or status can rest on one.
+pub fn Inquiry.weigh(self, estimates: Map<Text, Estimate>) -> Weighing {
+  factors = List<Likelihood>.filled_by(@tree.nodes.size, at => {
+    // A cause with no estimate counts as certain, so that it isn't overlooked.
+    estimate = estimates.get(@tree.nodes[at].name) else return 1.0
+    if @verdicts[at] is :confirmed { 1.0 } else { estimate.likelihood }
+  })
+
+  Weighing(@surviving_explanations(), factors)
 }
 
 // While the findings are right, a fault that happened has a true explanation among the survivors,

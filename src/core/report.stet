@@ -1,11 +1,13 @@
 // What the board is told: the surviving explanations, and the evidence for each closed branch.
 import bitset { BitSet }
 import json { Json }
+import ./estimate { Estimate, Likelihood }
 import ./evidence { Finding, Outcome, Ruling }
 import ./grounds { grounds, rests_on }
 import ./inquiry { Inquiry }
 import ./job { Job, TestResult }
 import ./queue { Queue }
+import ./shares { Weighing, Weighted, rank }
 import ./verdicts { Verdict }
 import ../words { Name }
 
@@ -18,9 +20,17 @@ table conclusion_for(top: Verdict) -> Conclusion {
   :disputed or :unresolved => :undecided
 }
 
-pub data Explanation { causes: List<Name>, unconfirmed: List<Name> }
+pub data Explanation { causes: List<Name>, unconfirmed: List<Name>, share: F64 }
 pub data ClosedBranch { name: Name, title: Text, verdict: Verdict, rests_on: List<Name> }
-pub data OpenCause { name: Name, title: Text, verdict: Verdict, tests_left: List<Name> }
+
+pub data OpenCause {
+  name: Name,
+  title: Text,
+  verdict: Verdict,
+  tests_left: List<Name>,
+  share: F64,
+  likelihood: Likelihood?,
+}
 
 pub data Evidence {
   test: Name,
@@ -38,6 +48,7 @@ pub data Report {
   explanations: List<Explanation>,
   closed_branches: List<ClosedBranch>,
   open_causes: List<OpenCause>,
+  unestimated_causes: List<Name>,
   // These were never settled, but lie only under branches that are excluded.
   moot_causes: List<Name>,
   deadlocks: List<List<Name>>,
@@ -48,13 +59,18 @@ pub data Report {
 pub Report is Json
 
 // `offset` and `limit` choose a page of the explanations.
-pub fn Report.new(inquiry: Inquiry, offset: Size, limit: Size) -> Report {
+pub fn Report.new(
+  inquiry: Inquiry,
+  estimates: Map<Text, Estimate>,
+  offset: Size,
+  limit: Size,
+) -> Report {
   claim (result.conclusion is :explained) == (inquiry.verdicts[inquiry.tree.top()] is :confirmed)
   claim (result.conclusion is :unexplained) == (inquiry.verdicts[inquiry.tree.top()] is :excluded)
   claim result.explanation_count == inquiry.survivors().size
   claim result.explanations.size == min(limit, max(result.explanation_count - offset, 0))
   claim every at, shown in result.explanations {
-    shown.describes(inquiry, best_supported_first(inquiry)[offset + at])
+    shown.describes(inquiry, likeliest_first(inquiry, inquiry.weigh(estimates))[offset + at].causes)
   }
 
   claim has_closed_branches(result.closed_branches, inquiry)
@@ -62,28 +78,34 @@ pub fn Report.new(inquiry: Inquiry, offset: Size, limit: Size) -> Report {
   claim has_moot_causes(result.moot_causes, inquiry)
   claim has_all_evidence(result.evidence, inquiry.queue.jobs)
 
-  surviving = best_supported_first(inquiry)
+  weighing = inquiry.weigh(estimates)
+  surviving = likeliest_first(inquiry, weighing)
   page = surviving[min(offset, surviving.size)..].first_items(limit)
+  open = open_causes(inquiry, estimates, weighing)
 
   Report {
     conclusion: conclusion_for(inquiry.verdicts[inquiry.tree.top()]),
     explanation_count: surviving.size,
-    explanations: page.map(causes => Explanation(inquiry, causes)),
+    explanations: page.map(
+      shown => Explanation(inquiry, shown.causes, weighing.share_of(shown.weight))
+    ),
     closed_branches: closed_branches(inquiry),
-    open_causes: open_causes(inquiry),
+    unestimated_causes: open.filter(cause => cause.likelihood is none).map(cause => cause.name),
+    open_causes: open,
     moot_causes: moot_causes(inquiry),
     deadlocks: deadlocks(inquiry),
     evidence: evidence_by_cause(inquiry),
   }
 }
 
-// Returns the surviving explanations, starting with those that have the least left to confirm.
-fn best_supported_first(inquiry: Inquiry) -> List<BitSet> {
-  claim is_permutation(result, inquiry.survivors())
+// Returns the explanations by their shares, and then those that have the least left to confirm.
+fn likeliest_first(inquiry: Inquiry, weighing: Weighing) -> List<Weighted> {
+  claim is_permutation(result, weighing.explanations)
 
   confirmed = inquiry.nodes_with(:confirmed)
-  var surviving = inquiry.surviving_explanations()
-  surviving.sort_by_int(causes => causes.count() - causes.count_shared(confirmed))
+  var surviving = copy weighing.explanations
+  surviving.sort_by_int(it => it.causes.count() - it.causes.count_shared(confirmed))
+  surviving.sort_by_int(it => rank(weighing.share_of(it.weight)))
   surviving
 }
 
@@ -95,7 +117,7 @@ spec fn Explanation.describes(self, inquiry: Inquiry, causes: BitSet) -> Bool {
   }
 }
 
-fn Explanation.new(inquiry: Inquiry, causes: BitSet) -> Explanation {
+fn Explanation.new(inquiry: Inquiry, causes: BitSet, share: F64) -> Explanation {
   claim result.describes(inquiry, causes)
 
   var unconfirmed = copy causes
@@ -103,6 +125,7 @@ fn Explanation.new(inquiry: Inquiry, causes: BitSet) -> Explanation {
   Explanation {
     causes: inquiry.tree.names_of(causes),
     unconfirmed: inquiry.tree.names_of(unconfirmed),
+    share,
   }
 }
 
@@ -180,7 +203,11 @@ spec fn has_open_causes(listed: [OpenCause], inquiry: Inquiry) -> Bool {
   }) and every cause in listed { cause.is_in(inquiry) and cause.has_tests_left(inquiry.queue) }
 }
 
-fn open_causes(inquiry: Inquiry) -> List<OpenCause> {
+fn open_causes(
+  inquiry: Inquiry,
+  estimates: Map<Text, Estimate>,
+  weighing: Weighing,
+) -> List<OpenCause> {
   claim has_open_causes(result, inquiry)
 
   left = tests_left(inquiry.queue)
@@ -200,6 +227,8 @@ fn open_causes(inquiry: Inquiry) -> List<OpenCause> {
       title: node.title,
       verdict: inquiry.verdicts[at],
       tests_left: left.get(node.name) else [],
+      share: weighing.tally(causes => causes.has(at)).share,
+      likelihood: estimates.get(node.name)?.likelihood,
     })
   }
 

@@ -53,9 +53,9 @@ test "in a large tree, the truth survives, and each closed branch cites enough" 
 
   inquiry = Inquiry(Tree(nodes), jobs)
   var explanations = List<Explanation>()
-  report = Report(inquiry, 0, 7)
+  report = Report(inquiry, Map(), 0, 7)
   for offset in 0..report.explanation_count by 7 {
-    explanations += Report(inquiry, offset, 7).explanations
+    explanations += Report(inquiry, Map(), offset, 7).explanations
   }
 
   expect Set.of(explanations.map(shown => shown.causes)).size == report.explanation_count

@@ -179,3 +179,146 @@ test "whatever fails, estimates are kept all or none, and a retry succeeds" with
     expect team.estimates() == all_three
   })
 }
+
+// Whether the reply's `list` has just these items, in order, each with its share. An item goes by
+// its `field`, as JSON.
+fn lists(reply: Reply, list: Str, field: Str, expected: [(Str, F64)]) -> Bool {
+  reply.int_at("{list}.size") == expected.size and every at, item in expected {
+    reply.json_at("{list}.{at}.{field}").replace(`"`, "") == item.0
+      and (number_at(reply, "{list}.{at}.share") - item.1).abs() <= item.1 * 1e-12
+  }
+}
+
+fn Team.report(self) -> Reply { @bo.get("{@path}/report") }
+
+fn Team.explains(self, expected: [(Str, F64)]) -> Bool {
+  lists(@report(), "explanations", "causes", expected)
+}
+
+test "the report shows the likeliest explanation first, and each open cause's share"
+    with scenarios {
+  with_server(() => {
+    team = two_ways_team()
+    expect team.explains([("[hinge]", 0.5), ("[primary,backup]", 0.5)])
+    expect team.report().json_at("unestimated_causes") == `["hinge","primary","backup"]`
+    expect not team.report().contains("likelihood")
+
+    team.estimate(usual)
+    expect team.explains([("[hinge]", 0.8), ("[primary,backup]", 0.2)])
+    report = team.report()
+    expect lists(report, "open_causes", "name", [("hinge", 0.8), ("primary", 0.2), ("backup", 0.2)])
+    expect number_at(report, "open_causes.0.likelihood") == 0.01
+    expect report.json_at("unestimated_causes") == "[]"
+
+    power_loss()
+    start([])
+    expect team.report().body == report.body
+  })
+}
+
+test "a confirmed cause weighs 1, until it's disputed" with scenarios {
+  with_server(() => {
+    team = two_ways_team()
+    Team { path, ann, .. } = team
+    team.estimate(usual)
+    team.propose([`{"name":"recheck","title":"Read again","cost":1,"causes":["primary"]}`])
+    expect ann.post("{path}/tests/recheck/claim", "").status() == 200
+    team.run("telemetry", "primary:confirmed")
+    expect team.explains([("[primary,backup]", 5.0 / 6.0), ("[hinge]", 1.0 / 6.0)])
+    second_page = ann.get("{path}/report?offset=1&limit=1")
+    expect lists(second_page, "explanations", "causes", [("[hinge]", 1.0 / 6.0)])
+
+    expect ann.post("{path}/tests/recheck/result", scene.result_of("primary:excluded")).status()
+      == 200
+    expect team.explains([("[hinge]", 0.8), ("[primary,backup]", 0.2)])
+
+    expect ann.post("{path}/tests/recheck/set-aside", `{"cause":"primary","reason":"Noise"}`)
+        .status()
+      == 200
+    expect team.explains([("[primary,backup]", 5.0 / 6.0), ("[hinge]", 1.0 / 6.0)])
+  })
+}
+
+test "a cause with no estimate weighs 1" with scenarios {
+  with_server(() => {
+    team = two_ways_team()
+    team.estimate("hinge:2.5e-1")
+    expect team.explains([("[primary,backup]", 0.8), ("[hinge]", 0.2)])
+    expect team.report().json_at("unestimated_causes") == `["primary","backup"]`
+
+    team.estimate("hinge:null")
+    expect team.estimates() == ""
+    expect team.explains([("[hinge]", 0.5), ("[primary,backup]", 0.5)])
+  })
+}
+
+test "the least likelihood rules nothing out, and the greatest confirms nothing" with scenarios {
+  with_server(() => {
+    team = two_ways_team()
+    team.estimate("hinge:0.000000001 primary:1 backup:1")
+    team.propose([
+      `{"name":"section","title":"Cut it open","cost":1,"causes":["primary"],"destroys":["spare"]}`,
+    ])
+    (likely, unlikely) = (1.0 / 1.000000001, 1e-9 / 1.000000001)
+    expect team.explains([("[primary,backup]", likely), ("[hinge]", unlikely)])
+    expect team.report().text_at("conclusion") == "undecided"
+    expect team.report().json_at("closed_branches") == "[]"
+    expect team.status("swing") == "ready" and team.status("section") == "withheld"
+
+    team.run("telemetry", "primary:excluded")
+    expect team.explains([("[hinge]", 1.0)])
+
+    team.run("swing", "hinge:excluded")
+    expect team.report().status() == 200 and team.report().text_at("conclusion") == "unexplained"
+    expect team.explains([]) and team.queue() == ""
+  })
+}
+
+test "the shares follow a redrawn tree" with scenarios {
+  with_server(() => {
+    team = two_ways_team()
+    team.draw(three_ways)
+    team.estimate("{usual} cable:0.0375")
+    expect team.explains([("[cable]", 0.75), ("[hinge]", 0.2), ("[primary,backup]", 0.05)])
+
+    team.draw(two_ways)
+    expect team.explains([("[hinge]", 0.8), ("[primary,backup]", 0.2)])
+
+    team.draw(three_ways)
+    expect team.report().json_at("unestimated_causes") == `["cable"]`
+    expect team.explains([
+      ("[cable]", 80.0 / 81.0),
+      ("[hinge]", 0.8 / 81.0),
+      ("[primary,backup]", 0.2 / 81.0),
+    ])
+  })
+}
+
+test "a hundred small likelihoods multiply to the right shares" with scenarios {
+  with_server(() => {
+    team = new_team()
+    (left, right) = (List.filled_by(100, i => "l{i}"), List.filled_by(100, i => "r{i}"))
+    gates = "top or left right; left and {left.join(" ")}; right and {right.join(" ")}"
+    team.draw("{gates}; {(left + right).join("; ")}")
+    team.estimate((left + right).map(cause => "{cause}:0.000001").join(" "))
+    team.estimate("r42:0.000003")
+    expect team.explains([("[{right.join(",")}]", 0.75), ("[{left.join(",")}]", 0.25)])
+  })
+}
+
+test "an open cause that's in no surviving explanation has a share of 0" with scenarios {
+  with_server(() => {
+    team = new_team()
+    team.draw("top or hinge both; both and hinge cable; hinge; cable")
+    team.estimate("hinge:0.1 cable:0.9")
+    expect lists(team.report(), "open_causes", "name", [("hinge", 1.0), ("cable", 0.0)])
+  })
+}
+
+test "explanations that tie come with the least left to confirm first" with scenarios {
+  with_server(() => {
+    team = two_ways_team()
+    team.estimate("hinge:0.01 primary:0.1 backup:0.1")
+    expect team.explains([("[hinge]", 0.5), ("[primary,backup]", 0.5)])
+  })
+}

@@ -60,9 +60,10 @@ data Wanted is http.Query { offset: Size = 0, limit: PageSize = 200 }
 
 fn show_report(caller: SignedIn<Text>, request: Request, id: Str, wanted: Wanted) -> Response {
   database.read(request, state => {
-    inquiry = access.viewer_for(state, caller, id).inquiry(state)
+    viewer = access.viewer_for(state, caller, id)
+    report = Report(viewer.inquiry(state), viewer.estimates(state), wanted.offset, wanted.limit)
 
     // The largest report takes more time to encode than a request may use outside a read.
-    http.json_of(200, Report(inquiry, wanted.offset, wanted.limit))
+    http.json_of(200, report)
   })
 }

@@ -39,7 +39,8 @@ test "the report has the surviving explanations, and the evidence for what's clo
     shown = team.ann.get("{team.path}/report")
     expect shown.text_at("conclusion") == "explained"
     expect shown.json_at("explanations")
-      == `[{"causes":["cable"],"unconfirmed":[]},{"causes":["hinge"],"unconfirmed":["hinge"]}]`
+      == `[{"causes":["cable"],"unconfirmed":[],"share":0.5},`
+        + `{"causes":["hinge"],"unconfirmed":["hinge"],"share":0.5}]`
     closed = List.filled_by(shown.int_at("closed_branches.size"), at => {
       ["name", "verdict", "rests_on.0"]
         .map(field => shown.text_at("closed_branches.{at}.{field}"))
@@ -55,7 +56,8 @@ test "the report has the surviving explanations, and the evidence for what's clo
     expect shown.text_at("evidence.primary.0.test") == "telemetry"
     expect shown.text_at("evidence.primary.0.by") == "bo"
     expect shown.json_at("open_causes")
-      == `[{"name":"hinge","title":"About hinge","verdict":"unresolved","tests_left":["section"]}]`
+      == `[{"name":"hinge","title":"About hinge","verdict":"unresolved","tests_left":["section"],`
+        + `"share":0.5}]`
     expect shown.json_at("moot_causes") == `["backup"]`
 
     second = team.ann.get("{team.path}/report?offset=1&limit=1")
@@ -75,7 +77,8 @@ test "a conflict brings an explanation back, and shows both findings" with scena
       == 200
 
     shown = team.ann.get("{team.path}/report")
-    expect shown.json_at("explanations") == `[{"causes":["cable"],"unconfirmed":["cable"]}]`
+    expect shown.json_at("explanations")
+      == `[{"causes":["cable"],"unconfirmed":["cable"],"share":1}]`
     expect shown.text_at("open_causes.0.verdict") == "disputed"
     expect shown.int_at("evidence.cable.size") == 2
   })
