@@ -182,8 +182,7 @@ test "a precedence ends when either plan changes" {
 }
 
 fn put_estimate(edit state: State, cause: Str) {
-  ruling = evidence.Ruling { by: "ann", at: Moment.epoch(), reason: "Life test data" }
-  state.estimates.put(("antenna", cause), Private("antenna", Estimate { likelihood: 0.5, ruling }))
+  state.estimates.put(("antenna", cause), Private("antenna", samples.estimate(0.5)))
 }
 
 fn put_tree(edit state: State, drawn: Str) {

@@ -38,7 +38,7 @@ fn report(edit job: Job, outcome: Outcome) {
 fn take_step(tree: Tree, edit jobs: List<Job>, at: Size, step: Step) {
   inquiry = Inquiry(tree, jobs)
   match step {
-    :take_best => if inquiry.ranking().first() is some(best) {
+    :take_best => if inquiry.ranking(Map()).first() is some(best) {
       jobs[best.at] = inquiry.queue.hand_out(best.at, holder("bo"))
     }
     :take_named => jobs[at] = inquiry.queue.hand_out(at, holder("bo"))
@@ -134,7 +134,7 @@ test "an investigation agrees with the model, and can always be finished" (
   loop {
     inquiry = Inquiry(tree, jobs)
     held = jobs.find_where(job => job.progress is :claimed(_))
-    if (held else inquiry.ranking().first()?.at) is some(at) {
+    if (held else inquiry.ranking(Map()).first()?.at) is some(at) {
       take_step(tree, edit jobs, at, :report(:unclear))
     } else if inquiry.queue.deadlocks().find_where(deadlock => deadlock is not none) is some(at) {
       take_step(tree, edit jobs, at, :give_precedence)

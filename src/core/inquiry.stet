@@ -5,7 +5,7 @@ import ./estimate { Estimate, Likelihood }
 import ./evidence { Finding }
 import ./job { Cost, Job }
 import ./queue { Queue }
-import ./shares { Weighing }
+import ./shares { Tally, Weighing, rank }
 import ./tree { Tree }
 import ../words { Name }
 import ./verdicts {
@@ -142,8 +142,10 @@ pub proof fn write_off_changes_no_verdict(was: Inquiry, now: Inquiry, at: Size, 
 }
 
 // What there is to gain from the ready job at position `at`. `could_rule_out` counts the surviving
-// explanations that have one of its open causes.
-pub data Prospect { at: Size, could_rule_out: Size, open_causes: Size, cost: Cost }
+// explanations that have one of its open causes, and `share` is theirs between them.
+pub data Prospect { at: Size, could_rule_out: Size, share: F64, open_causes: Size, cost: Cost }
+
+fn Prospect.rank(self) -> Int { rank(@share / F64(@cost)) }
 
 fn Prospect.is_better_than(self, other: Prospect) -> Bool {
   // Multiplying by each other's cost compares the gains per unit of cost exactly.
@@ -175,7 +177,7 @@ spec fn goes_before(first: Prospect, second: Prospect) -> Bool {
   if causes_lead != 0 { causes_lead > 0 } else { first.at < second.at }
 }
 
-fn sort_best_first(edit prospects: List<Prospect>) {
+fn sort_unweighted(edit prospects: List<Prospect>) {
   proved require every j in 0..prospects.size {
     every i in 0..j { prospects[i].at < prospects[j].at }
   }
@@ -188,8 +190,17 @@ fn sort_best_first(edit prospects: List<Prospect>) {
   prospects.sort_with((first, second) => first.is_better_than(second))
 }
 
+// The largest share per unit of cost comes first, and ties go as they would with no estimates.
+spec fn is_ranked_before(first: Prospect, second: Prospect) -> Bool {
+  if first.rank() != second.rank() {
+    first.rank() < second.rank()
+  } else {
+    goes_before(first, second)
+  }
+}
+
 // Returns the ready jobs, most useful first.
-pub fn Inquiry.ranking(self) -> List<Prospect> {
+pub fn Inquiry.ranking(self, estimates: Map<Text, Estimate>) -> List<Prospect> {
   claim every at in 0..@queue.jobs.size {
     (@queue.status(at) is :ready) == any prospect in result { prospect.at == at }
   }
@@ -199,10 +210,16 @@ pub fn Inquiry.ranking(self) -> List<Prospect> {
   }
 
   claim every j in 0..result.size {
-    every i in 0..j { goes_before(result[i], result[j]) }
+    every i in 0..j {
+      if estimates.is_empty() {
+        goes_before(result[i], result[j])
+      } else {
+        is_ranked_before(result[i], result[j])
+      }
+    }
   }
 
-  surviving = @surviving_explanations()
+  weighing = @weigh(estimates)
   positions = @tree.cause_positions()
   var prospects = List<Prospect>()
   for at, job in @queue.jobs {
@@ -222,19 +239,34 @@ pub fn Inquiry.ranking(self) -> List<Prospect> {
     if @queue.status(at) is not :ready { continue }
 
     open = @queue.open_causes_of(job)
-    could_rule_out = @count_with_any(open, surviving, positions)
-    gain = Prospect { at, could_rule_out, open_causes: open.size, cost: job.plan.cost }
+    Tally { count, share } = @tally_with_any(open, weighing, positions)
+    gain = Prospect {
+      at,
+      could_rule_out: count,
+      share,
+      open_causes: open.size,
+      cost: job.plan.cost,
+    }
+
     prove if @tree.is_sound() { @measures(gain) }
     prospects.push(gain)
   }
 
-  sort_best_first(edit prospects)
+  sort_unweighted(edit prospects)
+
+  // With no estimates, that's already the order of their shares, and no rounding may disturb it.
+  if not estimates.is_empty() { prospects.sort_by_int(prospect => prospect.rank()) }
   prospects
 }
 
-fn Inquiry.count_with_any(self, names: [Name], sets: [BitSet], positions: Map<Text, Size>) -> Size {
+fn Inquiry.tally_with_any(
+  self,
+  names: [Name],
+  weighing: Weighing,
+  positions: Map<Text, Size>,
+) -> Tally {
   claim if @tree.is_sound() and @tree.locates_causes(positions) {
-    result == sets.count(causes => @has_any_of(causes, names))
+    result.count == weighing.explanations.count(it => @has_any_of(it.causes, names))
   }
 
   targets =
@@ -245,5 +277,5 @@ fn Inquiry.count_with_any(self, names: [Name], sets: [BitSet], positions: Map<Te
     }
   }
 
-  sets.count(causes => causes.has_any(targets))
+  weighing.tally(causes => causes.has_any(targets))
 }

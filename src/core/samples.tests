@@ -1,5 +1,6 @@
 // Sample data for the tests.
-import ./evidence { Finding, Outcome }
+import ./estimate { Estimate, Likelihood }
+import ./evidence { Finding, Outcome, Ruling }
 import ./job { Cost, Holder, Job, Plan }
 import ./tree { DrawnNode, Kind, Tree }
 import ../words { Name }
@@ -31,6 +32,21 @@ pub fn findings(text: Str) -> List<Finding> {
       cause: name(cause),
       outcome: Outcome.from_name(outcome else "") else panic("not an outcome"),
     }
+  })
+}
+
+pub fn estimate(likelihood: F64) -> Estimate {
+  Estimate {
+    likelihood: Likelihood.of(likelihood) else panic("not a likelihood"),
+    ruling: Ruling { by: "ann", at: Moment.epoch(), reason: "Life test data" },
+  }
+}
+
+// Reads estimates such as "hinge:0.01 cable:0.5".
+pub fn estimates(text: Str) -> Map<Text, Estimate> {
+  Map.of(text.words().list(), word => {
+    (cause, likelihood) = word.cut(':')
+    (Text(cause), estimate(likelihood?.to_float() else panic("not a number")))
   })
 }
 

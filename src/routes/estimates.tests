@@ -195,13 +195,18 @@ fn Team.explains(self, expected: [(Str, F64)]) -> Bool {
   lists(@report(), "explanations", "causes", expected)
 }
 
-test "the report shows the likeliest explanation first, and each open cause's share"
+fn Team.queues(self, expected: [(Str, F64)]) -> Bool {
+  lists(@bo.get("{@path}/queue"), "tests", "name", expected)
+}
+
+test "the report and the queue put the likeliest first, and a restart changes neither"
     with scenarios {
   with_server(() => {
     team = two_ways_team()
     expect team.explains([("[hinge]", 0.5), ("[primary,backup]", 0.5)])
     expect team.report().json_at("unestimated_causes") == `["hinge","primary","backup"]`
     expect not team.report().contains("likelihood")
+    expect team.queues([("telemetry", 0.5), ("swing", 0.5), ("fire", 0.5)])
 
     team.estimate(usual)
     expect team.explains([("[hinge]", 0.8), ("[primary,backup]", 0.2)])
@@ -209,10 +214,14 @@ test "the report shows the likeliest explanation first, and each open cause's sh
     expect lists(report, "open_causes", "name", [("hinge", 0.8), ("primary", 0.2), ("backup", 0.2)])
     expect number_at(report, "open_causes.0.likelihood") == 0.01
     expect report.json_at("unestimated_causes") == "[]"
+    expect team.queues([("swing", 0.8), ("telemetry", 0.2), ("fire", 0.2)])
+    queue = team.bo.get("{team.path}/queue")
+    for at in 0..3 { expect queue.int_at("tests.{at}.could_rule_out") == 1 }
 
     power_loss()
     start([])
-    expect team.report().body == report.body
+    expect team.report().body == report.body and team.bo.get("{team.path}/queue").body == queue.body
+    expect team.bo.post("{team.path}/queue/claim", "").text_at("name") == "swing"
   })
 }
 
@@ -225,12 +234,14 @@ test "a confirmed cause weighs 1, until it's disputed" with scenarios {
     expect ann.post("{path}/tests/recheck/claim", "").status() == 200
     team.run("telemetry", "primary:confirmed")
     expect team.explains([("[primary,backup]", 5.0 / 6.0), ("[hinge]", 1.0 / 6.0)])
+    expect team.queues([("fire", 5.0 / 6.0), ("swing", 1.0 / 6.0)])
     second_page = ann.get("{path}/report?offset=1&limit=1")
     expect lists(second_page, "explanations", "causes", [("[hinge]", 1.0 / 6.0)])
 
     expect ann.post("{path}/tests/recheck/result", scene.result_of("primary:excluded")).status()
       == 200
     expect team.explains([("[hinge]", 0.8), ("[primary,backup]", 0.2)])
+    expect team.queues([("swing", 0.8), ("fire", 0.2)])
 
     expect ann.post("{path}/tests/recheck/set-aside", `{"cause":"primary","reason":"Noise"}`)
         .status()
@@ -243,6 +254,10 @@ test "a cause with no estimate weighs 1" with scenarios {
   with_server(() => {
     team = two_ways_team()
     team.estimate("hinge:2.5e-1")
+    team.propose([
+      `{"name":"survey","title":"Look","cost":4,"causes":["hinge","primary","backup"]}`,
+    ])
+    expect team.queues([("telemetry", 0.8), ("survey", 1.0), ("fire", 0.8), ("swing", 0.2)])
     expect team.explains([("[primary,backup]", 0.8), ("[hinge]", 0.2)])
     expect team.report().json_at("unestimated_causes") == `["primary","backup"]`
 
@@ -264,6 +279,7 @@ test "the least likelihood rules nothing out, and the greatest confirms nothing"
     expect team.report().text_at("conclusion") == "undecided"
     expect team.report().json_at("closed_branches") == "[]"
     expect team.status("swing") == "ready" and team.status("section") == "withheld"
+    expect team.queues([("telemetry", likely), ("fire", likely), ("swing", unlikely)])
 
     team.run("telemetry", "primary:excluded")
     expect team.explains([("[hinge]", 1.0)])

@@ -26,15 +26,17 @@ pub fn add_routes(edit router: http.Router<Text>) {
   })
 }
 
-data RankedTest { summary: format.Flat<TestSummary>, could_rule_out: Int }
+data RankedTest { summary: format.Flat<TestSummary>, could_rule_out: Int, share: F64 }
 data Ranking is Json { tests: List<RankedTest> }
 
 fn show_queue(caller: SignedIn<Text>, request: Request, id: Str) -> Ranking {
   database.read(request, state => {
-    inquiry = access.viewer_for(state, caller, id).inquiry(state)
-    tests = inquiry.ranking().map(prospect => RankedTest {
+    viewer = access.viewer_for(state, caller, id)
+    inquiry = viewer.inquiry(state)
+    tests = inquiry.ranking(viewer.estimates(state)).map(prospect => RankedTest {
       summary: format.Flat { value: views.summary(inquiry.queue, prospect.at) },
       could_rule_out: prospect.could_rule_out,
+      share: prospect.share,
     })
 
     Ranking { tests }
@@ -62,7 +64,7 @@ fn claim_best(caller: SignedIn<Text>, request: Request, id: Str) -> Response {
   database.write(request, caller, (state, tx) => {
     viewer = access.writer_for(state, tx, id)
     inquiry = viewer.inquiry(state)
-    best = inquiry.ranking().first() else return http.empty(204)
+    best = inquiry.ranking(viewer.estimates(state)).first() else return http.empty(204)
     views.save_and_show(edit state, viewer, inquiry.queue.hand_out(best.at, viewer.as_holder(tx)))
   })
 }
