@@ -2,7 +2,9 @@
 // takes about five minutes.
 import exec
 import json { Json }
-import ../test/largest { call, join, longest_note, open_largest, start, write_off_best }
+import ../test/largest {
+  call, estimate_all, join, longest_note, open_largest, start, write_off_best,
+}
 
 data Entry is Json { note: Text }
 data Report is Json { evidence: Map<Text, List<Entry>> }
@@ -11,6 +13,7 @@ fn main() {
   server = start()
   api = join()
   id = open_largest(api, shares_parts: false)
+  estimate_all(api, id, 540)
   for _ in 0..1_000 {
     (test, causes) = write_off_best(api, id)
     for cause in causes {

@@ -18,6 +18,7 @@ data Proposal is Json {
   destroys: List<Text>,
 }
 
+data Estimate is Json { cause: Text, likelihood: F64 }
 data Claimed is Json { name: Text, causes: List<Text> }
 data Finding is Json { cause: Text, outcome: Text, note: Text }
 
@@ -81,6 +82,17 @@ fn most_tests(shares_parts: Bool) -> Text {
   json.object().put("tests", tests).finish()
 }
 
+// Estimates the first `count` causes, with likelihoods that are tiny and have many digits.
+pub fn estimate_all(api: web.Client, id: Str, count: Size) {
+  estimates =
+    List.filled_by(count, i => Estimate { cause: name("cause", i), likelihood: F64(i + 7) / 7e9 })
+  body = json.object().put("reason", longest_note).put("estimates", estimates).finish()
+  _ = call(api, "POST", "/investigations/{id}/estimates", body)
+  for page in ["estimates", "queue", "report"] {
+    _ = call(api, "GET", "/investigations/{id}/{page}")
+  }
+}
+
 // Fails unless the server responds with a 2xx.
 pub fn call(api: web.Client, method: Str, path: Url, body: Str = "") -> List<u8> {
   began = Clock.monotonic()
@@ -129,6 +141,10 @@ pub fn open_widest(api: web.Client) -> Text {
   ]
   _ = call(api, "PUT", "/investigations/{id}/tree", json.object().put("nodes", nodes).finish())
   _ = call(api, "POST", "/investigations/{id}/tests", json.object().put("tests", tests).finish())
+  estimate_all(api, id, 999)
+
+  // A redrawing has to look at every estimate.
+  _ = call(api, "PUT", "/investigations/{id}/tree", json.object().put("nodes", nodes).finish())
   id
 }
 

@@ -3,9 +3,17 @@ import exec
 import json { Json }
 import unix
 import web
-import ./largest { call, join, name, open_largest, open_widest, run_best, start, write_off_best }
+import ./largest {
+  call, estimate_all, join, name, open_largest, open_widest, run_best, start, write_off_best,
+}
 
-data Report is Json { explanation_count: Int, deadlocks: List<List<Text>> }
+data Explanation is Json { share: F64 }
+
+data Report is Json {
+  explanation_count: Int,
+  explanations: List<Explanation>,
+  deadlocks: List<List<Text>>,
+}
 
 fn confirm_best(api: web.Client, id: Str) { run_best(api, id, "confirmed", "n".repeat(1_000)) }
 
@@ -18,6 +26,14 @@ fn propose_too_much(api: web.Client, id: Str) {
   :response(reply) =
     api.send("/investigations/{id}/tests", request) else panic("there was no reply")
   if reply.status != 400 { panic("too many causes weren't refused with 400") }
+}
+
+// Of the largest tree's explanations, the likeliest has the last cause of each OR gate.
+fn check_best_share(api: web.Client, id: Str) {
+  var expected = 1.0
+  for first in 507..547 by 10 { expected *= F64(first + 9) / F64(first * 10 + 45) }
+  report = json.decode<Report>(call(api, "GET", "/investigations/{id}/report?limit=1"))
+  if (report.explanations[0].share - expected).abs() > expected * 1e-9 { panic("a share is wrong") }
 }
 
 fn main() {
@@ -39,6 +55,8 @@ fn main() {
 
   id = open_largest(api, shares_parts: false)
   propose_too_much(api, id)
+  estimate_all(api, id, 540)
+  check_best_share(api, id)
   for _ in 0..3 { confirm_best(api, id) }
   _ = write_off_best(api, id)
   report = call(api, "GET", "/investigations/{id}/report")

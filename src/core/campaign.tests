@@ -1,11 +1,14 @@
 // Plays whole investigations on generated trees, and compares each step with a slow model that
 // tries every way that the causes could have turned out.
 import error
+import ./estimate { Estimate }
 import ./evidence { Finding, Outcome, Ruling }
 import ./inquiry { Inquiry }
 import ./job { Job }
+import ./report as reports { Report }
 import ./samples { GateChoice, generated_causes, generated_tree, holder, plan }
 import ./tree { Tree }
+import ../words { Name }
 
 type Cause = a | b | c | d | e
 type Part = bolt | hinge | spring
@@ -19,6 +22,10 @@ type Step =
   | write_off
   | set_aside
   | give_precedence
+
+// Each cause's likelihood in tenths, in the order of `generated_causes`.
+type Tenths = Int where 1 <= it <= 10
+type Odds = [Tenths?; 5]
 
 const ruling = Ruling { by: "ann", at: Moment.epoch(), reason: "So ruled" }
 
@@ -34,11 +41,20 @@ fn report(edit job: Job, outcome: Outcome) {
   job.report("bo", Moment.epoch(), job.plan.causes.map(cause => Finding { cause, outcome }))
 }
 
+fn estimates_for(odds: Odds) -> Map<Text, Estimate> {
+  var estimates = Map<Text, Estimate>()
+  for at, cause in generated_causes {
+    if odds[at] is some(tenths) { estimates[cause] = samples.estimate(F64(tenths) / 10.0) }
+  }
+
+  estimates
+}
+
 // A step that doesn't apply to the job at `at` fails with a 409.
-fn take_step(tree: Tree, edit jobs: List<Job>, at: Size, step: Step) {
+fn take_step(tree: Tree, edit jobs: List<Job>, at: Size, step: Step, odds: Odds) {
   inquiry = Inquiry(tree, jobs)
   match step {
-    :take_best => if inquiry.ranking(Map()).first() is some(best) {
+    :take_best => if inquiry.ranking(estimates_for(odds)).first() is some(best) {
       jobs[best.at] = inquiry.queue.hand_out(best.at, holder("bo"))
     }
     :take_named => jobs[at] = inquiry.queue.hand_out(at, holder("bo"))
@@ -115,29 +131,115 @@ fn compare_with_model(tree: Tree, jobs: List<Job>) {
   }
 }
 
+// Returns each surviving explanation with its exact weight, in units of 0.00001.
+fn weighed_by_model(tree: Tree, jobs: [Job], odds: Odds) -> List<(List<Text>, Int)> {
+  worlds = possible_worlds(jobs)
+  explanations = possible_worlds([]).filter(causes => {
+    happens(tree, tree.top(), causes)
+      and causes.all(spare => not happens(tree, tree.top(), causes.filter(it => it != spare)))
+      and worlds.any(world => causes.all(cause => world.has(cause)))
+  })
+
+  explanations.map(causes => {
+    var weight = 1
+    for at, cause in generated_causes {
+      is_unconfirmed = causes.has(cause) and worlds.any(world => not world.has(cause))
+      weight *= if is_unconfirmed { odds[at] else 10 } else { 10 }
+    }
+
+    (causes, weight)
+  })
+}
+
+fn compare_shares_with_model(tree: Tree, jobs: List<Job>, odds: Odds) {
+  (inquiry, estimates) = (Inquiry(tree, jobs), estimates_for(odds))
+  weighed = weighed_by_model(tree, jobs, odds)
+  total = weighed.sum(it => it.1)
+
+  (shown, plain) = (Report(inquiry, estimates, 0, 200), Report(inquiry, Map(), 0, 200))
+  expect shown.conclusion == plain.conclusion and shown.closed_branches == plain.closed_branches
+  expect shown.explanations.size == weighed.size
+  expect total == 0 or is_share(shown.explanations.sum(it => it.share), total, total)
+  var last_weight = total
+  for explanation in shown.explanations {
+    causes = explanation.causes.sorted().join(" ")
+    (_, weight) = weighed.first_where(it => it.0.join(" ") == causes) else panic("it's no survivor")
+    expect is_share(explanation.share, weight, total) and weight <= last_weight
+    last_weight = weight
+  }
+
+  expect keeps_ties_in_place(shown.explanations.map(it => {
+    place = plain.explanations.find_where(other => other.causes == it.causes)
+    (it.share, place else panic("it's there with no estimates"))
+  }))
+
+  for cause in shown.open_causes {
+    expect is_share(cause.share, weight_with_any(weighed, [cause.name]), total)
+    expect cause.likelihood == estimates.get(cause.name)?.likelihood
+  }
+
+  expect shown.unestimated_causes
+    == plain.open_causes.map(cause => cause.name).filter(cause => not estimates.has(cause))
+
+  (ranked, unweighted) = (inquiry.ranking(estimates), inquiry.ranking(Map()).map(it => it.at))
+  expect ranked.map(it => it.at).sorted() == unweighted.sorted()
+  weights = ranked.map(it => weight_with_any(weighed, inquiry.queue.open_causes_of(jobs[it.at])))
+  for at, prospect in ranked {
+    expect is_share(prospect.share, weights[at], total)
+    expect at == 0 or weights[at - 1] * prospect.cost >= weights[at] * ranked[at - 1].cost
+  }
+
+  expect keeps_ties_in_place(ranked.map(it => {
+    (it.share / F64(it.cost), unweighted.find(it.at) else panic("it's there with no estimates"))
+  }))
+}
+
+fn weight_with_any(weighed: [(List<Text>, Int)], causes: [Name]) -> Int {
+  weighed.sum(it => if causes.any(cause => it.0.has(cause)) { it.1 } else { 0 })
+}
+
+fn is_share(share: F64, weight: Int, total: Int) -> Bool {
+  (share * F64(total) - F64(weight)).abs() <= F64(weight) * 1e-12
+}
+
+// Each item is a figure, with the place that it has when there are no estimates.
+fn keeps_ties_in_place(items: [(F64, Int)]) -> Bool {
+  every at in 1..items.size {
+    items[at - 1].0 != items[at].0 or items[at - 1].1 < items[at].1
+  }
+}
+
 test "an investigation agrees with the model, and can always be finished" (
   gates: [GateChoice; 4],
   proposals: [Proposal; 7],
   steps: [(u8, Step); 12],
+  odds: Odds,
 ) {
   tree = generated_tree(gates)
   var jobs = List.filled_by(proposals.size, at => proposals[at].job(at))
   for (choice, step) in steps {
-    take_step(tree, edit jobs, choice % jobs.size, step) catch error.Error { status: 409, .. } {
+    take_step(
+      tree,
+      edit jobs,
+      choice % jobs.size,
+      step,
+      odds,
+    ) catch error.Error { status: 409, .. } {
       continue
     }
 
     compare_with_model(tree, jobs)
+    compare_shares_with_model(tree, jobs, odds)
   }
 
   // Working the queue and ruling on each deadlock leaves no job stuck.
   loop {
     inquiry = Inquiry(tree, jobs)
     held = jobs.find_where(job => job.progress is :claimed(_))
-    if (held else inquiry.ranking(Map()).first()?.at) is some(at) {
-      take_step(tree, edit jobs, at, :report(:unclear))
+    if (held else inquiry.ranking(estimates_for(odds)).first()?.at) is some(at) {
+      take_step(tree, edit jobs, at, :report(:unclear), odds)
     } else if inquiry.queue.deadlocks().find_where(deadlock => deadlock is not none) is some(at) {
-      take_step(tree, edit jobs, at, :give_precedence)
+      take_step(tree, edit jobs, at, :give_precedence, odds)
     } else {
       for at in 0..jobs.size {
         expect inquiry.queue.status(at) is :done | :withdrawn | :impossible
