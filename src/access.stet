@@ -200,10 +200,25 @@ pub fn Viewer.end_precedences_over(self, edit state: State, name: Name) {
   }
 }
 
+spec fn Viewer.has_estimate(self, state: State, cause: Str, estimate: Estimate?) -> Bool {
+  match state.estimates.row((@reader.owner, cause)) {
+    some(row) => row.read(@reader) is some(stored) and identical(estimate, some(stored))
+    none => estimate is none
+  }
+}
+
 // Returns them by their causes, in order of name.
 pub fn Viewer.estimates(self, state: State) -> Map<Text, Estimate> {
+  claim every cause: Text { @has_estimate(state, cause, result.get(cause)) }
+
   var estimates = Map<Text, Estimate>()
   for row in state.estimates.all().under(@reader.owner) {
+    invariant every cause: Text {
+      if estimates.has(cause) or not _rest.rows_left().has((@reader.owner, cause)) {
+        @has_estimate(state, cause, estimates.get(cause))
+      }
+    }
+
     estimates[row.key().1] =
       row.value().read(@reader) else panic("an estimate is filed under its owner")
   }
@@ -213,6 +228,10 @@ pub fn Viewer.estimates(self, state: State) -> Map<Text, Estimate> {
 
 // Replaces the cause's estimate, or with none, takes it away.
 pub fn Viewer.set_estimate(self, edit state: State, cause: Str, take estimate: Estimate?) {
+  claim @has_estimate(state, cause, old estimate)
+  claim state.estimates.differs_only_at((old state).estimates, (@reader.owner, cause))
+  claim identical(state, State { ..old state, estimates: state.estimates })
+
   match take estimate {
     some(given) => state.estimates.put((@reader.owner, cause), Private(@reader.owner, given))
     none => state.estimates.remove((@reader.owner, cause))

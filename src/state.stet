@@ -224,6 +224,14 @@ pub State is saved_state.Stored {
     )
     proved require kept_estimates
 
+    // A change leaves either all the estimates or all the jobs as they were.
+    kept_evidence = tx.keeps_rule(
+      "an estimate is never evidence",
+      estimates.all_changes(before.estimates, (_, _, _) => false)
+        or jobs.all_changes(before.jobs, (_, _, _) => false),
+    )
+    proved require kept_evidence
+
     tx.guard_rule(
       "only a cause has an estimate",
       estimates.all_changes(

@@ -201,3 +201,10 @@ test "only a cause has an estimate" {
   expect broken_rule("ann", state => put_estimate(edit state, each("release", "ice"))) == rule
   expect broken_rule("ann", state => put_tree(edit state, each("ice", "hinge or ice; ice"))) == rule
 }
+
+test "an estimate is never evidence" {
+  expect broken_rule("ann", state => {
+    put_estimate(edit state, "cable")
+    put_job(edit state, samples.written_off(photos))
+  }) == "an estimate is never evidence"
+}

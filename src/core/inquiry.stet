@@ -74,10 +74,12 @@ pub fn Inquiry.surviving_explanations(self) -> List<BitSet> {
 
 // Estimates are passed in, and are no part of an Inquiry, so no verdict or status can rest on one.
 pub fn Inquiry.weigh(self, estimates: Map<Text, Estimate>) -> Weighing {
-  factors = List<Likelihood>.filled_by(@tree.nodes.size, at => {
-    // A cause with no estimate counts as certain, so that it isn't overlooked.
-    estimate = estimates.get(@tree.nodes[at].name) else return 1.0
-    if @verdicts[at] is :confirmed { 1.0 } else { estimate.likelihood }
+  claim result.covers(@survivors())
+  claim if estimates.is_empty() { result.is_even() }
+
+  factors = List<Likelihood?>.filled_by(@tree.nodes.size, at => {
+    // A cause with no estimate counts as certain too, so that it isn't overlooked.
+    if @verdicts[at] is :confirmed { none } else { estimates.get(@tree.nodes[at].name)?.likelihood }
   })
 
   Weighing(@surviving_explanations(), factors)
@@ -160,12 +162,13 @@ spec fn Inquiry.has_any_of(self, causes: BitSet, names: [Name]) -> Bool {
   any at, node in @tree.nodes { causes.has(at) and names.has(node.name) }
 }
 
-spec fn Inquiry.measures(self, prospect: Prospect) -> Bool {
+spec fn Inquiry.measures(self, prospect: Prospect, weighing: Weighing) -> Bool {
   job = @queue.jobs.get(prospect.at) else return false
   open = job.plan.causes.filter(cause => @queue.open_causes.has(cause))
   prospect.cost == job.plan.cost
     and prospect.open_causes == open.size
     and prospect.could_rule_out == @survivors().count(causes => @has_any_of(causes, open))
+    and identical(prospect.share, weighing.share_where(causes => @has_any_of(causes, open)))
 }
 
 // The most explanations per unit of cost come first, then the most open causes per unit of cost,
@@ -206,7 +209,7 @@ pub fn Inquiry.ranking(self, estimates: Map<Text, Estimate>) -> List<Prospect> {
   }
 
   claim if @tree.is_sound() {
-    every prospect in result { @measures(prospect) }
+    every prospect in result { @measures(prospect, @weigh(estimates)) }
   }
 
   claim every j in 0..result.size {
@@ -233,7 +236,7 @@ pub fn Inquiry.ranking(self, estimates: Map<Text, Estimate>) -> List<Prospect> {
     }
 
     invariant if @tree.is_sound() {
-      every prospect in prospects { @measures(prospect) }
+      every prospect in prospects { @measures(prospect, weighing) }
     }
 
     if @queue.status(at) is not :ready { continue }
@@ -248,7 +251,7 @@ pub fn Inquiry.ranking(self, estimates: Map<Text, Estimate>) -> List<Prospect> {
       cost: job.plan.cost,
     }
 
-    prove if @tree.is_sound() { @measures(gain) }
+    prove if @tree.is_sound() { @measures(gain, weighing) }
     prospects.push(gain)
   }
 
@@ -265,8 +268,10 @@ fn Inquiry.tally_with_any(
   weighing: Weighing,
   positions: Map<Text, Size>,
 ) -> Tally {
+  proved require weighing.covers(@survivors())
   claim if @tree.is_sound() and @tree.locates_causes(positions) {
-    result.count == weighing.explanations.count(it => @has_any_of(it.causes, names))
+    result.count == @survivors().count(causes => @has_any_of(causes, names))
+      and identical(result.share, weighing.share_where(causes => @has_any_of(causes, names)))
   }
 
   targets =

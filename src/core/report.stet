@@ -70,11 +70,19 @@ pub fn Report.new(
   claim result.explanation_count == inquiry.survivors().size
   claim result.explanations.size == min(limit, max(result.explanation_count - offset, 0))
   claim every at, shown in result.explanations {
-    shown.describes(inquiry, likeliest_first(inquiry, inquiry.weigh(estimates))[offset + at].causes)
+    weighed = likeliest_first(inquiry, inquiry.weigh(estimates))[offset + at]
+    shown.describes(inquiry, weighed.causes)
+      and identical(shown.share, inquiry.weigh(estimates).share_of(weighed.weight))
   }
 
   claim has_closed_branches(result.closed_branches, inquiry)
   claim has_open_causes(result.open_causes, inquiry)
+  claim every cause in result.open_causes {
+    cause.is_weighed(inquiry, estimates, inquiry.weigh(estimates))
+  }
+
+  claim result.unestimated_causes
+    == result.open_causes.map(cause => cause.name).filter(name => not estimates.has(name))
   claim has_moot_causes(result.moot_causes, inquiry)
   claim has_all_evidence(result.evidence, inquiry.queue.jobs)
 
@@ -90,7 +98,7 @@ pub fn Report.new(
       shown => Explanation(inquiry, shown.causes, weighing.share_of(shown.weight))
     ),
     closed_branches: closed_branches(inquiry),
-    unestimated_causes: open.filter(cause => cause.likelihood is none).map(cause => cause.name),
+    unestimated_causes: open.map(cause => cause.name).filter(name => not estimates.has(name)),
     open_causes: open,
     moot_causes: moot_causes(inquiry),
     deadlocks: deadlocks(inquiry),
@@ -98,13 +106,27 @@ pub fn Report.new(
   }
 }
 
-// Returns the explanations by their shares, and then those that have the least left to confirm.
-fn likeliest_first(inquiry: Inquiry, weighing: Weighing) -> List<Weighted> {
+// Returns the explanations, starting with those that have the least left to confirm.
+fn best_supported_first(inquiry: Inquiry, weighing: Weighing) -> List<Weighted> {
   claim is_permutation(result, weighing.explanations)
 
   confirmed = inquiry.nodes_with(:confirmed)
   var surviving = copy weighing.explanations
   surviving.sort_by_int(it => it.causes.count() - it.causes.count_shared(confirmed))
+  surviving
+}
+
+fn likeliest_first(inquiry: Inquiry, weighing: Weighing) -> List<Weighted> {
+  claim is_permutation(result, weighing.explanations)
+  claim every j in 0..result.size {
+    every i in 0..j {
+      rank(weighing.share_of(result[i].weight)) <= rank(weighing.share_of(result[j].weight))
+    }
+  }
+
+  claim if weighing.is_even() { identical(result, best_supported_first(inquiry, weighing)) }
+
+  var surviving = best_supported_first(inquiry, weighing)
   surviving.sort_by_int(it => rank(weighing.share_of(it.weight)))
   surviving
 }
@@ -118,7 +140,7 @@ spec fn Explanation.describes(self, inquiry: Inquiry, causes: BitSet) -> Bool {
 }
 
 fn Explanation.new(inquiry: Inquiry, causes: BitSet, share: F64) -> Explanation {
-  claim result.describes(inquiry, causes)
+  claim result.describes(inquiry, causes) and identical(result.share, share)
 
   var unconfirmed = copy causes
   unconfirmed.remove_all(inquiry.nodes_with(:confirmed))
@@ -196,6 +218,17 @@ spec fn OpenCause.has_tests_left(self, queue: Queue) -> Bool {
   }
 }
 
+spec fn OpenCause.is_weighed(
+  self,
+  inquiry: Inquiry,
+  estimates: Map<Text, Estimate>,
+  weighing: Weighing,
+) -> Bool {
+  identical(@likelihood, estimates.get(@name)?.likelihood) and any at, node in inquiry.tree.nodes {
+    node.name == @name and identical(@share, weighing.share_where(causes => causes.has(at)))
+  }
+}
+
 // Just the open causes are listed, each with the tests on it that can still be run.
 spec fn has_open_causes(listed: [OpenCause], inquiry: Inquiry) -> Bool {
   (every name: Text {
@@ -209,12 +242,14 @@ fn open_causes(
   weighing: Weighing,
 ) -> List<OpenCause> {
   claim has_open_causes(result, inquiry)
+  claim every cause in result { cause.is_weighed(inquiry, estimates, weighing) }
 
   left = tests_left(inquiry.queue)
   var open = List<OpenCause>()
   for at, node in inquiry.tree.nodes {
     invariant every cause in open { inquiry.queue.open_causes.has(cause.name) }
     invariant every cause in open { cause.has_tests_left(inquiry.queue) }
+    invariant every cause in open { cause.is_weighed(inquiry, estimates, weighing) }
     invariant every i in 0..at {
       if inquiry.queue.open_causes.has(inquiry.tree.nodes[i].name) {
         any cause in open { cause.name == inquiry.tree.nodes[i].name }

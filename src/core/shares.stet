@@ -9,9 +9,28 @@ const least_share = 1e-200
 pub data Weighted { causes: BitSet, weight: F64 }
 
 pub type Weighing { pub readonly explanations: List<Weighted>, total: F64 }
+  claim identical(@total, @explanations.sum(explanation => explanation.weight))
 
-// `factors` has what each node multiplies a weight by.
-pub fn Weighing.new(sets: [BitSet], factors: [Likelihood]) -> Weighing {
+// Whether it has just these sets, in order.
+pub spec fn Weighing.covers(self, sets: [BitSet]) -> Bool {
+  identical(@explanations.map(explanation => explanation.causes), sets)
+}
+
+pub spec fn Weighing.is_even(self) -> Bool {
+  every first in @explanations {
+    every second in @explanations { identical(first.weight, second.weight) }
+  }
+}
+
+pub spec fn are_all_none(factors: [Likelihood?]) -> Bool {
+  every factor in factors { factor is none }
+}
+
+// `factors` has what each node multiplies a weight by, if anything.
+pub fn Weighing.new(sets: [BitSet], factors: [Likelihood?]) -> Weighing {
+  claim result.covers(sets)
+  claim if are_all_none(factors) { result.is_even() }
+
   products = sets.map(causes => Product(causes, factors))
   largest = products.max_by(product => product.exponent)
     else return Weighing { explanations: [], total: 0.0 }
@@ -26,10 +45,18 @@ pub fn Weighing.new(sets: [BitSet], factors: [Likelihood]) -> Weighing {
 // It's fraction * 2^exponent, since a few dozen likelihoods can multiply to less than any float.
 data Product { fraction: F64, exponent: Int }
 
-fn Product.new(causes: BitSet, factors: [Likelihood]) -> Product {
+fn Product.new(causes: BitSet, factors: [Likelihood?]) -> Product {
+  claim if are_all_none(factors) {
+    identical(result, Product { fraction: 1.0, exponent: 0 }.normalized())
+  }
+
   var product = Product { fraction: 1.0, exponent: 0 }
   for at in causes.iter() {
-    product.fraction *= factors[at]
+    invariant if are_all_none(factors) {
+      identical(product, Product { fraction: 1.0, exponent: 0 })
+    }
+
+    product.fraction *= factors[at] else continue
     if product.fraction < 1e-250 { product = product.normalized() }
   }
 
@@ -47,12 +74,24 @@ pub fn Weighing.share_of(self, weight: F64) -> F64 {
   if share < least_share { 0.0 } else { share }
 }
 
+pub spec fn Weighing.share_where(self, is_counted: fn(BitSet) -> Bool) -> F64 {
+  @share_of(@explanations.filter(it => is_counted(it.causes)).sum(it => it.weight))
+}
+
 // How many of the explanations meet some test, and their share between them.
 pub data Tally { count: Size, share: F64 }
 
 pub fn Weighing.tally(self, is_counted: fn(BitSet) -> Bool) -> Tally {
+  claim result.count == @explanations.count(it => is_counted(it.causes))
+  claim identical(result.share, @share_where(is_counted))
+
   var count = 0, weight = 0.0
-  for explanation in @explanations {
+  for at, explanation in @explanations {
+    invariant identical(
+      weight,
+      @explanations[..at].filter(it => is_counted(it.causes)).sum(it => it.weight),
+    )
+
     if not is_counted(explanation.causes) { continue }
     count += 1
     weight += explanation.weight

@@ -1,7 +1,7 @@
 import big { Integer }
 import random
 
-fn shares_of(sets: [BitSet], factors: [Likelihood]) -> List<F64> {
+fn shares_of(sets: [BitSet], factors: [Likelihood?]) -> List<F64> {
   weighing = Weighing(sets, factors)
   weighing.explanations.map(explanation => weighing.share_of(explanation.weight))
 }
@@ -32,7 +32,7 @@ test "shares agree with exact arithmetic, however small the weights" (seed: u32)
     BitSet.of(List.filled_by(1 + rng.below(gaps), _ => rng.below(nodes))).complement(nodes)
   })
 
-  factors = billionths.map(factor => Likelihood.of(F64(factor) / 1e9) else panic("it's in range"))
+  factors = billionths.map(factor => Likelihood.of(F64(factor) / 1e9))
   weights = sets.map(causes => exact_weight(causes, billionths))
   var total = Integer.from_int(0), with_first = Integer.from_int(0)
   for at, weight in weights {
@@ -50,7 +50,7 @@ test "an unlikely explanation has its exact share or 0, and is still counted" {
   unlikely = each(1..60)
   var causes = BitSet()
   _ = causes.add_range(1, unlikely + 1)
-  factors = List<Likelihood>.filled_by(60, at => if at == 0 { 1.0 } else { 1e-9 })
+  factors = List<Likelihood?>.filled_by(60, at => if at == 0 { 1.0 } else { 1e-9 })
   weighing = Weighing([BitSet.of([0]), causes], factors)
   found = weighing.tally(set => set.has(1))
   expect found.count == 1
