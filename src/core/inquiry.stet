@@ -227,6 +227,8 @@ pub fn Inquiry.ranking(self, estimates: Map<Text, Estimate>) -> List<Prospect> {
   var prospects = List<Prospect>()
   for at, job in @queue.jobs {
     invariant every prospect in prospects { prospect.at < at }
+
+    // The sorts are stable, so this order settles the last ties.
     invariant every j in 0..prospects.size {
       every i in 0..j { prospects[i].at < prospects[j].at }
     }

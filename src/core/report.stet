@@ -183,6 +183,7 @@ fn closed_branches(inquiry: Inquiry) -> List<ClosedBranch> {
   traced = grounds(inquiry.tree, inquiry.verdicts)
   var branches = List<ClosedBranch>()
   for at, node in reverse inquiry.tree.nodes {
+    // No closed branch has been passed over.
     invariant every i in at..inquiry.verdicts.size {
       if inquiry.verdicts[i].is_closed() {
         any listed in branches { listed.describes(inquiry, i) }

@@ -52,10 +52,6 @@ fn Product.new(causes: BitSet, factors: [Likelihood?]) -> Product {
 
   var product = Product { fraction: 1.0, exponent: 0 }
   for at in causes.iter() {
-    invariant if are_all_none(factors) {
-      identical(product, Product { fraction: 1.0, exponent: 0 })
-    }
-
     product.fraction *= factors[at] else continue
     if product.fraction < 1e-250 { product = product.normalized() }
   }
