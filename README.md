@@ -59,6 +59,8 @@ api GET $at/report        # only the hinge survives
 | `DELETE /team/:member_id` | board | Removes a member |
 | `PUT /tree` | board | Draws or redraws the tree. A node may feed several gates |
 | `GET /tree` | team | The tree as drawn, in the same order |
+| `POST /estimates` | board | Says how likely some causes are, with a `reason`, all or none |
+| `GET /estimates` | team | Each estimate's `cause`, `likelihood`, `reason`, `by` and `at`, by cause |
 | `POST /tests` | board | Proposes tests, all or none |
 | `PATCH /tests/:name` | board | Amends a test that's neither claimed nor done |
 | `GET /tests`, `GET /tests/:name` | team | Every test's status, or one test in full |
@@ -79,9 +81,9 @@ new key. Read how things stand instead: `GET /tests` shows who holds each test, 
 also gets `already_done` if the first reply was too large to keep.
 
 **A cause is open** while it's unresolved or disputed, and some path from it to the top meets no
-excluded gate. **The queue** is ordered by `could_rule_out` per unit of `cost`, where that is the
-number of surviving explanations with one of the test's open causes. **A test's status** is the first
-of these that applies:
+excluded gate. **The queue** is ordered by `share` per unit of `cost` (Shares, below). Ties go by
+`could_rule_out` per unit of `cost`, where that is the number of surviving explanations with one of
+the test's open causes. **A test's status** is the first of these that applies:
 
 | Status | Meaning |
 |-|-|
@@ -105,7 +107,8 @@ as `by`, and the former holder as `written_off_from`. A write-off can't be undon
 `explanations`, which are the minimal sets of causes that could still have led to the fault. Each of
 its `closed_branches` names the causes that it `rests_on`, and `evidence` has every finding on each
 cause, with its test, author and time. It also lists the `open_causes` with their `tests_left`, the
-`moot_causes` that were never settled but no longer matter, and any `deadlocks`.
+`unestimated_causes` among those, the `moot_causes` that were never settled but no longer matter, and
+any `deadlocks`.
 
 **Quotas.** A tree has up to 1,000 nodes and 5,000 inputs, and multiplies out to at most 10,000
 combinations of causes. Those are counted before the ones with a cause to spare are dropped, so a
@@ -113,6 +116,41 @@ tree with many shared causes can be refused though it has few explanations. The 
 can matter, so such a tree may fit in another order. An investigation has up to 500 members and 1,000
 tests, which name up to 10,000 causes between them. A test needs up to 20 parts, and destroys up to
 20. A member opens up to 100 investigations.
+
+## Shares
+
+The board may give any cause a `likelihood` from 0.000000001 to 1. A new one replaces the old, and a
+`null` or missing one takes it away. A redrawn tree keeps the estimates of the names that are still
+causes, and drops the rest. In the example above, before any test is claimed:
+
+```sh
+api POST $at/estimates '{"reason":"Life test data","estimates":[
+  {"cause":"hinge","likelihood":0.01},
+  {"cause":"primary","likelihood":0.05},
+  {"cause":"backup","likelihood":0.05}]}'
+```
+
+A surviving explanation's **weight** is the product of the likelihoods of its unconfirmed causes,
+disputed ones included. A cause with no estimate counts as 1, so that it isn't overlooked. Its
+**share** is its weight over the total for all the surviving explanations, on every page. The report
+has the largest share first.
+
+| Explanation | Weight | Share | Once `primary` is confirmed |
+|-|-|-|-|
+| `hinge` | 0.01 | 0.8 | 0.01, so 1/6 |
+| `primary` and `backup` | 0.05 × 0.05 = 0.0025 | 0.2 | 0.05, so 5/6 |
+
+An open cause's `share` is the sum for the explanations that have it, and is shown with any
+`likelihood` that it has. A test's is the sum for the explanations that its `could_rule_out` counts.
+So `swing` (0.8 for a cost of 6) now comes before `telemetry` (0.2 for 2) and `fire` (0.2 for 9). With
+no estimates, every explanation has the same share.
+
+**Shares are a guide to what to test next, and treat causes as independent.** If one event could have
+failed both bolts, they understate that explanation, so draw the event as a cause of its own. An
+estimate is never evidence: it closes no branch, withdraws no test and hides no explanation.
+
+Shares are right to one part in a billion, and figures that are closer than that may be swapped. One
+that's below 1e-100 may be shown and ranked as 0.
 
 ## How sure it is
 
@@ -138,8 +176,14 @@ tests, which name up to 10,000 causes between them. A test needs up to 20 parts,
   unclear finding, with the reason that was sent as its note, and closes and reopens no branch.
 - **Statuses.** Each test has the status in the table above, so one that isn't done is withdrawn just
   when it bears on no open cause. A test can be claimed just when it's ready.
-- **The queue** has just the ready tests, with the right `could_rule_out`, in the order given above.
-  Ties go by open causes per unit of cost, and then stay in the order that they were loaded in.
+- **The queue** has just the ready tests, with the right `could_rule_out`. With no estimates, they go
+  by exactly that per unit of cost, then by open causes per unit of cost, and then stay in the order
+  that they were loaded in. With any, they go by rounded share per unit of cost, and ties as before.
+- **Estimates** have no part in a verdict, a status or the conclusion, nor in which explanations and
+  tests are listed. The report's explanations go by rounded share, and with no estimates, that moves
+  none of them. `unestimated_causes` has just the open causes with no estimate, in their order.
+- **Each share** in the report and the queue is worked out from the weights of just the surviving
+  explanations that it should count, each taken once. The arithmetic and the rounding are only tested.
 - **Parts.** A test isn't handed out if it would destroy a part that a needed test requires, unless
   the board gave it precedence over that test, and the two would still be in a deadlock without the
   board's rulings. Even then, it isn't while an engineer holds that test. Nor is a test handed out if
@@ -147,22 +191,25 @@ tests, which name up to 10,000 causes between them. A test needs up to 20 parts,
 - **Precedence** can be given just when the test is in a deadlock, and covers exactly the tests in
   that deadlock that it's withheld for. Each of them is then unclaimed and withheld too. There's no
   other way to gain a precedence.
-- **Privacy.** A route can read a stored title, tree or test only for a member of that
+- **Privacy.** A route can read a stored title, tree, test or estimate only for a member of that
   investigation's team. The test for membership gives anyone else the same 404, whatever is stored.
 
 **Proved of every route, and checked again on every change:** a result is never removed or
 rewritten, a claim is never taken over, a plan changes only while its test is unclaimed, only its
 holder reports a test, only the team changes a test, and only the board changes the team, the tree
 and the plans. Only the board writes a test off, naming its holder, and with no finding but unclear.
-A claim or a write-off has the id of whoever made it, and the name that the team has for them.
+A claim or a write-off has the id of whoever made it, and the name that the team has for them. Only
+the board changes an estimate, and a request that does so changes no test.
 
 **Where the proofs stop.** They take the store's word that a row is read back as it was saved. Given
-that, the report and the queue are worked out from the stored tree and every stored test. They don't
-cover signing in, reading a request or writing JSON, nor that a route sends the answer that it
-worked out. Most say nothing of a request that panics or runs out of time.
+that, the report and the queue are worked out from the stored tree and every stored test, and all
+the stored estimates are read. They don't cover signing in, reading a request or writing JSON, nor
+that a route passes those estimates on, or sends the answer that it worked out. Most say nothing of a
+request that panics or runs out of time.
 
-**Only checked on every change:** that a precedence ends when either test's plan changes, that the
-board keeps a member, and the quotas on members, tests and investigations.
+**Only checked on every change:** that a precedence ends when either test's plan changes, that only
+a cause in the tree has an estimate, that the board keeps a member, and the quotas on members, tests
+and investigations.
 
 **Only tested:**
 - That a valid drawing is accepted and a flawed one refused, and that the routes accept valid
@@ -170,10 +217,14 @@ board keeps a member, and the quotas on members, tests and investigations.
 - That a test bears only on causes in the tree, and that a redrawn tree keeps them.
 - That a precedence frees its test from its rivals when it's given, so any deadlock can be ended.
 - That tests are loaded in order of name, which settles the queue's last ties.
-- The order of the report's explanations and branches, its list of `deadlocks` (against the proved
-  search), and how a single test is shown.
+- That a weight is the product of the right likelihoods, and that the shares are accurate and add up
+  to 1. They're compared with a slow model, and with exact arithmetic on up to 999 causes.
+- That a redrawn tree keeps the estimates of its causes.
+- The order of the report's branches and of explanations that tie, its list of `deadlocks` (against
+  the proved search), and how a single test is shown.
 - That no whole reply to an outsider depends on a finding. How long a reply takes isn't tested.
 - That the largest investigations fit the server's limits on time and memory. The one with the most
   evidence isn't in the gate, so run it by hand, after `stet build`:
   `PROGRAM=$PWD/tmp/main PORT=8090 URL=http://127.0.0.1:8090 DATA=$(mktemp -d) stet run slow/most_evidence.stet`
-- Simultaneous claims, results, releases and write-offs, and recovery from crashes and disk faults.
+- Simultaneous claims, results, releases, write-offs, estimates and redrawings, and recovery from
+  crashes and disk faults.
