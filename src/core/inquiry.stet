@@ -147,8 +147,6 @@ pub proof fn write_off_changes_no_verdict(was: Inquiry, now: Inquiry, at: Size, 
 // explanations that have one of its open causes, and `share` is theirs between them.
 pub data Prospect { at: Size, could_rule_out: Size, share: F64, open_causes: Size, cost: Cost }
 
-fn Prospect.rank(self) -> Int { rank(@share / F64(@cost)) }
-
 fn Prospect.is_better_than(self, other: Prospect) -> Bool {
   // Multiplying by each other's cost compares the gains per unit of cost exactly.
   @gains_times(other.cost) > other.gains_times(@cost)
@@ -195,11 +193,8 @@ fn sort_unweighted(edit prospects: List<Prospect>) {
 
 // The largest share per unit of cost comes first, and ties go as they would with no estimates.
 spec fn is_ranked_before(first: Prospect, second: Prospect) -> Bool {
-  if first.rank() != second.rank() {
-    first.rank() < second.rank()
-  } else {
-    goes_before(first, second)
-  }
+  lead = rank(second.share / F64(second.cost)) - rank(first.share / F64(first.cost))
+  if lead != 0 { lead > 0 } else { goes_before(first, second) }
 }
 
 // Returns the ready jobs, most useful first.
@@ -260,7 +255,7 @@ pub fn Inquiry.ranking(self, estimates: Map<Text, Estimate>) -> List<Prospect> {
   sort_unweighted(edit prospects)
 
   // With no estimates, that's already the order of their shares, and no rounding may disturb it.
-  if not estimates.is_empty() { prospects.sort_by_int(prospect => prospect.rank()) }
+  if not estimates.is_empty() { prospects.sort_by_int(it => rank(it.share / F64(it.cost))) }
   prospects
 }
 
