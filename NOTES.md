@@ -1,7 +1,11 @@
 # Notes
 
 ## Open questions
-None.
+- **May a held teardown be handed over while a needed test requires its part intact?** That happens
+  when the other test is proposed, or comes back, after the teardown was claimed. The ticket for
+  handovers lists no refusal for it, but rule 4 says that nobody is handed such a test. So it gets
+  409 `withheld`. The cost is that one that's half done can't pass to the next shift: its holder has
+  to report it, or the board has to write it off. To allow it, rule 4 needs a second exception.
 
 ## Rules that must always hold
 1. An unclear result never closes a branch.
@@ -11,7 +15,8 @@ None.
 4. Nobody is handed a test that destroys a part while a needed test still requires that part intact.
    The one exception is a precedence, below.
 5. A job is withdrawn only when it bears on no open cause.
-6. Two engineers never hold the same test, and only its holder reports it. The board may write it off.
+6. Two engineers never hold the same test, and only whoever holds it at that moment reports it. The
+   board may write it off. Claiming never takes a test from its holder.
 7. A reported finding is never lost or rewritten, and nobody outside the team sees or changes it.
 8. A write-off never closes or reopens a branch, and never replaces a result.
 9. Only a test's holder can confirm or exclude a cause with it, and no finding is shown as the work
@@ -22,14 +27,22 @@ None.
 12. Whenever an explanation survives, the shares add up to 1, and they follow the current tree,
     findings and estimates.
 13. With no estimates, the queue and the explanations are in exactly their unweighted order, below.
+14. A test that's being handed over always has exactly one holder, so nobody can claim it in between.
+15. A handover changes no finding, no verdict and no test's status, and leaves the queue as it was.
 
 ## Other rules
 - A test bears on causes, and never on a gate. Its result has exactly one finding for each of them.
 - A test is run once, even if its result is unclear or set aside. To repeat it, the board proposes it
   under a new name. Any result means that the parts in its `destroys` are gone.
-- A claim never expires, and outlasts its holder's place on the team, until the board releases it or
-  writes it off. Releasing a test says that its parts are still intact. If they aren't, its holder
-  reports it as unclear, or the board writes it off.
+- A claim never expires, and outlasts its holder's place on the team, until the board releases it,
+  hands it over or writes it off. Releasing a test says that its parts are still intact. If they
+  aren't, its holder reports it as unclear, or the board writes it off.
+- A held test's holder or the board may hand it to anyone on the team, without their consent. Their
+  name may be in any case, as in an appointment. Nothing records who held it before.
+- Rules 4 and 10 cover a handover as they do a claim, even if the test's status is `withdrawn`.
+- A handover's refusals come in this order: 404, `not_claimed`, `not_yours`, `not_on_team`, and then
+  those for its parts. Naming the present holder gets 200 whatever the test's status, unless they've
+  left the team.
 - The board may write off any test that someone holds, whatever its status, and even if the holder is
   on the board or has left the team. That's a result like any other, with an unclear finding on each
   cause, so it can't be undone, and its findings can be set aside.
