@@ -7,6 +7,7 @@ limits src/main.stet
   // `including` lets an operator link a subfolder to another disk, which they name in MORE_DATA.
   may edit ($DATA or data) including $MORE_DATA
   only src/core/queue may use src/core/job.Job.assign, src/core/job.Job.add_precedence
+  only src/core/queue may use src/core/job.Job.reassign
   // The proofs about a queue only help if it's made from all that's stored.
   only src/core/inquiry may use src/core/queue.Queue.new
   only src/access may use src/core/inquiry.Inquiry.new

@@ -18,6 +18,7 @@ type Step =
   | take_best
   | take_named
   | release
+  | hand_over
   | report(Outcome)
   | write_off
   | set_aside
@@ -38,7 +39,8 @@ fn Proposal.job(self, number: Int) -> Job {
 }
 
 fn report(edit job: Job, outcome: Outcome) {
-  job.report("bo", Moment.epoch(), job.plan.causes.map(cause => Finding { cause, outcome }))
+  findings = job.plan.causes.map(cause => Finding { cause, outcome })
+  job.report(job.holder().id, Moment.epoch(), findings)
 }
 
 fn estimates_for(odds: Odds) -> Map<Text, Estimate> {
@@ -50,6 +52,19 @@ fn estimates_for(odds: Odds) -> Map<Text, Estimate> {
   estimates
 }
 
+// Passes the job from Bo to Cy or back, which has to change nothing else.
+fn hand_over(tree: Tree, edit jobs: List<Job>, at: Size, odds: Odds) {
+  (was, estimates) = (Inquiry(tree, jobs), estimates_for(odds))
+  successor = holder(if jobs[at].holder().id == "bo" { "cy" } else { "bo" })
+  jobs[at] = was.queue.hand_over(at, successor)
+  expect jobs[at].progress == :claimed(successor)
+
+  now = Inquiry(tree, jobs)
+  expect now.verdicts == was.verdicts and now.ranking(estimates) == was.ranking(estimates)
+  expect Report(now, estimates, 0, 200) == Report(was, estimates, 0, 200)
+  for other in 0..jobs.size { expect now.queue.status(other) == was.queue.status(other) }
+}
+
 // A step that doesn't apply to the job at `at` fails with a 409.
 fn take_step(tree: Tree, edit jobs: List<Job>, at: Size, step: Step, odds: Odds) {
   inquiry = Inquiry(tree, jobs)
@@ -59,6 +74,10 @@ fn take_step(tree: Tree, edit jobs: List<Job>, at: Size, step: Step, odds: Odds)
     }
     :take_named => jobs[at] = inquiry.queue.hand_out(at, holder("bo"))
     :release => jobs[at].release()
+    :hand_over => {
+      if jobs[at].progress is :unclaimed { jobs[at] = inquiry.queue.hand_out(at, holder("bo")) }
+      hand_over(tree, edit jobs, at, odds)
+    }
     :report(outcome) => {
       if jobs[at].progress is :unclaimed { jobs[at] = inquiry.queue.hand_out(at, holder("bo")) }
       report(edit jobs[at], outcome)

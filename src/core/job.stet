@@ -96,6 +96,13 @@ pub fn Job.assign(edit self, take holder: Holder) {
   @progress = :claimed(holder)
 }
 
+// Only the queue calls this, since it knows whether the job may be handed over.
+pub fn Job.reassign(edit self, take holder: Holder) {
+  require @progress is :claimed(_)
+
+  @progress = :claimed(holder)
+}
+
 pub fn Job.holder(self) -> Holder {
   :claimed(holder) =
     @progress else fail error.conflict("Nobody holds that test.", code: "not_claimed")

@@ -292,6 +292,25 @@ pub fn Queue.hand_out(self, at: Size, take holder: Holder) -> Job {
   job
 }
 
+// Returns the job as it is once it has passed straight from its holder to `successor`.
+pub fn Queue.hand_over(self, at: Size, take successor: Holder) -> Job {
+  require at < @jobs.size
+
+  var job = @jobs[at]
+  if job.holder().id == successor.id { return job }
+
+  // This can't go by the job's status, since `withdrawn` hides both of these.
+  if requires_any(job, @destroyed) { fail handover_refusal(:impossible) }
+  if not @blockers[at].is_empty() { fail handover_refusal(:withheld) }
+
+  job.reassign(successor)
+  job
+}
+
+fn handover_refusal(reason: Status) -> error.Error {
+  error.conflict("That test can't be handed over. {reason.meaning}", code: "{reason}")
+}
+
 pub fn Queue.position_of(self, name: Str) -> Size {
   error.found(@jobs.find_where(job => job.name == name))
 }

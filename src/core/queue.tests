@@ -51,7 +51,41 @@ test "only a job that's ready is handed out" {
   expect queue.hand_out(1, holder("bo")) == claimed(swing)
 }
 
+const next_shift = Holder { ..holder("cy"), since: Moment.epoch() + 8h }
+
+test "a held job is handed over, even if it's withdrawn" {
+  queue = queue_of([claimed(each(section, swing))], each("hinge cable", ""))
+  expect queue.hand_over(0, next_shift).progress == :claimed(next_shift)
+}
+
+test "only a held job is handed over" {
+  queue = queue_of([each(section, reported(section, "hinge:unclear"))], "hinge")
+  expect queue.hand_over(0, next_shift) fails error.Error { code: "not_claimed", .. }
+}
+
+test "handing a job to its holder changes nothing, even if it's withheld" {
+  queue = queue_of([claimed(section), swing], each("hinge", "hinge cable"))
+  expect queue.hand_over(0, Holder { ..next_shift, id: "bo", name: "bo" }) == claimed(section)
+}
+
+test "a teardown isn't handed over while its part is needed, even if it's withdrawn" {
+  queue = queue_of([claimed(section), swing], each("hinge cable", "cable"))
+  expect queue.hand_over(0, next_shift) fails error.Error { code: "withheld", .. }
+}
+
+test "a job isn't handed over once its part is gone" {
+  queue = queue_of([claimed(swing), samples.written_off(section)], each("cable", ""))
+  expect queue.hand_over(0, next_shift) fails error.Error { code: "impossible", .. }
+}
+
 const ruling = Ruling { by: "ann", at: Moment.epoch(), reason: "It tells us more." }
+
+test "a teardown that has precedence is handed over, and keeps it" {
+  var jobs: List<Job> = [section, crush]
+  jobs[0] = claimed(queue_of(jobs, "hinge cable").give_precedence(0, ruling))
+  jobs[0] = queue_of(jobs, "hinge cable").hand_over(0, next_shift)
+  expect statuses(jobs, "hinge cable") == [:claimed, :withheld]
+}
 
 test "one ruling breaks a ring of three" {
   var jobs = [("a", "b"), ("b", "c"), ("c", "a")].map(((needs_intact, destroys)) => {
