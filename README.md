@@ -68,6 +68,7 @@ api GET $at/report        # only the hinge survives
 | `POST /queue/claim` | team | Claims the best test, or responds with 204 if none is ready |
 | `POST /tests/:name/claim` | team | Claims that test |
 | `DELETE /tests/:name/claim` | holder, board | Releases it, not yet run |
+| `POST /tests/:name/handover` | holder, board | Passes it straight `to` the member of the team with that name |
 | `POST /tests/:name/result` | holder | Reports each cause `confirmed`, `excluded` or `unclear` |
 | `POST /tests/:name/write-off` | board | Ends a held test without its holder's result, with a `reason` |
 | `POST /tests/:name/set-aside` | board | Stops its finding on a `cause` from counting, with a `reason` |
@@ -98,10 +99,22 @@ the test's open causes. **A test's status** is the first of these that applies:
 A test can become `withdrawn` or `withheld` while it's held, so look again before you cut anything.
 Its holder should then release it, but may still report it if the work is done.
 
-**If a test's holder has gone,** the board releases it if its parts are intact, and otherwise writes
-it off. It's then `done`: the parts that it destroys are gone, and each of its causes gets an
-`unclear` finding, with the reason as its note. Its `result` and its `evidence` have the board member
-as `by`, and the former holder as `written_off_from`. A write-off can't be undone.
+**At a change of shift,** a test's holder or the board hands it over with `{"to": "cyd"}`, and nobody
+can claim it in between. The reply is the test in full, with the new holder as `held_by` and the time
+of the handover as `held_since`. Naming the present holder changes nothing, and nor does a refusal:
+
+| Refusal | When |
+|-|-|
+| 409 `not_claimed` | Nobody holds the test, or it's done |
+| 403 `not_yours` | The sender is an engineer who doesn't hold it |
+| 400 `not_on_team` | Nobody on the team has that name |
+| 409 `withheld` | It would destroy a part that a needed test requires, as in the table above, even if its status is `withdrawn`. Its holder may still report or release it |
+
+**If a test's holder has gone,** the board hands it to someone who can finish it, or releases it if
+its parts are intact, or else writes it off. It's then `done`: the parts that it destroys are gone,
+and each of its causes gets an `unclear` finding, with the reason as its note. Its `result` and its
+`evidence` have the board member as `by`, and the last holder as `written_off_from`. A write-off
+can't be undone.
 
 **The report** has a `conclusion` (`undecided`, `explained` or `unexplained`) and the surviving
 `explanations`, which are the minimal sets of causes that could still have led to the fault. Each of
@@ -195,7 +208,7 @@ that's below 1e-100 may be shown and ranked as 0.
   investigation's team. The test for membership gives anyone else the same 404, whatever is stored.
 
 **Proved of every route, and checked again on every change:** a result is never removed or
-rewritten, a claim is never taken over, a plan changes only while its test is unclaimed, only its
+rewritten, only its holder or the board hands a test over, a plan changes only while its test is unclaimed, only its
 holder reports a test, only the team changes a test, and only the board changes the team, the tree
 and the plans. Only the board writes a test off, naming its holder, and with no finding but unclear.
 A claim or a write-off has the id of whoever made it, and the name that the team has for them. Only

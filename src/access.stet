@@ -93,8 +93,8 @@ fn refusal(admit: fn() -> Viewer fails error.Error) -> error.Error? {
   none
 }
 
-// The board may release anyone's claim, as when its holder has left.
-pub fn Viewer.permit_release(self, tx: Tx, holder: Holder) {
+// The board may release or hand over anyone's claim, as when its holder has left.
+pub fn Viewer.permit_holder_or_board(self, tx: Tx, holder: Holder) {
   if holder.id != tx.user_id and @seat.role is not :board {
     fail error.forbidden("Someone else holds that test.", code: "not_yours")
   }
@@ -102,6 +102,16 @@ pub fn Viewer.permit_release(self, tx: Tx, holder: Holder) {
 
 pub fn Viewer.as_holder(self, tx: Tx) -> Holder {
   Holder { id: tx.user_id, name: @seat.name, since: tx.now }
+}
+
+// Returns the member of the team with that name, as a holder from now on.
+pub fn Viewer.successor(self, state: State, tx: Tx, name: Str) -> Holder {
+  if tx.members.by_name(name) is some(member)
+      and state.seats.get((@reader.owner, member.id)) is some(seat) {
+    return Holder { id: member.id, name: seat.name, since: tx.now }
+  }
+
+  fail error.bad_request("Nobody on the team has that name.", code: "not_on_team")
 }
 
 pub fn Viewer.ruling(self, tx: Tx, take reason: Reason) -> Ruling {

@@ -31,6 +31,7 @@ fn set_up_customer(name: Str) -> Customer {
   expect engineer.post("{path}/tests/photos/claim", "").status() == 200
   expect engineer.delete("{path}/tests/photos/claim").status() == 200
   expect engineer.post("{path}/tests/photos/claim", "").status() == 200
+  expect engineer.post("{path}/tests/photos/handover", scene.handover_to(name)).status() == 200
   expect chair.post("{path}/tests/photos/write-off", `{"reason":"Gone"}`).status() == 200
   expect engineer.post("{path}/queue/claim", "").status() == 200
 
@@ -74,6 +75,7 @@ test "an outsider can't tell what a test found, or that it was reported" with sc
     for target in [path, own] {
       _ = eve.post("{target}/tests/telemetry/set-aside", `{"cause":"primary","reason":"Noise"}`)
       _ = eve.post("{target}/tests/telemetry/write-off", `{"reason":"Gone"}`)
+      _ = eve.post("{target}/tests/telemetry/handover", scene.handover_to("eve"))
       _ = eve.post("{target}/tests/section/precedence", `{"reason":"Sooner"}`)
       _ = eve.post("{target}/estimates", scene.estimates_of("primary:0.05"))
     }

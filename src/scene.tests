@@ -62,6 +62,8 @@ pub fn result_of(found: Str) -> Text {
   json.object().put("findings", samples.findings(found)).finish()
 }
 
+pub fn handover_to(name: Str) -> Text { json.object().put("to", name).finish() }
+
 // Has Bo claim a test and report it.
 pub fn Team.run(self, name: Str, found: Str) {
   expect @bo.post("{@path}/tests/{name}/claim", "").text_at("status") == "claimed"

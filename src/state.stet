@@ -84,8 +84,9 @@ fn may_enter(reported: TestResult, holder: Holder, member_id: Str, seat: Seat) -
   }
 }
 
-// A job is claimed in the caller's own name, and leaves its holder by their own report or release,
-// or the board's release or write-off. Only the board sets its plan and its precedences.
+// A job is claimed in the caller's own name, and leaves its holder by their own report, release or
+// handover, or the board's release, handover or write-off. Only the board sets its plan and its
+// precedences.
 fn is_theirs_to_change(earlier: Job, now: Job, member_id: Str, seat: Seat) -> Bool {
   is_on_board = seat.role is :board
   if not is_on_board and (now.plan != earlier.plan or now.precedences != earlier.precedences) {
@@ -95,6 +96,11 @@ fn is_theirs_to_change(earlier: Job, now: Job, member_id: Str, seat: Seat) -> Bo
   match (earlier.progress, now.progress) {
     (:unclaimed, :claimed(holder)) => holder.id == member_id and holder.name == seat.name
     (:claimed(holder), :unclaimed) => holder.id == member_id or is_on_board
+    (:claimed(holder), :claimed(next)) => if next.id == holder.id {
+      next == holder
+    } else {
+      holder.id == member_id or is_on_board
+    }
     (:claimed(holder), :reported(reported)) => may_enter(reported, holder, member_id, seat)
     (:reported(_), :reported(_)) => is_on_board
     else => now.progress == earlier.progress
@@ -180,6 +186,17 @@ pub State is saved_state.Stored {
       }),
     )
     proved require kept_rights
+
+    kept_holders = tx.keeps_rule(
+      "a job is handed over only to a member of its team",
+      jobs.all_changes(before.jobs, ((id, _), old_row, new_row) => {
+        reader = private_rows.read_as(id)
+        some(:claimed(holder)) = old_row?.read(reader)?.progress else return true
+        some(:claimed(next)) = new_row?.read(reader)?.progress else return true
+        next == holder or before.seats.get((id, next.id))?.name == next.name
+      }),
+    )
+    proved require kept_holders
 
     kept_results = tx.keeps_rule(
       "a result is never rewritten",

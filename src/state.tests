@@ -24,6 +24,7 @@ fn sample_state() -> State {
   found(edit state, "antenna")
   seat(edit state, "ann", :board)
   seat(edit state, "bo", :engineer)
+  seat(edit state, "cy", :engineer)
   put_tree(edit state, samples.antenna)
   put_estimate(edit state, "hinge")
   put_job(edit state, Job("swing", samples.plan("hinge")))
@@ -59,8 +60,8 @@ test "only the board changes the team" {
 }
 
 test "a team has at most 500 members" {
-  expect broken_rule("ann", state => for i in 0..498 { seat(edit state, "{i}", :engineer) }) is none
-  expect broken_rule("ann", state => for i in 0..499 { seat(edit state, "{i}", :engineer) })
+  expect broken_rule("ann", state => for i in 0..497 { seat(edit state, "{i}", :engineer) }) is none
+  expect broken_rule("ann", state => for i in 0..498 { seat(edit state, "{i}", :engineer) })
     == "The team is full."
 }
 
@@ -93,8 +94,8 @@ test "a job is changed only by those with the right to" {
   rule = "a job is changed only by those with the right to"
   swing = Job("swing", samples.plan("hinge"))
   var taken_over = copy photos
-  taken_over.assign(samples.holder("ann"))
-  expect broken_rule("ann", state => put_job(edit state, taken_over)) == rule
+  taken_over.assign(samples.holder("cy"))
+  expect broken_rule("cy", state => put_job(edit state, taken_over)) == rule
 
   (job, allowed, refused) = each(
     (Job("new", samples.plan("hinge")), "ann", "bo"),
@@ -106,6 +107,28 @@ test "a job is changed only by those with the right to" {
 
   expect broken_rule(allowed, state => put_job(edit state, job)) is none
   expect broken_rule(refused, state => put_job(edit state, job)) == rule
+}
+
+fn give_photos_to(edit state: State, take holder: Holder) {
+  var job = samples.claimed(photos)
+  job.reassign(holder)
+  put_job(edit state, job)
+}
+
+test "only its holder or the board hands a job over, and never to restart its holder's claim" {
+  rule = "a job is changed only by those with the right to"
+  (next, sender) = (samples.holder(each("ann", "cy")), each("ann", "bo"))
+  expect broken_rule(sender, state => give_photos_to(edit state, next)) is none
+  expect broken_rule("cy", state => give_photos_to(edit state, next)) == rule
+
+  restarted = Holder { ..samples.holder("bo"), since: Moment.epoch() + 1h }
+  expect broken_rule(sender, state => give_photos_to(edit state, restarted)) == rule
+}
+
+test "a job is handed over only to a member of its team, under their own name" {
+  next = each(samples.holder("eve"), Holder { ..samples.holder("cy"), name: "ann" })
+  expect broken_rule(each("ann", "bo"), state => give_photos_to(edit state, next))
+    == "a job is handed over only to a member of its team"
 }
 
 fn entered(by: Str, found: Str, written_off_from: Str?) -> TestResult {

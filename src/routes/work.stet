@@ -16,6 +16,7 @@ pub fn add_routes(edit router: http.Router<Text>) {
   router.read("GET /investigations/:id/tests/:name", show)
   router.write("POST /investigations/:id/tests/:name/claim", claim_named)
   router.write("DELETE /investigations/:id/tests/:name/claim", release)
+  router.write("POST /investigations/:id/tests/:name/handover", hand_over)
   router.with(http.Options { max_body: 8 << 20 }, group => {
     group.write("POST /investigations/:id/tests/:name/result", report)
   })
@@ -82,9 +83,27 @@ fn release(caller: SignedIn<Text>, request: Request, id: Str, name: Str) -> Resp
   database.write(request, caller, (state, tx) => {
     viewer = access.writer_for(state, tx, id)
     var job = viewer.job(state, name)
-    viewer.permit_release(tx, job.holder())
+    viewer.permit_holder_or_board(tx, job.holder())
     job.release()
     views.save_and_show(edit state, viewer, job)
+  })
+}
+
+data Handover is Json { to: Text }
+
+fn hand_over(
+  caller: SignedIn<Text>,
+  request: Request,
+  id: Str,
+  name: Str,
+  handover: Handover,
+) -> Response {
+  database.write(request, caller, (state, tx) => {
+    viewer = access.writer_for(state, tx, id)
+    viewer.permit_holder_or_board(tx, viewer.job(state, name).holder())
+    successor = viewer.successor(state, tx, handover.to)
+    queue = viewer.inquiry(state).queue
+    views.save_and_show(edit state, viewer, queue.hand_over(queue.position_of(name), successor))
   })
 }
 

@@ -1,6 +1,9 @@
 import tasks
-import server/scenarios { wait }
-import ../scene { Team, antenna_team, batch, drawing, new_team, result_of, with_server }
+import server/scenarios { Reply, TestClient, kill, start, wait }
+import ../scene {
+  Team, antenna_team, appointment, batch, drawing, handover_to, new_team, result_of, sign_up,
+  with_server,
+}
 
 test "the queue has the ready tests in order, and a withheld one says what it waits for"
     with scenarios {
@@ -154,5 +157,178 @@ test "whatever fails, an acknowledged result is kept, and a retry succeeds" with
 
     expect bo.post(result_path, body).status() == 200
     expect team.queue() == "swing photos"
+  })
+}
+
+// Bo has held the soak for an hour.
+fn soak_team() -> Team {
+  team = new_team()
+  tree = drawing("stuck or hinge release; release and primary backup; hinge; primary; backup")
+  expect team.ann.put("{team.path}/tree", tree).status() == 204
+  tests = batch([
+    `{"name":"soak","title":"Soak it","cost":1,"causes":["hinge"],"needs_intact":["spare"]}`,
+    `{"name":"telemetry","title":"Read the currents","cost":2,"causes":["primary"]}`,
+    `{"name":"fire","title":"Fire a bolt","cost":9,"causes":["backup"],"destroys":["bolt"]}`,
+  ])
+
+  expect team.ann.post("{team.path}/tests", tests).status() == 201
+  expect team.bo.post("{team.path}/tests/soak/claim", "").status() == 200
+  wait(1h)
+  team
+}
+
+fn Team.hand_over(self, sender: TestClient, name: Str, to: Str) -> Reply {
+  sender.post("{@path}/tests/{name}/handover", handover_to(to))
+}
+
+fn refusal(reply: Reply) -> Text { "{reply.status()} {reply.text_at("error")}" }
+
+test "a handover makes someone else the holder, and outlasts a restart" with scenarios {
+  with_server(() => {
+    team = soak_team()
+    Team { path, ann, bo, cy } = team
+    (soak, pages) = ("{path}/tests/soak", ["{path}/queue", "{path}/report"])
+    shown = pages.map(page => ann.get(page).body)
+
+    handed = team.hand_over(bo, "soak", "cy")
+    expect handed.status() == 200 and handed.text_at("status") == "claimed"
+    expect handed.text_at("held_by") == "cy"
+    expect handed.text_at("held_since").starts_with("2027-03-01T10")
+    expect team.queue() == "telemetry fire" and pages.map(page => ann.get(page).body) == shown
+
+    kill()
+    start([])
+    for late in [
+      bo.post("{soak}/result", result_of("hinge:confirmed")),
+      bo.delete("{soak}/claim"),
+      team.hand_over(bo, "soak", "bo"),
+      team.hand_over(bo, "soak", "cy"),
+    ] {
+      expect refusal(late) == "403 not_yours"
+    }
+
+    for claimant in [ann, bo] {
+      expect refusal(claimant.post("{soak}/claim", "")) == "409 claimed"
+    }
+
+    expect ann.get(soak).body == handed.body
+
+    done = cy.post("{soak}/result", result_of("hinge:excluded"))
+    expect done.status() == 200 and done.text_at("result.by") == "cy"
+    expect ann.get("{path}/report").text_at("evidence.hinge.0.by") == "cy"
+  })
+}
+
+test "the board hands over a test whose holder has left the team" with scenarios {
+  with_server(() => {
+    team = soak_team()
+    Team { path, ann, bo, cy } = team
+    bo_id = ann.post("{path}/team", appointment("bo", "engineer")).text_at("id")
+    expect ann.delete("{path}/team/{bo_id}").status() == 204
+    expect team.hand_over(bo, "soak", "cy").status() == 404
+    expect refusal(team.hand_over(ann, "soak", "bo")) == "400 not_on_team"
+
+    expect team.hand_over(ann, "soak", "ann").text_at("held_by") == "ann"
+    expect refusal(team.hand_over(ann, "soak", "bo")) == "400 not_on_team"
+    expect team.hand_over(ann, "soak", "cy").text_at("held_by") == "cy"
+    expect cy.delete("{path}/tests/soak/claim").status() == 200
+    expect team.queue() == "soak telemetry fire"
+  })
+}
+
+test "a handover that's refused, or that names the holder, changes nothing" with scenarios {
+  with_server(() => {
+    team = soak_team()
+    Team { path, ann, bo, cy } = team
+    (soak, eve) = ("{path}/tests/soak", sign_up("eve"))
+    expect eve.post("/investigations", `{"title":"Mine"}`).status() == 201
+    held = ann.get(soak)
+    expect held.text_at("held_by") == "bo"
+      and held.text_at("held_since").starts_with("2027-03-01T09")
+
+    for to in ["cy", "nobody"] {
+      expect refusal(team.hand_over(cy, "soak", to)) == "403 not_yours"
+    }
+
+    expect team.hand_over(eve, "soak", "cy").status() == 404
+    stranger = team.hand_over(bo, "soak", "eve")
+    expect refusal(stranger) == "400 not_on_team"
+    for to in ["nobody", "", "\u{0}", "c".repeat(60_000)] {
+      expect team.hand_over(bo, "soak", to).body == stranger.body
+    }
+
+    expect bo.post("{soak}/handover", `{}`).status() == 400
+    for sender in [ann, bo] {
+      expect team.hand_over(sender, "soak", "bo").body == held.body
+    }
+
+    expect ann.get(soak).body == held.body
+
+    for sender in [ann, cy] {
+      expect refusal(team.hand_over(sender, "telemetry", "cy")) == "409 not_claimed"
+    }
+
+    expect team.hand_over(ann, "nothing", "cy").status() == 404
+    expect bo.post("{soak}/result", result_of("hinge:unclear")).status() == 200
+    expect refusal(team.hand_over(ann, "soak", "cy")) == "409 not_claimed"
+  })
+}
+
+test "a handover takes a name in any case, as an appointment does" with scenarios {
+  with_server(() => {
+    team = soak_team()
+    expect team.hand_over(team.bo, "soak", "BO").text_at("held_since").starts_with("2027-03-01T09")
+    expect team.hand_over(team.bo, "soak", "Cy").text_at("held_by") == "cy"
+    expect team.hand_over(team.cy, "soak", "ANN").text_at("held_by") == "ann"
+  })
+}
+
+test "a write-off after a handover names the new holder" with scenarios {
+  with_server(() => {
+    team = soak_team()
+    Team { path, ann, cy, .. } = team
+    expect cy.post("{path}/tests/fire/claim", "").status() == 200
+    expect team.hand_over(cy, "fire", "bo").status() == 200
+    for name in ["soak", "fire"] {
+      expect ann.get("{path}/tests/{name}").text_at("held_by") == "bo"
+    }
+
+    done = ann.post("{path}/tests/fire/write-off", `{"reason":"No record"}`)
+    expect done.text_at("result.by") == "ann" and done.text_at("result.written_off_from") == "bo"
+  })
+}
+
+test "a withdrawn test is handed over, and its new holder reports it" with scenarios {
+  with_server(() => {
+    team = soak_team()
+    Team { path, bo, cy, .. } = team
+    expect bo.post("{path}/tests/telemetry/claim", "").status() == 200
+    expect cy.post("{path}/tests/fire/claim", "").status() == 200
+    expect cy.post("{path}/tests/fire/result", result_of("backup:excluded")).status() == 200
+
+    handed = team.hand_over(bo, "telemetry", "cy")
+    expect handed.text_at("status") == "withdrawn" and handed.text_at("held_by") == "cy"
+    done = cy.post("{path}/tests/telemetry/result", result_of("primary:confirmed"))
+    expect done.status() == 200 and done.text_at("result.by") == "cy"
+  })
+}
+
+test "a teardown isn't handed over until the test that needs its part is out of the way"
+    with scenarios {
+  with_server(() => {
+    team = soak_team()
+    Team { path, ann, bo, cy } = team
+    expect cy.post("{path}/tests/fire/claim", "").status() == 200
+    scan = `{"name":"scan","title":"Scan","cost":1,"causes":["hinge"],"needs_intact":["bolt"]}`
+    expect ann.post("{path}/tests", batch([scan])).status() == 201
+    held = ann.get("{path}/tests/fire").body
+    for sender in [ann, cy] {
+      expect refusal(team.hand_over(sender, "fire", "bo")) == "409 withheld"
+    }
+
+    expect team.hand_over(cy, "fire", "cy").body == held
+
+    expect bo.post("{path}/tests/soak/result", result_of("hinge:excluded")).status() == 200
+    expect team.hand_over(cy, "fire", "bo").text_at("held_by") == "bo"
   })
 }
