@@ -3,7 +3,7 @@
 import exec
 import json { Json }
 import ../test/largest {
-  call, estimate_all, join, longest_note, open_largest, start, write_off_best,
+  call, estimate_all, hand_over_best, join, longest_note, open_largest, start, write_off_best,
 }
 
 data Entry is Json { note: Text }
@@ -12,9 +12,11 @@ data Report is Json { evidence: Map<Text, List<Entry>> }
 fn main() {
   server = start()
   api = join()
+  _ = join("bo")
   id = open_largest(api, shares_parts: false)
   estimate_all(api, id, 540)
-  for _ in 0..1_000 {
+  for done in 0..1_000 {
+    if done == 999 { hand_over_best(api, id) }
     (test, causes) = write_off_best(api, id)
     for cause in causes {
       order = json.object().put("cause", cause).put("reason", longest_note).finish()

@@ -19,7 +19,7 @@ data Proposal is Json {
 }
 
 data Estimate is Json { cause: Text, likelihood: F64 }
-data Claimed is Json { name: Text, causes: List<Text> }
+data Claimed is Json { name: Text, causes: List<Text>, held_by: Text }
 data Finding is Json { cause: Text, outcome: Text, note: Text }
 
 const title = "t".repeat(200)
@@ -112,10 +112,10 @@ pub fn start() -> exec.Child {
 }
 
 // Returns a client for a new account.
-pub fn join() -> web.Client {
+pub fn join(account: Str = "ann") -> web.Client {
   url = settings.url("URL") else panic("URL isn't set")
   var api = web.Client { site: web.site(url) }
-  login = Login { name: "ann", password: "a long password" }
+  login = Login { name: account, password: "a long password" }
   token = api.post_json<Joined>("/join", json.encode(login)).token
   api.auth = web.bearer_from_secret(copy token, url)
   api
@@ -154,6 +154,19 @@ pub fn run_best(api: web.Client, id: Str, outcome: Str, note: Str) {
   findings = job.causes.map(cause => Finding { cause, outcome, note })
   body = json.object().put("findings", findings).finish()
   _ = call(api, "POST", "/investigations/{id}/tests/{job.name}/result", body)
+}
+
+// Claims the best test, hands it to Bo and back, and releases it. Bo has to have an account.
+pub fn hand_over_best(api: web.Client, id: Str) {
+  _ = call(api, "POST", "/investigations/{id}/team", `{"name":"bo","role":"engineer"}`)
+  job = json.decode<Claimed>(call(api, "POST", "/investigations/{id}/queue/claim"))
+  for to in ["bo", "ann"] {
+    body = json.object().put("to", to).finish()
+    reply = call(api, "POST", "/investigations/{id}/tests/{job.name}/handover", body)
+    if json.decode<Claimed>(reply).held_by != to { panic("the test wasn't handed over") }
+  }
+
+  _ = call(api, "DELETE", "/investigations/{id}/tests/{job.name}/claim")
 }
 
 // Claims the best test and writes it off. Returns its name and its causes.

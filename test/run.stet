@@ -4,7 +4,8 @@ import json { Json }
 import unix
 import web
 import ./largest {
-  call, estimate_all, join, name, open_largest, open_widest, run_best, start, write_off_best,
+  call, estimate_all, hand_over_best, join, name, open_largest, open_widest, run_best, start,
+  write_off_best,
 }
 
 data Explanation is Json { share: F64 }
@@ -39,6 +40,7 @@ fn check_best_share(api: web.Client, id: Str) {
 fn main() {
   var server = start()
   api = join()
+  _ = join("bo")
 
   stuck = open_largest(api, shares_parts: true)
   deadlocks = json.decode<Report>(call(api, "GET", "/investigations/{stuck}/report")).deadlocks
@@ -49,6 +51,7 @@ fn main() {
     "/investigations/{stuck}/tests/{name("test", 0)}/precedence",
     `{"reason":"First"}`,
   )
+  hand_over_best(api, stuck)
   confirm_best(api, stuck)
 
   _ = write_off_best(api, open_widest(api))
@@ -57,6 +60,7 @@ fn main() {
   propose_too_much(api, id)
   estimate_all(api, id, 540)
   check_best_share(api, id)
+  hand_over_best(api, id)
   for _ in 0..3 { confirm_best(api, id) }
   _ = write_off_best(api, id)
   report = call(api, "GET", "/investigations/{id}/report")

@@ -332,3 +332,65 @@ test "a teardown isn't handed over until the test that needs its part is out of 
     expect team.hand_over(cy, "fire", "bo").text_at("held_by") == "bo"
   })
 }
+
+test "of a result and a handover at the same time, just one takes effect" with scenarios {
+  with_server(() => {
+    team = soak_team()
+    soak = "{team.path}/tests/soak"
+    replies = simulate(only: [], () => tasks.map_index(2, i => match i {
+      0 => team.bo.post("{soak}/result", result_of("hinge:excluded"))
+      else => team.hand_over(team.bo, "soak", "cy")
+    }))
+
+    shown = team.ann.get(soak)
+    if replies[0].status() == 200 {
+      expect refusal(replies[1]) == "409 not_claimed"
+      expect shown.text_at("status") == "done" and shown.text_at("result.by") == "bo"
+    } else {
+      expect refusal(replies[0]) == "403 not_yours" and replies[1].status() == 200
+      expect shown.text_at("status") == "claimed" and shown.text_at("held_by") == "cy"
+    }
+  })
+}
+
+test "nobody claims a test while it's being handed over" with scenarios {
+  with_server(() => {
+    team = soak_team()
+    Team { path, ann, bo, .. } = team
+    replies = simulate(only: [], () => tasks.map_index(3, i => match i {
+      0 => team.hand_over(bo, "soak", "cy")
+      1 => ann.post("{path}/tests/soak/claim", "")
+      else => ann.post("{path}/queue/claim", "")
+    }))
+
+    expect replies[0].status() == 200 and ann.get("{path}/tests/soak").text_at("held_by") == "cy"
+    expect refusal(replies[1]) == "409 claimed" and replies[2].text_at("name") == "telemetry"
+  })
+}
+
+test "of a holder's two handovers at the same time, just one takes effect" with scenarios {
+  with_server(() => {
+    team = soak_team()
+    names = ["ann", "cy"]
+    replies =
+      simulate(only: [], () => tasks.map_index(2, i => team.hand_over(team.bo, "soak", names[i])))
+    statuses = replies.map(reply => reply.status())
+    expect statuses.sorted() == [200, 403]
+    expect statuses.find(200)
+      == names.find(team.ann.get("{team.path}/tests/soak").text_at("held_by"))
+  })
+}
+
+test "whatever fails, a test keeps a holder, and a retry of its handover succeeds" with scenarios {
+  with_server(() => {
+    team = soak_team()
+    (soak, bo) = ("{team.path}/tests/soak", team.bo.with_header("idempotency-key", "once"))
+
+    reply = simulate(() => team.hand_over(bo, "soak", "cy"))
+    held_by = team.ann.get(soak).text_at("held_by")
+    expect held_by == "cy" or (held_by == "bo" and reply.end is not :status(200))
+
+    expect team.hand_over(bo, "soak", "cy").status() == 200
+    expect team.ann.get(soak).text_at("held_by") == "cy"
+  })
+}
