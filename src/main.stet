@@ -28,9 +28,15 @@ claim never uses private_rows.read_as except [
   state.State.rules,
 ]
 
-// A test is handed out, or given precedence, only by the function that's proved to do so safely.
+// A test is handed out, handed over or given precedence only by the function that's proved to do so
+// safely.
 claim never uses job.Job.assign except [queue.Queue.hand_out]
+claim never uses job.Job.reassign except [queue.Queue.hand_over]
 claim never uses job.Job.add_precedence except [queue.Queue.give_precedence]
+
+// The stored rules let the board change a test's holder, so this is what keeps a claim from doing
+// it.
+claim never uses queue.Queue.hand_over except [work.hand_over]
 
 fn add_routes(edit router: http.Router<Text>) {
   accounts.add_routes(edit router)

@@ -4,7 +4,7 @@ import ./cut_sets { all_happened }
 import ./estimate { Estimate, Likelihood }
 import ./evidence { Finding }
 import ./job { Cost, Job }
-import ./queue { Queue }
+import ./queue { Queue, holder_changes_no_status }
 import ./shares { Tally, Weighing, rank }
 import ./tree { Tree }
 import ../words { Name }
@@ -141,6 +141,28 @@ pub proof fn write_off_changes_no_verdict(was: Inquiry, now: Inquiry, at: Size, 
   added_unclear_findings_change_nothing(
     was.tree, earlier, later, was.verdicts, now.verdicts, was.verdicts.size,
   )
+}
+
+// Handing over the job at `at` changes no finding, verdict or status, so the same jobs are ready.
+pub proof fn handover_changes_only_the_holder(was: Inquiry, now: Inquiry, at: Size, job: Job) {
+  require identical(now.tree, was.tree)
+  require was.queue.jobs.get(at) is some(held) and job.is_same_but_for_holder(held)
+  require identical(now.queue.jobs, was.queue.jobs.with_item_at(at, job))
+  claim all_findings(now.queue.jobs) == all_findings(was.queue.jobs)
+  claim now.verdicts == was.verdicts
+  claim every cause: Text {
+    now.queue.open_causes.has(cause) == was.queue.open_causes.has(cause)
+  }
+
+  claim every i in 0..was.queue.jobs.size { now.queue.status(i) == was.queue.status(i) }
+
+  earlier = all_findings(was.queue.jobs)
+  later = all_findings(now.queue.jobs)
+  added_unclear_findings_change_nothing(
+    was.tree, earlier, later, was.verdicts, now.verdicts, was.verdicts.size,
+  )
+  prove identical(now.verdicts, was.verdicts)
+  holder_changes_no_status(was.queue, now.queue, at, job)
 }
 
 // What there is to gain from the ready job at position `at`. `could_rule_out` counts the surviving

@@ -99,8 +99,16 @@ pub fn Job.assign(edit self, take holder: Holder) {
 // Only the queue calls this, since it knows whether the job may be handed over.
 pub fn Job.reassign(edit self, take holder: Holder) {
   require @progress is :claimed(_)
+  claim identical(self, Job { ..old self, progress: :claimed(old holder) })
 
   @progress = :claimed(holder)
+}
+
+// Whether both are the same held job, though perhaps with different holders.
+pub spec fn Job.is_same_but_for_holder(self, other: Job) -> Bool {
+  @progress is :claimed(_)
+    and other.progress is :claimed(_)
+    and identical(self, Job { ..other, progress: @progress })
 }
 
 pub fn Job.holder(self) -> Holder {

@@ -8,7 +8,7 @@ import graph
 import json { Json }
 import ./evidence { Ruling }
 import ./job { Holder, Job, Precedence }
-import ./waits { Waits, chain_starts_with_wait }
+import ./waits { Waits, chain_starts_with_wait, same_waits_lead_alike }
 import ../words { Name }
 
 // A job has the first of these that applies.
@@ -295,6 +295,17 @@ pub fn Queue.hand_out(self, at: Size, take holder: Holder) -> Job {
 // Returns the job as it is once it has passed straight from its holder to `successor`.
 pub fn Queue.hand_over(self, at: Size, take successor: Holder) -> Job {
   require at < @jobs.size
+  claim succeeds
+    == (@jobs[at].progress is :claimed(holder)
+      and (holder.id == (old successor).id
+        or not (has_lost_part(@jobs, @jobs[at])
+          or any other in 0..@jobs.size { @would_spoil(at, other) })))
+  claim if succeeds { result.is_same_but_for_holder(@jobs[at]) }
+  claim if succeeds {
+    @jobs[at].progress is :claimed(holder)
+      and result.progress
+        == :claimed(if holder.id == (old successor).id { holder } else { old successor })
+  }
 
   var job = @jobs[at]
   if job.holder().id == successor.id { return job }
@@ -305,6 +316,25 @@ pub fn Queue.hand_over(self, at: Size, take successor: Holder) -> Job {
 
   job.reassign(successor)
   job
+}
+
+pub proof fn holder_changes_no_status(was: Queue, now: Queue, at: Size, job: Job) {
+  require was.jobs.get(at) is some(held) and job.is_same_but_for_holder(held)
+  require identical(now.jobs, was.jobs.with_item_at(at, job))
+  require every cause: Text { now.open_causes.has(cause) == was.open_causes.has(cause) }
+  claim every i in 0..was.jobs.size { now.status(i) == was.status(i) }
+
+  prove every part: Name { is_destroyed(now.jobs, part) == is_destroyed(was.jobs, part) }
+  prove every part: Name {
+    is_being_destroyed(now.jobs, part) == is_being_destroyed(was.jobs, part)
+  }
+
+  prove every i: Size, other: Size {
+    endangers(now.jobs, now.open_causes, i, other) == endangers(was.jobs, was.open_causes, i, other)
+  }
+
+  same_waits_lead_alike(was.unruled_waits, now.unruled_waits)
+  prove every i: Size, other: Size { now.would_spoil(i, other) == was.would_spoil(i, other) }
 }
 
 fn handover_refusal(reason: Status) -> error.Error {

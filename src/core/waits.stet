@@ -87,6 +87,37 @@ pub proof fn chain_starts_with_wait(waits: Waits, at: Size, last: Size) {
   claim any next: Size { waits.has(at, next) }
 }
 
+pub proof fn same_waits_lead_alike(first: Waits, second: Waits) {
+  require every at: Size, other: Size { first.has(at, other) == second.has(at, other) }
+  claim every at: Size, last: Size { first.leads_to(at, last) == second.leads_to(at, last) }
+
+  prove every at: Size, last: Size, steps: Steps {
+    first.has_chain(at, last, steps.count) == second.has_chain(at, last, steps.count)
+  } by {
+    same_waits_have_same_chains(first, second, at, last, steps.count)
+  }
+}
+
+proof fn same_waits_have_same_chains(
+  first: Waits,
+  second: Waits,
+  at: Size,
+  last: Size,
+  steps: Int,
+) {
+  require every i: Size, other: Size { first.has(i, other) == second.has(i, other) }
+  claim first.has_chain(at, last, steps) == second.has_chain(at, last, steps)
+  decreases steps
+
+  if steps > 0 {
+    prove every next: Size {
+      first.has_chain(next, last, steps - 1) == second.has_chain(next, last, steps - 1)
+    } by {
+      same_waits_have_same_chains(first, second, next, last, steps - 1)
+    }
+  }
+}
+
 proof fn wait_extends_chain(waits: Waits, at: Size, next: Size, last: Size) {
   require waits.has(at, next), waits.leads_to(next, last)
   claim waits.leads_to(at, last)

@@ -91,7 +91,7 @@ fn release(caller: SignedIn<Text>, request: Request, id: Str, name: Str) -> Resp
 
 data Handover is Json { to: Text }
 
-fn hand_over(
+pub fn hand_over(
   caller: SignedIn<Text>,
   request: Request,
   id: Str,
