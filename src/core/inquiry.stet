@@ -281,6 +281,90 @@ pub fn Inquiry.ranking(self, estimates: Map<Text, Estimate>) -> List<Prospect> {
   prospects
 }
 
+// A handover leaves the queue as it was, with the same figures and in the same order.
+pub proof fn handover_keeps_ranking(
+  was: Inquiry,
+  now: Inquiry,
+  at: Size,
+  job: Job,
+  estimates: Map<Text, Estimate>,
+) {
+  require identical(now.tree, was.tree), was.tree.is_sound()
+  require was.queue.jobs.get(at) is some(held) and job.is_same_but_for_holder(held)
+  require identical(now.queue.jobs, was.queue.jobs.with_item_at(at, job))
+  require was.weigh(estimates) returns _, now.weigh(estimates) returns _
+  require was.ranking(estimates) returns _, now.ranking(estimates) returns _
+  claim identical(now.ranking(estimates), was.ranking(estimates))
+
+  handover_changes_only_the_holder(was, now, at, job)
+  prove identical(now.verdicts, was.verdicts)
+  prove identical(now.survivors(), was.survivors())
+  prove identical(now.weigh(estimates), was.weigh(estimates))
+  earlier = was.ranking(estimates)
+  later = now.ranking(estimates)
+  weighing = was.weigh(estimates)
+  prove every first in earlier {
+    every second in later {
+      if first.at == second.at { identical(first, second) }
+    }
+  } by {
+    if first.at == second.at { measured_alike(was, now, first, second, weighing) }
+  }
+
+  one_way_to_rank(earlier, later, estimates.is_empty(), min(earlier.size, later.size))
+}
+
+proof fn measured_alike(
+  was: Inquiry,
+  now: Inquiry,
+  first: Prospect,
+  second: Prospect,
+  weighing: Weighing,
+) {
+  require identical(now.tree, was.tree), identical(now.survivors(), was.survivors())
+  require every cause: Text {
+    now.queue.open_causes.has(cause) == was.queue.open_causes.has(cause)
+  }
+
+  require was.measures(first, weighing), now.measures(second, weighing), first.at == second.at
+  require identical(now.queue.jobs[first.at].plan, was.queue.jobs[first.at].plan)
+  claim identical(first, second)
+
+  names = was.queue.jobs[first.at].plan.causes
+  open = names.filter(cause => was.queue.open_causes.has(cause))
+  filter_same(names, it => was.queue.open_causes.has(it), it => now.queue.open_causes.has(it))
+  prove every causes: BitSet { was.has_any_of(causes, open) == now.has_any_of(causes, open) }
+}
+
+spec fn is_in_order(prospects: [Prospect], is_unweighted: Bool) -> Bool {
+  every j in 0..prospects.size {
+    every i in 0..j {
+      if is_unweighted {
+        goes_before(prospects[i], prospects[j])
+      } else {
+        is_ranked_before(prospects[i], prospects[j])
+      }
+    }
+  }
+}
+
+proof fn one_way_to_rank(first: [Prospect], second: [Prospect], is_unweighted: Bool, count: Size) {
+  require is_in_order(first, is_unweighted), is_in_order(second, is_unweighted)
+  require every prospect in first {
+    any other in second { identical(prospect, other) }
+  }
+
+  require every prospect in second {
+    any other in first { identical(prospect, other) }
+  }
+
+  require count <= first.size, count <= second.size
+  claim every at in 0..count { identical(first[at], second[at]) }
+  claim if count == min(first.size, second.size) { first.size == second.size }
+
+  if count > 0 { one_way_to_rank(first, second, is_unweighted, count - 1) }
+}
+
 fn Inquiry.tally_with_any(
   self,
   names: [Name],
