@@ -134,6 +134,10 @@ spec fn Viewer.has_stored(self, state: State, job: Job) -> Bool {
     and identical(stored, job)
 }
 
+pub spec fn Viewer.is_unclaimed(self, state: State, name: Name) -> Bool {
+  state.jobs.row((@reader.owner, name))?.read(@reader) is some(job) and job.progress is :unclaimed
+}
+
 pub fn Viewer.job(self, state: State, name: Str) -> Job {
   claim if succeeds { @has_stored(state, result) }
 

@@ -34,8 +34,7 @@ claim never uses job.Job.assign except [queue.Queue.hand_out]
 claim never uses job.Job.reassign except [queue.Queue.hand_over]
 claim never uses job.Job.add_precedence except [queue.Queue.give_precedence]
 
-// The stored rules let the board change a test's holder, so this is what keeps a claim from doing
-// it.
+// The stored rules let a holder or the board change a test's holder, but only one route should.
 claim never uses queue.Queue.hand_over except [work.hand_over]
 
 fn add_routes(edit router: http.Router<Text>) {

@@ -62,6 +62,8 @@ fn show(caller: SignedIn<Text>, request: Request, id: Str, name: Str) -> TestDet
 
 // Responds with 204 if no test is ready.
 fn claim_best(caller: SignedIn<Text>, request: Request, id: Str) -> Response {
+  claim before Viewer.save(viewer, state, job) { viewer.is_unclaimed(state, job.name) }
+
   database.write(request, caller, (state, tx) => {
     viewer = access.writer_for(state, tx, id)
     inquiry = viewer.inquiry(state)
@@ -71,6 +73,8 @@ fn claim_best(caller: SignedIn<Text>, request: Request, id: Str) -> Response {
 }
 
 fn claim_named(caller: SignedIn<Text>, request: Request, id: Str, name: Str) -> Response {
+  claim before Viewer.save(viewer, state, job) { viewer.is_unclaimed(state, job.name) }
+
   database.write(request, caller, (state, tx) => {
     viewer = access.writer_for(state, tx, id)
     queue = viewer.inquiry(state).queue
