@@ -187,6 +187,11 @@ that's below 1e-100 may be shown and ranked as 0.
   sent, which have to be one for each of the test's causes. Setting one aside changes no other.
 - **A write-off** takes effect just when the test is held. It gives each of the test's causes one
   unclear finding, with the reason that was sent as its note, and closes and reopens no branch.
+- **A handover** leaves the test held, by the new holder, or just as it was if it names the present
+  one. Nothing else about it changes, and nor does any finding, verdict or status, or the queue's
+  order and figures. Once the sender and the name are accepted, it's refused only if the test isn't
+  held, or for its parts, below. Finding the member by name is only tested.
+- **Claiming,** by either route, saves only a test that nobody held.
 - **Statuses.** Each test has the status in the table above, so one that isn't done is withdrawn just
   when it bears on no open cause. A test can be claimed just when it's ready.
 - **The queue** has just the ready tests, with the right `could_rule_out`. With no estimates, they go
@@ -200,7 +205,8 @@ that's below 1e-100 may be shown and ranked as 0.
 - **Parts.** A test isn't handed out if it would destroy a part that a needed test requires, unless
   the board gave it precedence over that test, and the two would still be in a deadlock without the
   board's rulings. Even then, it isn't while an engineer holds that test. Nor is a test handed out if
-  it requires a part that's destroyed by a test that was reported or written off.
+  it requires a part that's destroyed by a test that was reported or written off. A held test isn't
+  handed to someone else in either case.
 - **Precedence** can be given just when the test is in a deadlock, and covers exactly the tests in
   that deadlock that it's withheld for. Each of them is then unclaimed and withheld too. There's no
   other way to gain a precedence.
@@ -208,11 +214,12 @@ that's below 1e-100 may be shown and ranked as 0.
   investigation's team. The test for membership gives anyone else the same 404, whatever is stored.
 
 **Proved of every route, and checked again on every change:** a result is never removed or
-rewritten, only its holder or the board hands a test over, a plan changes only while its test is unclaimed, only its
-holder reports a test, only the team changes a test, and only the board changes the team, the tree
-and the plans. Only the board writes a test off, naming its holder, and with no finding but unclear.
-A claim or a write-off has the id of whoever made it, and the name that the team has for them. Only
-the board changes an estimate, and a request that does so changes no test.
+rewritten, a plan changes only while its test is unclaimed, only its holder reports a test, only the
+team changes a test, and only the board changes the team, the tree and the plans. A held test has one
+holder. Only they or the board can pass it to another, who has to be on the team, and is recorded
+under the name that the team has for them. Only the board writes a test off, naming its holder, and
+with no finding but unclear. A claim or a write-off has the id of whoever made it, and the name that
+the team has for them. Only the board changes an estimate, and a request that does so changes no test.
 
 **Where the proofs stop.** They take the store's word that a row is read back as it was saved. Given
 that, the report and the queue are worked out from the stored tree and every stored test, and all
@@ -226,7 +233,7 @@ and investigations.
 
 **Only tested:**
 - That a valid drawing is accepted and a flawed one refused, and that the routes accept valid
-  requests and save the change that was asked for.
+  requests and save the change that was asked for, such as a handover's new holder and its time.
 - That a test bears only on causes in the tree, and that a redrawn tree keeps them.
 - That a precedence frees its test from its rivals when it's given, so any deadlock can be ended.
 - That tests are loaded in order of name, which settles the queue's last ties.
@@ -239,5 +246,5 @@ and investigations.
 - That the largest investigations fit the server's limits on time and memory. The one with the most
   evidence isn't in the gate, so run it by hand, after `stet build`:
   `PROGRAM=$PWD/tmp/main PORT=8090 URL=http://127.0.0.1:8090 DATA=$(mktemp -d) stet run slow/most_evidence.stet`
-- Simultaneous claims, results, releases, write-offs, estimates and redrawings, and recovery from
-  crashes and disk faults.
+- Simultaneous claims, results, releases, handovers, write-offs, estimates and redrawings, and
+  recovery from crashes and disk faults.
