@@ -161,7 +161,6 @@ pub proof fn handover_changes_only_the_holder(was: Inquiry, now: Inquiry, at: Si
   added_unclear_findings_change_nothing(
     was.tree, earlier, later, was.verdicts, now.verdicts, was.verdicts.size,
   )
-  prove identical(now.verdicts, was.verdicts)
   holder_changes_no_status(was.queue, now.queue, at, job)
 }
 
@@ -297,9 +296,6 @@ pub proof fn handover_keeps_ranking(
   claim identical(now.ranking(estimates), was.ranking(estimates))
 
   handover_changes_only_the_holder(was, now, at, job)
-  prove identical(now.verdicts, was.verdicts)
-  prove identical(now.survivors(), was.survivors())
-  prove identical(now.weigh(estimates), was.weigh(estimates))
   earlier = was.ranking(estimates)
   later = now.ranking(estimates)
   weighing = was.weigh(estimates)
@@ -331,9 +327,7 @@ proof fn measured_alike(
   claim identical(first, second)
 
   names = was.queue.jobs[first.at].plan.causes
-  open = names.filter(cause => was.queue.open_causes.has(cause))
   filter_same(names, it => was.queue.open_causes.has(it), it => now.queue.open_causes.has(it))
-  prove every causes: BitSet { was.has_any_of(causes, open) == now.has_any_of(causes, open) }
 }
 
 spec fn is_in_order(prospects: [Prospect], is_unweighted: Bool) -> Bool {

@@ -334,7 +334,6 @@ pub proof fn holder_changes_no_status(was: Queue, now: Queue, at: Size, job: Job
   }
 
   same_waits_lead_alike(was.unruled_waits, now.unruled_waits)
-  prove every i: Size, other: Size { now.would_spoil(i, other) == was.would_spoil(i, other) }
 }
 
 fn handover_refusal(reason: Status) -> error.Error {
