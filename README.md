@@ -171,9 +171,9 @@ that's below 1e-100 may be shown and ranked as 0.
 - **The tree.** An accepted tree is the one that was drawn, and is shown just as it was drawn. Its
   explanations are exactly the minimal sets of causes that lead to the fault, and no route saves a
   tree with any others.
-- **Verdicts.** A cause is closed just when its standing findings include a clear one and don't
-  conflict, and is disputed just when they do conflict. A gate is closed just when its inputs close
-  it by AND or OR. An unclear result changes no verdict.
+- **Verdicts.** A finding stands until it's set aside. A cause is closed just when its standing
+  findings include a clear one and don't conflict, and is disputed just when they do conflict. A gate
+  is closed just when its inputs close it by AND or OR. An unclear result changes no verdict.
 - **The truth isn't lost.** If the clear, unopposed findings are right, nothing that happened is
   excluded, and nothing that didn't is confirmed. Every true explanation survives, and no test of a
   cause that led to the fault is withdrawn before that cause is confirmed.
@@ -187,39 +187,42 @@ that's below 1e-100 may be shown and ranked as 0.
   sent, which have to be one for each of the test's causes. Setting one aside changes no other.
 - **A write-off** takes effect just when the test is held. It gives each of the test's causes one
   unclear finding, with the reason that was sent as its note, and closes and reopens no branch.
-- **A handover** leaves the test held, by the new holder, or just as it was if it names the present
-  one. Nothing else about it changes, and nor does any finding, verdict or status, or the queue's
-  order and figures. Once the sender and the name are accepted, it's refused only if the test isn't
-  held, or for its parts, below. Finding the member by name is only tested.
+- **A handover** changes only who holds the test, and since when. Naming the present holder changes
+  nothing. Findings, verdicts, statuses and the queue all stay as they were. Once the sender and the
+  name are accepted, it's refused only if nobody holds the test, or by the rule on parts, below.
+  Finding the member by name is only tested.
 - **Claiming,** by either route, saves only a test that nobody held.
 - **Statuses.** Each test has the status in the table above, so one that isn't done is withdrawn just
   when it bears on no open cause. A test can be claimed just when it's ready.
-- **The queue** has just the ready tests, with the right `could_rule_out`. With no estimates, they go
-  by exactly that per unit of cost, then by open causes per unit of cost, and then stay in the order
-  that they were loaded in. With any, they go by rounded share per unit of cost, and ties as before.
+- **The queue** has just the ready tests, with the right `could_rule_out`. With no estimates, the
+  highest `could_rule_out` per unit of cost comes first, and ties go by open causes per unit of cost.
 - **Estimates** have no part in a verdict, a status or the conclusion, nor in which explanations and
-  tests are listed. The report's explanations go by rounded share, and with no estimates, that moves
-  none of them. `unestimated_causes` has just the open causes with no estimate, in their order.
-- **Each share** in the report and the queue is worked out from the weights of just the surviving
-  explanations that it should count, each taken once. The arithmetic and the rounding are only tested.
-- **Parts.** A test isn't handed out if it would destroy a part that a needed test requires, unless
-  the board gave it precedence over that test, and the two would still be in a deadlock without the
-  board's rulings. Even then, it isn't while an engineer holds that test. Nor is a test handed out if
-  it requires a part that's destroyed by a test that was reported or written off. A held test isn't
-  handed to someone else in either case.
-- **Precedence** can be given just when the test is in a deadlock, and covers exactly the tests in
-  that deadlock that it's withheld for. Each of them is then unclaimed and withheld too. There's no
-  other way to gain a precedence.
-- **Privacy.** A route can read a stored title, tree, test or estimate only for a member of that
-  investigation's team. The test for membership gives anyone else the same 404, whatever is stored.
+  tests are listed. With no estimates, shares don't affect any order. `unestimated_causes` has just
+  the open causes with no estimate.
+- **Each share** in the report and the queue counts just the surviving explanations that it should,
+  each once. That the largest share, or share per unit of cost, comes first is only tested, and so
+  is the arithmetic.
+- **Parts.** Nobody is handed a test, by a claim or a handover, that requires a part that a reported
+  or written-off test destroyed. Nor are they handed one that would destroy a part that a needed test
+  requires. The one exception is a precedence over that test, while nobody holds it and the two would
+  still be in a deadlock without the board's rulings.
+- **Precedence** can be given just when the test is in a deadlock, and there's no other way to gain
+  one. It covers exactly the tests in that deadlock that it's withheld for, and those are all
+  unclaimed and withheld when it's given.
+- **Privacy.** A route can open a stored title, tree, test or estimate only for a member of that
+  investigation's team. The check for membership gives anyone else the same 404, whatever is stored.
+  It's only tested that outsiders can't see who's on the team, the names of the tests, or which
+  causes have estimates.
 
-**Proved of every route, and checked again on every change:** a result is never removed or
-rewritten, a plan changes only while its test is unclaimed, only its holder reports a test, only the
-team changes a test, and only the board changes the team, the tree and the plans. A held test has one
-holder. Only they or the board can pass it to another, who has to be on the team, and is recorded
-under the name that the team has for them. Only the board writes a test off, naming its holder, and
-with no finding but unclear. A claim or a write-off has the id of whoever made it, and the name that
-the team has for them. Only the board changes an estimate, and a request that does so changes no test.
+**Proved of every route, and checked again on every change:**
+- Only the team changes a test. Only the board changes the team, the tree, a plan or an estimate.
+- A plan changes only while its test is unclaimed, and a change to an estimate changes no test.
+- A result is never removed or rewritten, though the board may set a finding aside.
+- A held test has one holder, and only they report it. Only they or the board can hand it over, and
+  only to someone on the team.
+- Only the board writes a test off. That names its holder, and has no finding but unclear.
+- A claim or a write-off is recorded under the name of whoever made it, and a handover under the new
+  holder's.
 
 **Where the proofs stop.** They take the store's word that a row is read back as it was saved. Given
 that, the report and the queue are worked out from the stored tree and every stored test, and all
@@ -236,13 +239,15 @@ and investigations.
   requests and save the change that was asked for, such as a handover's new holder and its time.
 - That a test bears only on causes in the tree, and that a redrawn tree keeps them.
 - That a precedence frees its test from its rivals when it's given, so any deadlock can be ended.
+- That each stored test is loaded just once, which the proofs about the report and the queue rely on.
 - That tests are loaded in order of name, which settles the queue's last ties.
 - That a weight is the product of the right likelihoods, and that the shares are accurate and add up
   to 1. They're compared with a slow model, and with exact arithmetic on up to 999 causes.
 - That a redrawn tree keeps the estimates of its causes.
-- The order of the report's branches and of explanations that tie, its list of `deadlocks` (against
-  the proved search), and how a single test is shown.
-- That no whole reply to an outsider depends on a finding. How long a reply takes isn't tested.
+- The order of the report's branches and of explanations with equal shares, its list of `deadlocks`,
+  and how a single test is shown.
+- That no reply to an outsider depends on a finding, and that a removed member can't get an old reply
+  by retrying. How long a reply takes isn't tested.
 - That the largest investigations fit the server's limits on time and memory. The one with the most
   evidence isn't in the gate, so run it by hand, after `stet build`:
   `PROGRAM=$PWD/tmp/main PORT=8090 URL=http://127.0.0.1:8090 DATA=$(mktemp -d) stet run slow/most_evidence.stet`
