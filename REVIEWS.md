@@ -53,3 +53,57 @@ Each of these was seen, and follows README.md or NOTES.md, but could hurt a user
   and a data folder behind a link.
 - 10,000 explanations of 959 causes each, 9,990 findings with the longest notes, a chain of 500 gates,
   and 1,000 tests in one deadlock with 999 precedences. Each timed request took under half a second.
+
+## 2027-01-08, second review, at 2997ed2
+No new bug was found. The program wasn't changed.
+
+**The bug above is still there, and isn't only about real addresses.** Accounts named `jo@lab` and
+`jo@` also sign up and log in, and then get `name: has no account` when they're appointed. `@jo` works.
+
+### For the owner to decide
+Each of these was seen, and breaks no rule in README.md or NOTES.md, but could hurt a user. The worst
+is first.
+1. **One board member's redrawing can silently undo another's.** bob fetches the tree. ann adds the
+   cause `ice`, and estimates it at 0.9. bob corrects a title in his copy and sends it, and gets 204.
+   `ice` and its estimate are gone, with no record of either.
+   Should a redrawing name the version that it replaces?
+2. **A cause that has been tested can never be split into finer ones.** `hinge` gets an unclear
+   result, and the board redraws it as `ice` OR `weld`. That gets 409 `cause_in_use`, even once the
+   finding is set aside.
+3. **A test that can't change the answer can hold back the one that would.** The fault is `a` OR
+   (`a` AND `b`), so `a` is the only explanation, but `b` counts as open. `look` (on `b`, cost 1,000)
+   needs a part that `cut` (on `a`, cost 1) destroys. The queue has only `look`, with a share of 0.
+   `cut` is withheld, and giving it precedence gets 409 `no_deadlock`.
+4. **A withdrawn teardown doesn't show that its part is needed.** bob holds `cut`, the board proposes
+   `swing`, which needs its part, and then `cut` is withdrawn. It's shown with an empty
+   `withheld_for`, yet handing it over gets 409 `withheld`. Neither reply tells bob that it's
+   `swing` that he'd spoil by finishing it.
+5. **A retried claim can tell an engineer that he holds a test that he doesn't.** bob claims `t` with
+   an `Idempotency-Key`, and it's handed to ann. His retry gets 200 with `held_by` bob. Only the
+   header `x-already-done`, which README.md doesn't mention, marks the reply as an old one.
+6. **`/healthz` stays 200 while nothing can be saved.** With the data folder removed from under the
+   running server, each claim and result got 503. A restart then began with no data, and only the
+   log warned of it. README.md mentions neither `DATA_THERE=1`, which the log advises, nor backups.
+7. **A damaged `?from=` starts the list again.** `GET /investigations?from=zz`, or a `next` that was
+   cut short, gets 200 and the first page.
+
+### Tried, with no bug found
+- Data saved by three earlier versions (fb20e8a, 46dc856 and 8448255), with held tests, precedences,
+  set-asides, sessions and retry keys. All that they had shown was the same after the upgrade, and
+  handovers, write-offs and estimates worked on it. The old versions then refused to start on it.
+- 300 rounds of five races: a redrawing with a proposal and an estimate, rival precedences, a claim
+  with two amendments, a handover with its receiver's removal, and the last two board members
+  stepping down. Races also stopped at exactly 500 members and 1,000 tests.
+- 39 odd account names. Each that could sign up could be appointed and handed a test, but for the
+  two above.
+- 30 odd `PATCH` bodies and content types, tests named `claim` and `result`, a tree of one node,
+  paging through 101 investigations, logging out, and `HOSTS`.
+- One retry key sent 30 times at once, by two people, with another body, and after a removal and a
+  restart.
+- The data file cut at 55 places, or with one bit flipped: the server kept every result or refused to
+  start. Removing or replacing the file while in use made writes get 503. Copying an older one over
+  it in place went unnoticed until the next start, which was refused.
+- Filling a server with `STET_MEMORY=256M`. Results and a large report then got 503, and all 118
+  accepted results were there after a restart.
+- 10,000 explanations under 40 claims, 40 reports or 100 queue requests at once, an amendment that
+  ends 999 precedences, and six 152 MB reports at once. All succeeded. slow/most_evidence.stet passes.
