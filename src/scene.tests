@@ -1,6 +1,6 @@
 // Steps that the scenes share. A scene runs the real server on a simulated network, disk and clock.
 import json
-import server/scenarios { TestClient, anonymous, as_user }
+import server/scenarios { Reply, TestClient, anonymous, as_user }
 import ./core/samples
 import ./main
 
@@ -49,6 +49,18 @@ pub fn antenna_team() -> Team {
   team
 }
 
+// A team whose fault is the hinge or the bolt, with no tests yet.
+pub fn hinge_or_bolt_team() -> Team {
+  team = new_team()
+  expect team.ann.put("{team.path}/tree", drawing("stuck or hinge bolt; hinge; bolt")).status()
+    == 204
+  team
+}
+
+pub fn Team.propose(self, tests: [Str]) {
+  expect @ann.post("{@path}/tests", batch(tests)).status() == 201
+}
+
 // Returns the names of the ready tests, in order.
 pub fn Team.queue(self) -> Text {
   reply = @ann.get("{@path}/queue")
@@ -63,6 +75,12 @@ pub fn result_of(found: Str) -> Text {
 }
 
 pub fn handover_to(name: Str) -> Text { json.object().put("to", name).finish() }
+
+pub fn Team.hand_over(self, sender: TestClient, name: Str, to: Str) -> Reply {
+  sender.post("{@path}/tests/{name}/handover", handover_to(to))
+}
+
+pub fn refusal(reply: Reply) -> Text { "{reply.status()} {reply.text_at("error")}" }
 
 // Has Bo claim a test and report it.
 pub fn Team.run(self, name: Str, found: Str) {

@@ -10,10 +10,6 @@ fn Team.draw(self, drawn: Str) {
   expect @ann.put("{@path}/tree", drawing(drawn)).status() == 204
 }
 
-fn Team.propose(self, tests: [Str]) {
-  expect @ann.post("{@path}/tests", batch(tests)).status() == 201
-}
-
 fn two_ways_team() -> Team {
   team = new_team()
   team.draw(two_ways)

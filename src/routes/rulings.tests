@@ -2,7 +2,7 @@ import json
 import tasks
 import server/scenarios { kill, start, wait }
 import ../scene {
-  Team, antenna_team, appointment, batch, drawing, new_team, result_of, sign_up, with_server,
+  Team, antenna_team, appointment, batch, hinge_or_bolt_team, result_of, sign_up, with_server,
 }
 
 test "setting a finding aside ends a conflict, and keeps the finding on record" with scenarios {
@@ -127,16 +127,12 @@ test "once a ring has ended, the chosen test waits for its rival, and both are r
   })
 }
 
-fn Team.propose(self, test: Str) {
-  expect @ann.post("{@path}/tests", batch([test])).status() == 201
-}
-
 // The fault is the hinge or the bolt, and the only test so far would destroy the spare.
 fn teardown_team() -> Team {
-  team = new_team()
-  expect team.ann.put("{team.path}/tree", drawing("stuck or hinge bolt; hinge; bolt")).status()
-    == 204
-  team.propose(`{"name":"section","title":"Cut","cost":1,"causes":["hinge"],"destroys":["spare"]}`)
+  team = hinge_or_bolt_team()
+  team.propose([
+    `{"name":"section","title":"Cut","cost":1,"causes":["hinge"],"destroys":["spare"]}`,
+  ])
   team
 }
 
@@ -155,7 +151,7 @@ test "a teardown that's written off has destroyed its part, and settles nothing"
   with_server(() => {
     team = teardown_team()
     section = team.claim_section()
-    team.propose(swing)
+    team.propose([swing])
     expect team.status("swing") == "waiting" and team.status("section") == "withheld"
 
     wait(1h)
@@ -184,7 +180,7 @@ test "a write-off is final, and outlasts a restart" with scenarios {
   with_server(() => {
     team = teardown_team()
     section = team.claim_section()
-    team.propose(swing)
+    team.propose([swing])
     expect team.ann.post("{section}/write-off", no_record).status() == 200
     pages = ["tests", "tests/section", "report"].map(page => "{team.path}/{page}")
     shown = pages.map(page => team.ann.get(page).body)
@@ -207,7 +203,7 @@ test "a release says that the parts are intact, and leaves nothing to write off"
   with_server(() => {
     team = teardown_team()
     section = team.claim_section()
-    team.propose(swing)
+    team.propose([swing])
     expect team.ann.delete("{section}/claim").status() == 200
     expect team.status("swing") == "ready" and team.status("section") == "withheld"
     expect team.ann.get("{team.path}/report").json_at("evidence") == `{}`
@@ -223,13 +219,15 @@ test "a withdrawn test is written off after its holder has left, and reopens not
     team = teardown_team()
     Team { path, ann, .. } = team
     section = team.claim_section()
-    team.propose(`{"name":"photo","title":"Look","cost":1,"causes":["hinge"]}`)
+    team.propose([`{"name":"photo","title":"Look","cost":1,"causes":["hinge"]}`])
     expect ann.post("{path}/tests/photo/claim", "").status() == 200
     reported = ann.post("{path}/tests/photo/result", result_of("hinge:excluded"))
     expect reported.status() == 200 and not reported.contains("written_off_from")
     expect team.status("section") == "withdrawn"
 
-    team.propose(`{"name":"fit","title":"Fit","cost":5,"causes":["bolt"],"needs_intact":["spare"]}`)
+    team.propose([
+      `{"name":"fit","title":"Fit","cost":5,"causes":["bolt"],"needs_intact":["spare"]}`,
+    ])
     bo_id = ann.post("{path}/team", appointment("bo", "engineer")).text_at("id")
     expect ann.delete("{path}/team/{bo_id}").status() == 204
     expect ann.post("{section}/write-off", no_record).status() == 200
@@ -249,9 +247,9 @@ test "a write-off leaves each cause open, and the parts that were only needed in
     with scenarios {
   with_server(() => {
     team = teardown_team()
-    team.propose(
-      `{"name":"scan","title":"Scan","cost":2,"causes":["hinge","bolt"],"needs_intact":["spare"]}`
-    )
+    team.propose([
+      `{"name":"scan","title":"Scan","cost":2,"causes":["hinge","bolt"],"needs_intact":["spare"]}`,
+    ])
     expect team.status("section") == "withheld"
     expect team.bo.post("{team.path}/tests/scan/claim", "").status() == 200
     expect team.ann.post("{team.path}/tests/scan/write-off", no_record).status() == 200
@@ -314,7 +312,7 @@ test "of a write-off, a result and a release at the same time, just one takes ef
   with_server(() => {
     team = teardown_team()
     section = team.claim_section()
-    team.propose(swing)
+    team.propose([swing])
     replies = simulate(only: [], () => tasks.map_index(3, i => match i {
       0 => team.ann.post("{section}/write-off", no_record)
       1 => team.bo.post("{section}/result", result_of("hinge:confirmed"))

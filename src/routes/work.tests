@@ -1,7 +1,7 @@
 import tasks
-import server/scenarios { Reply, TestClient, kill, start, wait }
+import server/scenarios { kill, start, wait }
 import ../scene {
-  Team, antenna_team, appointment, batch, drawing, handover_to, new_team, result_of, sign_up,
+  Team, antenna_team, appointment, batch, drawing, new_team, refusal, result_of, sign_up,
   with_server,
 }
 
@@ -176,12 +176,6 @@ fn soak_team() -> Team {
   wait(1h)
   team
 }
-
-fn Team.hand_over(self, sender: TestClient, name: Str, to: Str) -> Reply {
-  sender.post("{@path}/tests/{name}/handover", handover_to(to))
-}
-
-fn refusal(reply: Reply) -> Text { "{reply.status()} {reply.text_at("error")}" }
 
 test "a handover makes someone else the holder, and outlasts a restart" with scenarios {
   with_server(() => {
