@@ -1,5 +1,7 @@
-import server/scenarios
-import ../scene { Team, antenna_team, appointment, new_team, sign_up, with_server }
+import server/scenarios { kill, start, wait }
+import ../scene {
+  Team, antenna_team, appointment, hinge_or_bolt_team, new_team, refusal, sign_up, with_server,
+}
 
 test "an investigation needs a title" with scenarios {
   with_server(() => {
@@ -54,5 +56,35 @@ test "once someone is removed from any team, their retry gets already_done" with
     expect refused.status() == 409 and refused.text_at("error") == "already_done"
     expect bo.get("{path}/tests/telemetry").text_at("held_by") == "bo"
     expect bo.get("{path}/queue").int_at("tests.size") == 3
+  })
+}
+
+const soak = `{"name":"soak","title":"Soak it","cost":1,"causes":["hinge"]}`
+
+test "an account that's named by an address joins a team, and is handed a test" with scenarios {
+  with_server(() => {
+    team = hinge_or_bolt_team()
+    Team { path, ann, .. } = team
+    accounts = ["dee@lab.example", "jo@lab", "jo@"].map(name => sign_up(name))
+    kill()
+    start([])
+    for at, name in ["DEE@lab.example", "jo@lab", "jo@"] {
+      expect ann.post("{path}/team", appointment(name, "engineer")).status() == 200
+      expect accounts[at].get(path).status() == 200
+    }
+
+    team.propose([soak])
+    expect ann.post("{path}/tests/soak/claim", "").status() == 200
+    handed = team.hand_over(ann, "soak", "dee@LAB.example")
+    expect handed.status() == 200 and handed.text_at("held_by") == "dee@lab.example"
+    wait(1h)
+    expect team.hand_over(accounts[0], "soak", "dee@lab.example").body == handed.body
+    for name in ["jo@lab", "jo@"] {
+      expect team.hand_over(ann, "soak", name.upper_ascii()).text_at("held_by") == name
+    }
+
+    expect ann.post("{path}/team", appointment("nobody@lab.example", "engineer")).status() == 400
+    _ = sign_up("eve@lab.example")
+    expect refusal(team.hand_over(ann, "soak", "eve@lab.example")) == "400 not_on_team"
   })
 }
