@@ -29,6 +29,7 @@
 13. With no estimates, the queue and the explanations are in exactly their unweighted order, below.
 14. A test that's being handed over always has exactly one holder, so nobody can claim it in between.
 15. A handover changes no finding, no verdict and no test's status, and leaves the queue as it was.
+16. No account's name shuts it out of a team or a handover.
 
 ## Other rules
 - A test bears on causes, and never on a gate. Its result has exactly one finding for each of them.

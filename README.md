@@ -16,6 +16,9 @@ Set `HOSTS` to the names that it should answer to, if it's reached by one.
 store several GB, which is never freed, and a full store refuses everyone's results. Any account can
 also open an investigation and appoint others to it, without their consent.
 
+**Nothing checks that a name or an email address is its owner's.** It belongs to whoever signs up with
+it first, so ask a colleague which account is theirs before you appoint it.
+
 ## An investigation
 
 ```sh

@@ -12,3 +12,5 @@ limits src/main.stet
   only src/core/inquiry may use src/core/queue.Queue.new
   only src/access may use src/core/inquiry.Inquiry.new
   nobody may use saved_state.Tx.skip_proof
+  // It skips an account whose name is an unconfirmed address, and none is ever confirmed here.
+  nobody may use members.Members.by_name

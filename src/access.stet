@@ -106,7 +106,7 @@ pub fn Viewer.as_holder(self, tx: Tx) -> Holder {
 
 // Returns the member of the team with that name, as a holder from now on.
 pub fn Viewer.successor(self, state: State, tx: Tx, name: Str) -> Holder {
-  if tx.members.by_name(name) is some(member)
+  if tx.members.any_by_name(name) is some(member)
       and state.seats.get((@reader.owner, member.id)) is some(seat) {
     return Holder { id: member.id, name: seat.name, since: tx.now }
   }

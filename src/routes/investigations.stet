@@ -69,7 +69,7 @@ fn appoint(
 ) -> Response {
   database.write(request, caller, (state, tx) => {
     _ = access.board_member_for(state, tx, id)
-    member = error.check_field("name", tx.members.by_name(appointment.name), "has no account")
+    member = error.check_field("name", tx.members.any_by_name(appointment.name), "has no account")
     state.seats.put((id, member.id), Seat { name: member.name, role: appointment.role })
     http.json_of(200, Teammate { id: member.id, name: member.name, role: appointment.role })
   })
