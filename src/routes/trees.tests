@@ -1,6 +1,9 @@
 import server/scenarios { Reply, power_loss, start, wait }
 import ../core/samples { antenna }
-import ../scene { Team, antenna_team, batch, drawing, new_team, result_of, with_server }
+import ../scene {
+  Team, antenna_team, appointment, batch, drawing, estimates_of, hinge_or_bolt_team, new_team,
+  refusal, result_of, with_server,
+}
 
 test "the board draws the tree, and the team reads it" with scenarios {
   with_server(() => {
@@ -26,6 +29,36 @@ test "the board can put back the tree that it's shown" with scenarios {
     expect ann.put("{path}/tree", drawing("{pairs.join("; ")}; top and {inputs}")).status() == 204
     expect ann.get("{path}/report").int_at("explanation_count") == 1
     expect ann.put("{path}/tree", ann.get("{path}/tree").body).status() == 204
+  })
+}
+
+test "a stale copy of the tree is refused, and deletes nothing" with scenarios {
+  with_server(() => {
+    team = hinge_or_bolt_team()
+    Team { path, ann, bo, .. } = team
+    expect ann.post("{path}/team", appointment("bo", "board")).status() == 200
+    fetched = bo.get("{path}/tree")
+    with_ice = drawing("stuck or hinge bolt ice; hinge; bolt; ice")
+    expect ann.put("{path}/tree", with_ice).status() == 204
+    expect ann.post("{path}/estimates", estimates_of("ice:0.9")).status() == 204
+    pages = ["tree", "estimates", "report"].map(page => "{path}/{page}")
+    shown = pages.map(page => ann.get(page).body)
+
+    stale = fetched.body.replace("About hinge", "Hinge seized")
+    refused = bo.put("{path}/tree", stale)
+    expect refused.status() == 409 and refused.text_at("error") == "tree_changed"
+    expect pages.map(page => ann.get(page).body) == shown
+    expect ann.get("{path}/report").int_at("explanation_count") == 3
+
+    team.propose([`{"name":"thaw","title":"Thaw it","cost":1,"causes":["ice"]}`])
+    expect refusal(bo.put("{path}/tree", stale)) == "409 tree_changed"
+
+    fresh = bo.get("{path}/tree")
+    expect bo.put("{path}/tree", fresh.body.replace("About hinge", "Hinge seized")).status() == 204
+    redrawn = bo.get("{path}/tree")
+    expect redrawn.text_at("nodes.1.title") == "Hinge seized"
+    expect redrawn.text_at("nodes.3.name") == "ice"
+    expect Set.of([fetched, fresh, redrawn].map(reply => reply.text_at("version"))).size == 3
   })
 }
 
