@@ -62,6 +62,61 @@ test "a stale copy of the tree is refused, and deletes nothing" with scenarios {
   })
 }
 
+type Revision = resend | retitle | reorder_nodes | reorder_inputs | switch_gate | add_cause
+type Editing = fetch | send(Revision)
+
+// Revises a tree that has one gate.
+fn revised(take nodes: List<DrawnNode>, revision: Revision) -> List<DrawnNode> {
+  gate = nodes.find_where(node => node.kind is not :cause) else panic("there's a gate")
+  match revision {
+    :resend => {}
+    :retitle => nodes[0].title = "{nodes[0].title}?"
+    :reorder_nodes => nodes.reverse()
+    :reorder_inputs => nodes[gate].inputs.reverse()
+    :switch_gate => nodes[gate].kind = if nodes[gate].kind is :or_gate {
+      :and_gate
+    } else {
+      :or_gate
+    }
+    :add_cause => {
+      name = samples.name("cause-{nodes.size}")
+      nodes[gate].inputs.push(name)
+      nodes.push(DrawnNode { name, title: "A cause" })
+    }
+  }
+
+  nodes
+}
+
+test "a copy replaces the tree just when it was made from the nodes that are there now" (
+  steps: [(Bool, Editing); 12],
+) with scenarios {
+  with_server(() => {
+    Team { path, ann, bo, .. } = hinge_or_bolt_team()
+    expect ann.post("{path}/team", appointment("bo", "board")).status() == 200
+    board = [ann, bo]
+    var copies = board.map(member => member.get("{path}/tree"))
+    for (is_bo, step) in steps {
+      who = if is_bo { 1 } else { 0 }
+      was = board[who].get("{path}/tree")
+      :send(revision) = step else {
+        copies[who] = was
+        continue
+      }
+
+      fetched = copies[who].json_at("nodes")
+      sent = json.encode(revised(json.decode<List<DrawnNode>>(fetched), revision))
+      reply = board[who].put("{path}/tree", copies[who].body.replace(fetched, sent))
+      now = ann.get("{path}/tree")
+      if fetched == was.json_at("nodes") {
+        expect reply.status() == 204 and now.json_at("nodes") == sent
+      } else {
+        expect reply.status() == 409 and now.body == was.body
+      }
+    }
+  })
+}
+
 test "the report has the surviving explanations, and the evidence for what's closed"
     with scenarios {
   with_server(() => {
