@@ -61,7 +61,7 @@ api GET $at/report        # only the hinge survives
 | `POST /team` | board | Gives the account `name` a `role`, `board` or `engineer` |
 | `DELETE /team/:member_id` | board | Removes a member |
 | `PUT /tree` | board | Draws or redraws the tree. A node may feed several gates |
-| `GET /tree` | team | The tree as drawn, in the same order |
+| `GET /tree` | team | The tree as drawn, in the same order, and its `version` |
 | `POST /estimates` | board | Says how likely some causes are, with a `reason`, all or none |
 | `GET /estimates` | team | Each estimate's `cause`, `likelihood`, `reason`, `by` and `at`, by cause |
 | `POST /tests` | board | Proposes tests, all or none |
@@ -83,6 +83,12 @@ Once someone is removed from any team, their retry of an earlier write, in any i
 409 `already_done` instead of the first reply. That write was saved, so don't send it again under a
 new key. Read how things stand instead: `GET /tests` shows who holds each test, for example. A retry
 also gets `already_done` if the first reply was too large to keep.
+
+**When you redraw the tree, send the `version`** that came with your copy. It changes just when the
+nodes do, if only in a title or their order. Any but the present one gets 409 `tree_changed`, ahead
+of `cause_in_use`, and so does any before a tree is drawn. Fetch the tree again, and redo your edit.
+Without a `version`, your copy replaces whatever is there, and can silently delete a cause
+that a colleague has added since, with its estimate.
 
 **A cause is open** while it's unresolved or disputed, and some path from it to the top meets no
 excluded gate. **The queue** is ordered by `share` per unit of `cost` (Shares, below). Ties go by

@@ -1,8 +1,10 @@
 // A fault tree, and how the board's drawing becomes one.
 import bitset { BitSet }
+import codec
 import error
 import graph
 import json { Json }
+import sha256
 import server/store
 import ./cut_sets
 import ../words { Name, Title }
@@ -229,3 +231,6 @@ pub fn Tree.drawing(self) -> List<DrawnNode> {
     DrawnNode { name: node.name, title: node.title, kind: node.kind, inputs }
   })
 }
+
+// A digest of the tree as it's shown. It isn't stored, so it can't fall out of step with the nodes.
+pub fn Tree.version(self) -> Text { codec.hex(sha256.sha256(json.encode(@drawing()))) }

@@ -19,12 +19,13 @@ pub fn add_routes(edit router: http.Router<Text>) {
   })
 }
 
-data Drawing is Json { nodes: List<DrawnNode> }
+// `version` is that of the tree that the nodes were copied from.
+data Drawing is Json { nodes: List<DrawnNode>, version: Text? }
 
 fn show(caller: SignedIn<Text>, request: Request, id: Str) -> Drawing {
   database.read(request, state => {
-    viewer = access.viewer_for(state, caller, id)
-    Drawing { nodes: viewer.tree(state).drawing() }
+    tree = access.viewer_for(state, caller, id).tree(state)
+    Drawing { nodes: tree.drawing(), version: tree.version() }
   })
 }
 
@@ -38,6 +39,11 @@ fn draw(caller: SignedIn<Text>, request: Request, id: Str, drawing: Drawing) -> 
   drawn = request.compute(() => SoundTree { tree: Tree(drawing.nodes) })
   database.write(request, caller, (state, tx) => {
     viewer = access.board_member_for(state, tx, id)
+    if drawing.version is some(version)
+        and not (state.trees.has(id) and viewer.tree(state).version() == version) {
+      fail error.conflict("That isn't the tree's present version.", code: "tree_changed")
+    }
+
     kept = drawn.tree.cause_positions()
     if not viewer.jobs(state).all(job => job.plan.causes.all(cause => kept.has(cause))) {
       fail error.conflict(

@@ -1,4 +1,5 @@
-import server/scenarios { Reply, power_loss, start, wait }
+import tasks
+import server/scenarios { Reply, kill, power_loss, start, wait }
 import ../core/samples { antenna }
 import ../scene {
   Team, antenna_team, appointment, batch, drawing, estimates_of, hinge_or_bolt_team, new_team,
@@ -59,6 +60,51 @@ test "a stale copy of the tree is refused, and deletes nothing" with scenarios {
     expect redrawn.text_at("nodes.1.title") == "Hinge seized"
     expect redrawn.text_at("nodes.3.name") == "ice"
     expect Set.of([fetched, fresh, redrawn].map(reply => reply.text_at("version"))).size == 3
+  })
+}
+
+test "a version outlasts other changes and a restart, and only one redrawing gets to replace it"
+    with scenarios {
+  with_server(() => {
+    team = hinge_or_bolt_team()
+    Team { path, ann, .. } = team
+    fetched = ann.get("{path}/tree")
+    expect ann.post("{path}/estimates", estimates_of("hinge:0.5")).status() == 204
+    team.propose([`{"name":"soak","title":"Soak it","cost":1,"causes":["hinge"]}`])
+    expect ann.put("{path}/tree", fetched.body).status() == 204
+    kill()
+    start([])
+    expect ann.get("{path}/tree").text_at("version") == fetched.text_at("version")
+
+    titles = ["Hinge seized", "Hinge frozen"]
+    replies = simulate(only: [], () => tasks.map_index(2, i => {
+      ann.put("{path}/tree", fetched.body.replace("About hinge", titles[i]))
+    }))
+
+    winner = replies.find_where(reply => reply.status() == 204) else panic("neither was saved")
+    expect refusal(replies[1 - winner]) == "409 tree_changed"
+    expect ann.get("{path}/tree").text_at("nodes.1.title") == titles[winner]
+  })
+}
+
+test "any version is refused before a tree is drawn, and any other once it is" with scenarios {
+  with_server(() => {
+    Team { path, ann, bo, .. } = hinge_or_bolt_team()
+    fetched = ann.get("{path}/tree")
+    version = fetched.json_at("version")
+    blank = fetched.body.replace(version, `""`)
+    expect refusal(ann.put("{path}/tree", blank)) == "409 tree_changed"
+    expect refusal(bo.put("{path}/tree", blank)) == "403 board_only"
+    expect ann.put("{path}/tree", fetched.body.replace(version, "null")).status() == 204
+
+    id = ann.post("/investigations", `{"title":"Boom"}`).text_at("id")
+    undrawn = "/investigations/{id}/tree"
+    for body in [fetched.body, blank] {
+      expect refusal(ann.put(undrawn, body)) == "409 tree_changed"
+    }
+
+    expect refusal(ann.get(undrawn)) == "404 no_tree"
+    expect ann.put(undrawn, fetched.body.replace(`,"version":` + version, "")).status() == 204
   })
 }
 
