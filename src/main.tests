@@ -17,6 +17,7 @@ fn set_up_customer(name: Str) -> Customer {
   spare_id = chair.post("{path}/team", appointment("{name}-spare", "board")).text_at("id")
 
   expect chair.put("{path}/tree", drawing(samples.antenna).replace("About", name)).status() == 204
+  expect chair.put("{path}/tree", chair.get("{path}/tree").body).status() == 204
   tests = batch(scene.antenna_tests).replace(`"title":"`, `"title":"` + "{name}: ")
   expect chair.post("{path}/tests", tests).status() == 201
   estimates = scene.estimates_of("hinge:0.01 cable:0.02").replace("Life", name)

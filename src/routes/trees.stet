@@ -36,6 +36,14 @@ type SoundTree { tree: Tree }
 fn SoundTree.save(self, edit state: State, id: Str) { state.trees.put(id, Private(id, @tree)) }
 
 fn draw(caller: SignedIn<Text>, request: Request, id: Str, drawing: Drawing) -> Response {
+  // A redrawing that names a version never replaces a tree that has another.
+  claim before SoundTree.save(_, state, saved_id) {
+    if drawing.version is some(version) {
+      state.trees.row(saved_id)?.read(private_rows.read_as(saved_id)) is some(replaced)
+        and replaced.version() == version
+    }
+  }
+
   drawn = request.compute(() => SoundTree { tree: Tree(drawing.nodes) })
   database.write(request, caller, (state, tx) => {
     viewer = access.board_member_for(state, tx, id)
