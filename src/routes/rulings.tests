@@ -2,7 +2,8 @@ import json
 import tasks
 import server/scenarios { kill, start, wait }
 import ../scene {
-  Team, antenna_team, appointment, batch, hinge_or_bolt_team, result_of, sign_up, with_server,
+  Team, antenna_team, appointment, batch, hinge_or_bolt_team, refusal, result_of, sign_up,
+  with_server,
 }
 
 test "setting a finding aside ends a conflict, and keeps the finding on record" with scenarios {
@@ -304,6 +305,39 @@ test "the board can write off its own test, and a set-aside keeps whose it was" 
     expect ann.post("{section}/write-off", no_record).status() == 200
     ruled = ann.post("{section}/set-aside", `{"cause":"hinge","reason":"It says nothing."}`)
     expect ruled.text_at("result.by") == "ann" and ruled.text_at("result.written_off_from") == "ann"
+  })
+}
+
+fn write_off_from(holder: Str) -> Text {
+  json.object().put("reason", "They have gone").put("holder", holder).finish()
+}
+
+test "a write-off that names a former holder doesn't end their successor's test" with scenarios {
+  with_server(() => {
+    team = hinge_or_bolt_team()
+    Team { path, ann, bo, .. } = team
+    team.propose([`{"name":"fire","title":"Fire","cost":9,"causes":["bolt"],"destroys":["spare"]}`])
+    (fire, write_off) = ("{path}/tests/fire", "{path}/tests/fire/write-off")
+    expect bo.post("{fire}/claim", "").status() == 200
+    handed = team.hand_over(bo, "fire", "cy")
+    expect handed.text_at("held_by") == "cy"
+
+    for holder in ["bo", "nobody", ""] {
+      expect refusal(ann.post(write_off, write_off_from(holder))) == "409 other_holder"
+    }
+
+    expect ann.get(fire).body == handed.body
+    expect ann.get("{path}/report").json_at("evidence") == `{}`
+    expect refusal(bo.post(write_off, write_off_from("bo"))) == "403 board_only"
+
+    cy_id = ann.post("{path}/team", appointment("cy", "engineer")).text_at("id")
+    expect ann.delete("{path}/team/{cy_id}").status() == 204
+    done = ann.post(write_off, write_off_from("CY"))
+    expect done.status() == 200 and done.text_at("status") == "done"
+    expect done.text_at("result.written_off_from") == "cy"
+    for holder in ["bo", "nobody"] {
+      expect refusal(ann.post(write_off, write_off_from(holder))) == "409 not_claimed"
+    }
   })
 }
 
