@@ -37,6 +37,9 @@ claim never uses job.Job.add_precedence except [queue.Queue.give_precedence]
 // The stored rules let a holder or the board change a test's holder, but only one route should.
 claim never uses queue.Queue.hand_over except [work.hand_over]
 
+// Only one route knows whose test the board means to write off.
+claim never uses job.Job.write_off except [rulings.write_off]
+
 fn add_routes(edit router: http.Router<Text>) {
   accounts.add_routes(edit router)
   investigations.add_routes(edit router)

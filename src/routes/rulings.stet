@@ -1,6 +1,7 @@
 // The board's rulings on conflicts, deadlocks and abandoned tests.
 import json { Json }
 import server/http { Request, Response, SignedIn }
+import server/members { Members }
 import server/verbs { Verbs }
 import ../access
 import ../core/job { Job }
@@ -48,9 +49,9 @@ fn give_precedence(
   })
 }
 
-data WriteOff is Json { reason: Reason }
+data WriteOff is Json { reason: Reason, holder: Text? }
 
-fn write_off(
+pub fn write_off(
   caller: SignedIn<Text>,
   request: Request,
   id: Str,
@@ -58,6 +59,15 @@ fn write_off(
   order: WriteOff,
 ) -> Response {
   claim before Job.write_off(_, _, _, reason) { reason == order.reason }
+
+  // A write-off that names a holder never ends someone else's test.
+  claim before Job.write_off(job, _, _, _) {
+    if order.holder is some(named) {
+      any Members.any_by_name(_, sought) returned some(account) {
+        sought == named and job.progress is :claimed(holder) and holder.id == account.id
+      }
+    }
+  }
 
   database.write(request, caller, (state, tx) => {
     viewer = access.board_member_for(state, tx, id)
