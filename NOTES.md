@@ -31,6 +31,7 @@
 15. A handover changes no finding, no verdict and no test's status, and leaves the queue as it was.
 16. No account's name shuts it out of a team or a handover.
 17. A redrawing that names a version never replaces a different tree.
+18. A write-off that names a holder never ends someone else's test.
 
 ## Other rules
 - A test bears on causes, and never on a gate. Its result has exactly one finding for each of them.
@@ -80,7 +81,7 @@
   to stay a cause.
 - A tree's version depends only on the nodes that it shows, so a tree that's put back as it was has
   its old version again. A flawed drawing gets 400 whatever its version.
-- A `version` that's `null` counts as left out. An empty one doesn't.
+- A `version` or a `holder` that's `null` counts as left out. An empty one doesn't.
 - A tree that was saved without its order, by an earlier release, is shown with the fault first.
 - A part exists by being named in a test, so two spellings are two parts.
 - Anyone who can reach the server may sign up. They see an investigation only once its board has put

@@ -125,6 +125,11 @@ and each of its causes gets an `unclear` finding, with the reason as its note. I
 `evidence` have the board member as `by`, and the last holder as `written_off_from`. A write-off
 can't be undone.
 
+**In a write-off, send the `holder`** whose test you mean, by name, in any case, even if they've left
+the team. If someone else holds it, you get 409 `other_holder`, after any other refusal. Without a
+`holder`, it ends the test whoever holds it, even someone who has just been handed it. Their result
+is then refused, and its parts count as destroyed for good.
+
 **The report** has a `conclusion` (`undecided`, `explained` or `unexplained`) and the surviving
 `explanations`, which are the minimal sets of causes that could still have led to the fault. Each of
 its `closed_branches` names the causes that it `rests_on`, and `evidence` has every finding on each

@@ -33,7 +33,8 @@ fn set_up_customer(name: Str) -> Customer {
   expect engineer.delete("{path}/tests/photos/claim").status() == 200
   expect engineer.post("{path}/tests/photos/claim", "").status() == 200
   expect engineer.post("{path}/tests/photos/handover", scene.handover_to(name)).status() == 200
-  expect chair.post("{path}/tests/photos/write-off", `{"reason":"Gone"}`).status() == 200
+  order = json.object().put("reason", "Gone").put("holder", name).finish()
+  expect chair.post("{path}/tests/photos/write-off", order).status() == 200
   expect engineer.post("{path}/queue/claim", "").status() == 200
 
   Customer {

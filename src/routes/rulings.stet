@@ -1,4 +1,5 @@
 // The board's rulings on conflicts, deadlocks and abandoned tests.
+import error
 import json { Json }
 import server/http { Request, Response, SignedIn }
 import server/members { Members }
@@ -72,6 +73,11 @@ pub fn write_off(
   database.write(request, caller, (state, tx) => {
     viewer = access.board_member_for(state, tx, id)
     var job = viewer.job(state, name)
+    holder = job.holder()
+    if order.holder is some(named) and tx.members.any_by_name(named)?.id != holder.id {
+      fail error.conflict("Someone else holds that test.", code: "other_holder")
+    }
+
     job.write_off(viewer.as_holder(tx), tx.now, order.reason)
     views.save_and_show(edit state, viewer, job)
   })

@@ -341,6 +341,34 @@ test "a write-off that names a former holder doesn't end their successor's test"
   })
 }
 
+test "a write-off takes its holder's name in any case, whatever that name is like" with scenarios {
+  with_server(() => {
+    team = teardown_team()
+    section = team.claim_section()
+    (name, sent) = each(("dee@lab.example", "Dee@LAB.example"), ("Jo@", "jO@"), ("Émile", "éMILE"))
+    _ = sign_up(name)
+    expect team.ann.post("{team.path}/team", appointment(sent, "engineer")).status() == 200
+    expect team.hand_over(team.bo, "section", sent).status() == 200
+    done = team.ann.post("{section}/write-off", write_off_from(sent))
+    expect done.text_at("result.written_off_from") == name
+  })
+}
+
+test "of a handover and a write-off that names its sender, just one takes effect" with scenarios {
+  with_server(() => {
+    team = teardown_team()
+    section = team.claim_section()
+    replies = simulate(only: [], () => tasks.map_index(2, i => match i {
+      0 => team.ann.post("{section}/write-off", write_off_from("bo"))
+      else => team.hand_over(team.bo, "section", "cy")
+    }))
+
+    winner = replies.find_where(reply => reply.status() == 200) else panic("neither took effect")
+    expect refusal(replies[1 - winner]) == ["409 not_claimed", "409 other_holder"][winner]
+    expect team.ann.get(section).body == replies[winner].body
+  })
+}
+
 test "of a write-off, a result and a release at the same time, just one takes effect"
     with scenarios {
   with_server(() => {
