@@ -1,8 +1,8 @@
 import tasks
 import server/scenarios { kill, start, wait }
 import ../scene {
-  Team, antenna_team, appointment, batch, drawing, new_team, refusal, result_of, sign_up,
-  with_server,
+  Team, antenna_team, appointment, batch, drawing, hinge_or_bolt_team, new_team, refusal, result_of,
+  sign_up, with_server,
 }
 
 test "the queue has the ready tests in order, and a withheld one says what it waits for"
@@ -324,6 +324,31 @@ test "a teardown isn't handed over until the test that needs its part is out of 
 
     expect bo.post("{path}/tests/soak/result", result_of("hinge:excluded")).status() == 200
     expect team.hand_over(cy, "fire", "bo").text_at("held_by") == "bo"
+  })
+}
+
+test "a withdrawn teardown says whose part it would spoil, for as long as it's held"
+    with scenarios {
+  with_server(() => {
+    team = hinge_or_bolt_team()
+    Team { path, bo, cy, .. } = team
+    cut = "{path}/tests/cut"
+    team.propose([`{"name":"cut","title":"Cut","cost":1,"causes":["hinge"],"destroys":["spare"]}`])
+    expect bo.post("{cut}/claim", "").json_at("withheld_for") == "[]"
+    team.propose([
+      `{"name":"swing","title":"Swing","cost":5,"causes":["bolt"],"needs_intact":["spare"]}`,
+      `{"name":"read","title":"Read","cost":1,"causes":["hinge"]}`,
+    ])
+    expect cy.post("{path}/tests/read/claim", "").status() == 200
+    expect cy.post("{path}/tests/read/result", result_of("hinge:excluded")).status() == 200
+
+    held = bo.get(cut)
+    expect held.text_at("status") == "withdrawn" and held.json_at("withheld_for") == `["swing"]`
+    expect refusal(team.hand_over(bo, "cut", "cy")) == "409 withheld"
+
+    released = bo.delete("{cut}/claim")
+    expect released.text_at("status") == "withdrawn" and released.json_at("withheld_for") == "[]"
+    expect team.status("swing") == "ready"
   })
 }
 
