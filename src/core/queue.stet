@@ -85,7 +85,7 @@ pub type Queue {
   }
 
 // Whether the job at `at` endangers the one at `other`, without the board's leave.
-spec fn Queue.would_spoil(self, at: Size, other: Size) -> Bool {
+pub spec fn Queue.would_spoil(self, at: Size, other: Size) -> Bool {
   endangers(@jobs, @open_causes, at, other) and not is_given_up(@jobs, @unruled_waits, other, at)
 }
 

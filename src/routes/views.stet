@@ -41,6 +41,15 @@ pub data TestDetails {
 pub TestDetails is Json
 
 pub fn details(queue: Queue, at: Size) -> TestDetails {
+  // Whoever holds a job is told of each needed job that it would spoil, and of no other.
+  claim if queue.jobs[at].progress is :claimed(_) {
+    every name: Name {
+      result.withheld_for.has(name) == any other, victim in queue.jobs {
+        victim.name == name and queue.would_spoil(at, other)
+      }
+    }
+  }
+
   job = queue.jobs[at]
   status = queue.status(at)
   TestDetails {
