@@ -106,7 +106,10 @@ the test's open causes. **A test's status** is the first of these that applies:
 | `ready` | It may be claimed |
 
 A test can become `withdrawn` or `withheld` while it's held, so look again before you cut anything.
-Its holder should then release it, but may still report it if the work is done.
+Its holder should then release it, but may still report it if the work is done. While a test is
+held, whatever its status, its `withheld_for` names the needed tests that it would spoil. So that's
+non-empty just when handing it to someone else would get 409 `withheld`. A test that nobody holds
+names them only while it's `withheld`.
 
 **At a change of shift,** a test's holder or the board hands it over with `{"to": "cyd"}`, and nobody
 can claim it in between. The reply is the test in full, with the new holder as `held_by` and the time

@@ -300,6 +300,10 @@ pub fn Queue.hand_over(self, at: Size, take successor: Holder) -> Job {
       and (holder.id == (old successor).id
         or not (has_lost_part(@jobs, @jobs[at])
           or any other in 0..@jobs.size { @would_spoil(at, other) })))
+  claim (fails error.Error { status: 409, code: "withheld", .. })
+    == (@jobs[at].progress is :claimed(holder)
+      and holder.id != (old successor).id
+      and any other in 0..@jobs.size { @would_spoil(at, other) })
   claim if succeeds { result.is_same_but_for_holder(@jobs[at]) }
   claim if succeeds {
     @jobs[at].progress is :claimed(holder)
@@ -311,8 +315,8 @@ pub fn Queue.hand_over(self, at: Size, take successor: Holder) -> Job {
   if job.holder().id == successor.id { return job }
 
   // This can't go by the job's status, since `withdrawn` hides both of these.
-  if requires_any(job, @destroyed) { fail handover_refusal(:impossible) }
-  if not @blockers[at].is_empty() { fail handover_refusal(:withheld) }
+  if not @blockers[at].is_empty() { fail handover_refusal(:withheld, "withheld") }
+  if requires_any(job, @destroyed) { fail handover_refusal(:impossible, "impossible") }
 
   job.reassign(successor)
   job
@@ -336,8 +340,8 @@ pub proof fn holder_changes_no_status(was: Queue, now: Queue, at: Size, job: Job
   same_waits_lead_alike(was.unruled_waits, now.unruled_waits)
 }
 
-fn handover_refusal(reason: Status) -> error.Error {
-  error.conflict("That test can't be handed over. {reason.meaning}", code: "{reason}")
+fn handover_refusal(reason: Status, code: error.Sentence) -> error.Error {
+  error.conflict("That test can't be handed over. {reason.meaning}", code: code)
 }
 
 pub fn Queue.position_of(self, name: Str) -> Size {

@@ -44,9 +44,8 @@ pub fn details(queue: Queue, at: Size) -> TestDetails {
   // Whoever holds a job is told of each needed job that it would spoil, and of no other.
   claim if queue.jobs[at].progress is :claimed(_) {
     every name: Name {
-      result.withheld_for.has(name) == any other, victim in queue.jobs {
-        victim.name == name and queue.would_spoil(at, other)
-      }
+      result.withheld_for.has(name)
+        == any other, victim in queue.jobs { victim.name == name and queue.would_spoil(at, other) }
     }
   }
 
@@ -60,7 +59,7 @@ pub fn details(queue: Queue, at: Size) -> TestDetails {
     open_causes: queue.open_causes_of(job),
     needs_intact: job.plan.needs_intact,
     destroys: job.plan.destroys,
-    withheld_for: if status is :withheld {
+    withheld_for: if status is :withheld or job.progress is :claimed(_) {
       queue.blockers[at].list().map(other => queue.jobs[other].name)
     } else {
       []
