@@ -1,11 +1,7 @@
 # Notes
 
 ## Open questions
-- **May a held teardown be handed over while a needed test requires its part intact?** That happens
-  when the other test is proposed, or comes back, after the teardown was claimed. The ticket for
-  handovers lists no refusal for it, but rule 4 says that nobody is handed such a test. So it gets
-  409 `withheld`. The cost is that one that's half done can't pass to the next shift: its holder has
-  to report it, or the board has to write it off. To allow it, rule 4 needs a second exception.
+None.
 
 ## Rules that must always hold
 1. An unclear result never closes a branch.
@@ -42,7 +38,9 @@
   aren't, its holder reports it as unclear, or the board writes it off.
 - A held test's holder or the board may hand it to anyone on the team, without their consent. Their
   name may be in any case, as in an appointment. Nothing records who held it before.
-- Rules 4 and 10 cover a handover as they do a claim, even if the test's status is `withdrawn`.
+- Rules 4 and 10 cover a handover as they do a claim, even if the test's status is `withdrawn`. So a
+  held teardown can't be handed over while a needed test requires its part. If it's half done, its
+  holder has to report it, or the board has to write it off.
 - A handover's refusals come in this order: 404, `not_claimed`, `not_yours`, `not_on_team`, and then
   those for its parts. Naming the present holder gets 200 whatever the test's status, unless they've
   left the team.
