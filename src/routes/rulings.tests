@@ -87,6 +87,40 @@ test "amending either test ends a precedence" with scenarios {
   })
 }
 
+test "an amendment that changes nothing keeps every precedence" with scenarios {
+  with_server(() => {
+    team = hinge_or_bolt_team()
+    Team { path, ann, bo, .. } = team
+    team.propose([
+      `{"name":"x","title":"Cut","cost":1,"causes":["hinge"],"destroys":["spare"]}`,
+      `{"name":"y","title":"Fire","cost":1,"causes":["bolt"],"destroys":["spare"]}`,
+    ])
+    (x, y) = ("{path}/tests/x", "{path}/tests/y")
+    expect ann.post("{x}/precedence", choice).status() == 200
+    expect ann.patch(x, `{}`).status() == 200
+    expect team.status("x") == "ready"
+
+    held = bo.post("{x}/claim", "")
+    expect held.text_at("status") == "claimed" and held.json_at("withheld_for") == "[]"
+    expect held.json_at("precedences.0.over") == `["y"]`
+    for patch in [`{}`, `{"cost":1}`, `{"title":"Fire","needs_intact":[],"destroys":["spare"]}`] {
+      amended = ann.patch(y, patch)
+      expect amended.status() == 200 and amended.text_at("title") == "Fire"
+      expect ann.get(x).body == held.body
+    }
+
+    expect team.hand_over(bo, "x", "cy").status() == 200
+    expect refusal(ann.patch(x, `{}`)) == "409 started"
+    expect refusal(ann.patch(y, `{"causes":["ice"]}`)) == "400 unknown_cause"
+    expect team.status("x") == "claimed"
+
+    expect ann.patch(y, `{"cost":7}`).status() == 200
+    shown = ann.get(x)
+    expect shown.text_at("status") == "withheld" and shown.json_at("withheld_for") == `["y"]`
+    expect shown.json_at("precedences") == "[]"
+  })
+}
+
 test "a precedence is on record, and covers no test that's proposed later" with scenarios {
   with_server(() => {
     team = antenna_team()
