@@ -128,6 +128,11 @@ fn holds_precedence_involving(job: Job, name: Name) -> Bool {
   if job.name == name { not job.precedences.is_empty() } else { job.has_precedence_over(name) }
 }
 
+fn is_amended(before: State, after: State, id: Str, name: Str) -> Bool {
+  reader = private_rows.read_as(id)
+  after.jobs.get((id, name))?.read(reader)?.plan != before.jobs.get((id, name))?.read(reader)?.plan
+}
+
 pub State is saved_state.Stored {
   keeps_members = true
 
@@ -231,6 +236,21 @@ pub State is saved_state.Stored {
         })
       }),
     )
+
+    kept_precedences = tx.keeps_rule(
+      "a precedence lasts until either plan changes",
+      jobs.all_changes(before.jobs, ((id, _), old_row, new_row) => {
+        reader = private_rows.read_as(id)
+        was = old_row?.read(reader) else return true
+        now = new_row?.read(reader) else return true
+        now.plan != was.plan or was.precedences.all(precedence => {
+          precedence.over.all(rival => {
+            now.has_precedence_over(rival) or is_amended(before, after, id, rival)
+          })
+        })
+      }),
+    )
+    proved require kept_precedences
 
     kept_estimates = tx.keeps_rule(
       "only the board changes an estimate",

@@ -35,7 +35,10 @@ fn sample_state() -> State {
 
 // Returns the rule that `user_id` would break by making this edit to the sample.
 fn broken_rule(user_id: Str, make_edit: fn(edit State)) -> Text? {
-  before = sample_state()
+  broken_rule_in(sample_state(), user_id, make_edit)
+}
+
+fn broken_rule_in(before: State, user_id: Str, make_edit: fn(edit State)) -> Text? {
   var after = copy before, tx = saved_state.fake_tx(user_id, Moment.epoch())
   make_edit(edit after)
   saved_state.run_rules(before, after, edit tx)
@@ -202,6 +205,27 @@ test "a precedence ends when either plan changes" {
   swing.add_precedence(job.Precedence { over: Set.of(samples.names("photos")), ruling })
   expect broken_rule("ann", state => put_job(edit state, swing))
     == "a precedence ends when either plan changes"
+}
+
+test "a precedence lasts until either plan changes" {
+  ruling = evidence.Ruling { by: "ann", at: Moment.epoch(), reason: "Sooner" }
+  unruled = Job("section", samples.plan("hinge"))
+  var before = sample_state(), section = copy unruled
+  section.add_precedence(job.Precedence { over: Set.of(samples.names("swing")), ruling })
+  put_job(edit before, section)
+  put_job(edit before, Job("shake", samples.plan("hinge")))
+
+  (name, cause) = (samples.name(each("section", "swing", "shake")), each("hinge", "cable"))
+  broken = broken_rule_in(before, "ann", state => {
+    put_job(edit state, unruled)
+    put_job(edit state, Job(name, samples.plan(cause)))
+  })
+
+  if name != "shake" and cause == "cable" {
+    expect broken is none
+  } else {
+    expect broken == "a precedence lasts until either plan changes"
+  }
 }
 
 fn put_estimate(edit state: State, cause: Str) {
