@@ -28,6 +28,7 @@ None.
 16. No account's name shuts it out of a team or a handover.
 17. A redrawing that names a version never replaces a different tree.
 18. A write-off that names a holder never ends someone else's test.
+19. A refused request, or an amendment that changes nothing, leaves the investigation as it was.
 
 ## Other rules
 - A test bears on causes, and never on a gate. Its result has exactly one finding for each of them.
@@ -58,7 +59,8 @@ None.
   withheld. There, and only there, the board may give one precedence, with a reason. Its rivals in
   the deadlock then no longer hold it back, and aren't withdrawn.
 - A precedence covers just the tests that were in the deadlock when it was given, and none that an
-  engineer holds. Amending either test ends it, unless the chosen test is already done.
+  engineer holds. Any change to either test's plan ends it, if only to its title or the order of a
+  list, unless the chosen test is already done.
 - A precedence counts only while the two tests would be in a deadlock without the board's rulings.
   Otherwise the chosen test is withheld again, even if it's held. The ruling stays on record, and
   counts again if they're back in one.

@@ -65,7 +65,7 @@ api GET $at/report        # only the hinge survives
 | `POST /estimates` | board | Says how likely some causes are, with a `reason`, all or none |
 | `GET /estimates` | team | Each estimate's `cause`, `likelihood`, `reason`, `by` and `at`, by cause |
 | `POST /tests` | board | Proposes tests, all or none |
-| `PATCH /tests/:name` | board | Amends a test that's neither claimed nor done |
+| `PATCH /tests/:name` | board | Amends a test that's neither claimed nor done. Any real change ends its precedences, and those over it |
 | `GET /tests`, `GET /tests/:name` | team | Every test's status, or one test in full |
 | `GET /queue` | team | The ready tests, best first |
 | `POST /queue/claim` | team | Claims the best test, or responds with 204 if none is ready |

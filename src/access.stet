@@ -191,22 +191,30 @@ pub fn Viewer.save(self, edit state: State, take job: Job) {
   state.jobs.put((@reader.owner, job.name), Private(@reader.owner, job))
 }
 
-// Whether `now` has the same jobs as `was`, but for the precedences in this investigation.
-spec fn Viewer.changed_only_precedences(self, was: State, now: State) -> Bool {
+// Whether `now` has the same jobs as `was`, but for this investigation's precedences, of which it
+// has lost only those over `name`.
+spec fn Viewer.ended_only_precedences_over(self, was: State, now: State, name: Name) -> Bool {
   every key: (Text, Text) {
     identical(now.jobs.row(key), was.jobs.row(key))
       or (key.0 == @reader.owner
         and was.jobs.row(key)?.read(@reader) is some(earlier)
         and now.jobs.row(key)?.read(@reader) is some(later)
         and identical(later.plan, earlier.plan)
-        and identical(later.progress, earlier.progress))
+        and identical(later.progress, earlier.progress)
+        and every rival: Name {
+          if rival != name and earlier.has_precedence_over(rival) {
+            later.has_precedence_over(rival)
+          }
+        })
   }
 }
 
 pub fn Viewer.end_precedences_over(self, edit state: State, name: Name) {
-  claim @changed_only_precedences(old state, state)
+  claim @ended_only_precedences_over(old state, state, name)
 
   for other in take @jobs(state) {
+    invariant @ended_only_precedences_over(old state, state, name)
+
     if not other.has_precedence_over(name) { continue }
     var rival = other
     rival.lose_precedence_over(name)

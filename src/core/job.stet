@@ -79,12 +79,17 @@ pub fn Job.findings(self) -> List<Finding> {
 }
 
 pub fn Job.amend(edit self, take plan: Plan) {
-  claim if succeeds { @precedences.is_empty() }
+  claim if fails or old plan == old @plan {
+    identical(self, old self)
+  } else {
+    @plan == old plan and @precedences.is_empty()
+  }
 
   if @progress is not :unclaimed {
     fail error.conflict("A test can't be amended once it's claimed.", code: "started")
   }
 
+  if plan == @plan { return }
   @plan = plan
   @precedences = []
 }
@@ -234,6 +239,8 @@ pub fn Job.lose_precedence_over(edit self, other: Name) {
     every name: Name {
       @has_precedence_over(name) == (name != other and (old self).has_precedence_over(name))
     }
+  } else {
+    identical(self, old self)
   }
 
   // Once the test has run, the ruling is the record of why its parts were given up.

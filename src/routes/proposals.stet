@@ -44,7 +44,12 @@ fn propose(
   database.write(request, caller, (state, tx) => {
     viewer = access.board_member_for(state, tx, id)
     known = viewer.tree(state).cause_positions()
+    spec stored = state.jobs
     for at, proposal in proposals.tests {
+      invariant every key: (Text, Text) {
+        if stored.has(key) { identical(state.jobs.row(key), stored.row(key)) }
+      }
+
       check_causes(proposal.plan.value, known, "tests[{at}].causes")
       if state.jobs.has((id, proposal.name)) {
         fail error.with_field(error.conflict("is taken", code: "name_taken"), "tests[{at}].name")
@@ -67,7 +72,10 @@ fn amend(
   database.write(request, caller, (state, tx) => {
     viewer = access.board_member_for(state, tx, id)
     var job = viewer.job(state, name)
-    job.amend(patch.applied_to(job.plan))
+    earlier = job.plan
+    job.amend(patch.applied_to(earlier))
+    if job.plan == earlier { return http.json_of(200, job.plan) }
+
     check_causes(job.plan, viewer.tree(state).cause_positions(), "causes")
     viewer.save(edit state, job)
 

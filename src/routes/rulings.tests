@@ -87,6 +87,24 @@ test "amending either test ends a precedence" with scenarios {
   })
 }
 
+test "any real change ends a precedence, even one to a title or an order" with scenarios {
+  with_server(() => {
+    team = teardown_team()
+    team.propose([crush.replace(`["hinge"]`, `["hinge","bolt"]`)])
+    section = "{team.path}/tests/section"
+    expect team.ann.post("{section}/precedence", choice).text_at("status") == "ready"
+    patch = each(
+      `{"title":"Crush it flat"}`,
+      `{"causes":["bolt","hinge"]}`,
+      `{"needs_intact":["spare"]}`,
+      `{"destroys":["spare","jig"]}`,
+    )
+
+    expect team.ann.patch("{team.path}/tests/crush", patch).status() == 200
+    expect team.ann.get(section).json_at("precedences") == "[]"
+  })
+}
+
 test "an amendment that changes nothing keeps every precedence" with scenarios {
   with_server(() => {
     team = hinge_or_bolt_team()
