@@ -125,8 +125,14 @@ pub fn open_largest(api: web.Client, shares_parts: Bool) -> Text {
   id = api.post_json<Opened>("/investigations", `{"title":"Antenna"}`).id
   _ = call(api, "PUT", "/investigations/{id}/tree", largest_tree())
   _ = call(api, "POST", "/investigations/{id}/tests", most_tests(shares_parts))
-  _ = call(api, "PATCH", "/investigations/{id}/tests/{name("test", 1)}", `{"cost":1}`)
-  for page in ["tree", "tests", "queue"] { _ = call(api, "GET", "/investigations/{id}/{page}") }
+  for patch in [`{"cost":1}`, `{}`] {
+    _ = call(api, "PATCH", "/investigations/{id}/tests/{name("test", 1)}", patch)
+  }
+
+  // A fetched copy has the tree's version.
+  fetched = call(api, "GET", "/investigations/{id}/tree")
+  _ = call(api, "PUT", "/investigations/{id}/tree", fetched.utf8() else panic("JSON is text"))
+  for page in ["tests", "queue"] { _ = call(api, "GET", "/investigations/{id}/{page}") }
   id
 }
 
@@ -172,7 +178,7 @@ pub fn hand_over_best(api: web.Client, id: Str) {
 // Claims the best test and writes it off. Returns its name and its causes.
 pub fn write_off_best(api: web.Client, id: Str) -> (Text, List<Text>) {
   job = json.decode<Claimed>(call(api, "POST", "/investigations/{id}/queue/claim"))
-  body = json.object().put("reason", longest_note).finish()
+  body = json.object().put("reason", longest_note).put("holder", job.held_by).finish()
   _ = call(api, "POST", "/investigations/{id}/tests/{job.name}/write-off", body)
   (job.name, job.causes)
 }
