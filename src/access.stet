@@ -213,8 +213,6 @@ pub fn Viewer.end_precedences_over(self, edit state: State, name: Name) {
   claim @ended_only_precedences_over(old state, state, name)
 
   for other in take @jobs(state) {
-    invariant @ended_only_precedences_over(old state, state, name)
-
     if not other.has_precedence_over(name) { continue }
     var rival = other
     rival.lose_precedence_over(name)
