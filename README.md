@@ -188,6 +188,8 @@ that's below 1e-100 may be shown and ranked as 0.
 - **The tree.** An accepted tree is the one that was drawn, and is shown just as it was drawn. Its
   explanations are exactly the minimal sets of causes that lead to the fault, and no route saves a
   tree with any others.
+- **A redrawing** that names a `version` is saved only over a tree that has that version. That
+  different trees have different versions is only tested, and rests on SHA-256.
 - **Verdicts.** A finding stands until it's set aside. A cause is closed just when its standing
   findings include a clear one and don't conflict, and is disputed just when they do conflict. A gate
   is closed just when its inputs close it by AND or OR. An unclear result changes no verdict.
@@ -202,12 +204,16 @@ that's below 1e-100 may be shown and ranked as 0.
 - **The evidence** has each finding once, with its test, outcome, note, author, time, any holder that
   it was written off from, and any ruling that set it aside. A result records the findings that were
   sent, which have to be one for each of the test's causes. Setting one aside changes no other.
-- **A write-off** takes effect just when the test is held. It gives each of the test's causes one
-  unclear finding, with the reason that was sent as its note, and closes and reopens no branch.
+- **A write-off** takes effect only if the test is held, and if it names a `holder`, only if that
+  account holds it. Finding the account by name is only tested. It gives each of the test's causes
+  one unclear finding, with the reason that was sent as its note, and closes and reopens no branch.
 - **A handover** changes only who holds the test, and since when. Naming the present holder changes
   nothing. Findings, verdicts, statuses and the queue all stay as they were. Once the sender and the
   name are accepted, it's refused only if nobody holds the test, or by the rule on parts, below.
   Finding the member by name is only tested.
+- **A held test's `withheld_for`** names just the needed tests that it would spoil, other than those
+  that a precedence gives up. Once the sender and the name are accepted, handing it to someone else
+  gets `withheld` just when there is one.
 - **Claiming,** by either route, saves only a test that nobody held.
 - **Statuses.** Each test has the status in the table above, so one that isn't done is withdrawn just
   when it bears on no open cause. A test can be claimed just when it's ready.
@@ -234,6 +240,7 @@ that's below 1e-100 may be shown and ranked as 0.
 **Proved of every route, and checked again on every change:**
 - Only the team changes a test. Only the board changes the team, the tree, a plan or an estimate.
 - A plan changes only while its test is unclaimed, and a change to an estimate changes no test.
+- A test keeps its precedence over another until one of their plans changes.
 - A result is never removed or rewritten, though the board may set a finding aside.
 - A held test has one holder, and only they report it. Only they or the board can hand it over, and
   only to someone on the team.
@@ -254,6 +261,7 @@ and investigations.
 **Only tested:**
 - That a valid drawing is accepted and a flawed one refused, and that the routes accept valid
   requests and save the change that was asked for, such as a handover's new holder and its time.
+- That a refused request, or an amendment that changes nothing, leaves the investigation as it was.
 - That a test bears only on causes in the tree, and that a redrawn tree keeps them.
 - That a precedence frees its test from its rivals when it's given, so any deadlock can be ended.
 - That each stored test is loaded just once, which the proofs about the report and the queue rely on.
@@ -262,7 +270,7 @@ and investigations.
   to 1. They're compared with a slow model, and with exact arithmetic on up to 999 causes.
 - That a redrawn tree keeps the estimates of its causes.
 - The order of the report's branches and of explanations with equal shares, its list of `deadlocks`,
-  and how a single test is shown.
+  and the rest of how a single test is shown.
 - That no reply to an outsider depends on a finding, and that a removed member can't get an old reply
   by retrying. How long a reply takes isn't tested.
 - That the largest investigations fit the server's limits on time and memory. The one with the most

@@ -46,6 +46,7 @@ fn propose(
     known = viewer.tree(state).cause_positions()
     spec stored = state.jobs
     for at, proposal in proposals.tests {
+      // A proposal replaces no job, so it ends no precedence.
       invariant every key: (Text, Text) {
         if stored.has(key) { identical(state.jobs.row(key), stored.row(key)) }
       }
