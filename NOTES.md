@@ -1,34 +1,27 @@
 # Notes
 
-## Open questions
-None.
-
 ## Rules that must always hold
-1. An unclear result never closes a branch.
+1. An unclear result never closes or reopens a branch, and nor does a write-off.
 2. Conflicting results reopen a cause, and every branch whose closing rested on it.
 3. No branch is closed without evidence, so the true explanation is never lost while the findings
    are right.
-4. Nobody is handed a test that destroys a part while a needed test still requires that part intact.
-   The one exception is a precedence, below.
-5. A job is withdrawn only when it bears on no open cause.
-6. Two engineers never hold the same test, and only whoever holds it at that moment reports it. The
-   board may write it off. Claiming never takes a test from its holder.
-7. A reported finding is never lost or rewritten, and nobody outside the team sees or changes it.
-8. A write-off never closes or reopens a branch, and never replaces a result.
-9. Only a test's holder can confirm or exclude a cause with it, and no finding is shown as the work
-   of someone who didn't enter it.
-10. Once a teardown is written off, nobody is handed a test that requires a part that it destroys.
-11. An estimate is never evidence. It changes no verdict, no conclusion and no test's status, and no
-    explanation is left out for being unlikely.
-12. Whenever an explanation survives, the shares add up to 1, and they follow the current tree,
-    findings and estimates.
-13. With no estimates, the queue and the explanations are in exactly their unweighted order, below.
-14. A test that's being handed over always has exactly one holder, so nobody can claim it in between.
-15. A handover changes no finding, no verdict and no test's status, and leaves the queue as it was.
-16. No account's name shuts it out of a team or a handover.
-17. A redrawing that names a version never replaces a different tree.
-18. A write-off that names a holder never ends someone else's test.
-19. A refused request, or an amendment that changes nothing, leaves the investigation as it was.
+4. Nobody is handed a test, by a claim or a handover, that requires a part that a reported or
+   written-off test destroyed. Nor are they handed one that destroys a part while a needed test still
+   requires it intact, unless the board has given it precedence over that test.
+5. A test is withdrawn only when it bears on no open cause.
+6. A held test has exactly one holder, even while it's being handed over, and claiming never takes it
+   from them. Only whoever holds it at that moment can report it, and so confirm or exclude a cause.
+   The board may write it off, but a write-off that names a holder never ends someone else's test.
+7. A finding is never lost, rewritten or replaced by a write-off, and is never shown as the work of
+   someone who didn't enter it. Nobody outside the team sees or changes it.
+8. An estimate is never evidence. It changes no verdict, no conclusion and no test's status, and no
+   explanation is left out for being unlikely.
+9. Whenever an explanation survives, the shares add up to 1, and they follow the current tree,
+   findings and estimates. With no estimates, they affect no order.
+10. A handover changes no finding, no verdict and no test's status, and leaves the queue as it was.
+11. No account's name shuts it out of a team or a handover.
+12. A redrawing that names a version never replaces a different tree.
+13. A refused request, or an amendment that changes nothing, leaves the investigation as it was.
 
 ## Other rules
 - A test bears on causes, and never on a gate. Its result has exactly one finding for each of them.
@@ -39,9 +32,7 @@ None.
   aren't, its holder reports it as unclear, or the board writes it off.
 - A held test's holder or the board may hand it to anyone on the team, without their consent. Their
   name may be in any case, as in an appointment. Nothing records who held it before.
-- Rules 4 and 10 cover a handover as they do a claim, even if the test's status is `withdrawn`. So a
-  held teardown can't be handed over while a needed test requires its part. If it's half done, its
-  holder has to report it, or the board has to write it off.
+- A half-done teardown that can't be handed over has to be reported by its holder, or written off.
 - A handover's refusals come in this order: 404, `not_claimed`, `not_yours`, `not_on_team`, and then
   those for its parts. Naming the present holder gets 200 whatever the test's status, unless they've
   left the team.
