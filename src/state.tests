@@ -1,6 +1,6 @@
 // These tests break each rule in `State.rules` on purpose. The routes never do, so nothing else
 // would notice if a rule were weakened or removed.
-import ./core/samples
+import ./core/samples { ruling }
 
 fn found(edit state: State, id: Str) {
   state.investigations.put(id, Private(id, Investigation { title: "Antenna", founder_id: "ann" }))
@@ -178,7 +178,7 @@ test "a result is never rewritten" {
     == "a result is never rewritten"
 
   var ruled = samples.reported(telemetry, "primary:excluded")
-  ruled.set_aside("primary", evidence.Ruling { by: "ann", at: Moment.epoch(), reason: "Noise" })
+  ruled.set_aside("primary", ruling)
   expect broken_rule("ann", state => put_job(edit state, ruled)) is none
   expect broken_rule("bo", state => put_job(edit state, ruled)) is not none
 }
@@ -190,7 +190,6 @@ test "a plan changes only while its job is unclaimed" {
 }
 
 test "a precedence ends when either plan changes" {
-  ruling = evidence.Ruling { by: "ann", at: Moment.epoch(), reason: "Sooner" }
   var section = Job("section", samples.plan("hinge"))
   section.add_precedence(job.Precedence { over: Set.of(samples.names("swing")), ruling })
   amended = Job("swing", samples.plan("cable"))
@@ -208,7 +207,6 @@ test "a precedence ends when either plan changes" {
 }
 
 test "a precedence lasts until either plan changes" {
-  ruling = evidence.Ruling { by: "ann", at: Moment.epoch(), reason: "Sooner" }
   unruled = Job("section", samples.plan("hinge"))
   var before = sample_state(), section = copy unruled
   section.add_precedence(job.Precedence { over: Set.of(samples.names("swing")), ruling })

@@ -2,11 +2,11 @@
 // tries every way that the causes could have turned out.
 import error
 import ./estimate { Estimate }
-import ./evidence { Finding, Outcome, Ruling }
+import ./evidence { Finding, Outcome }
 import ./inquiry { Inquiry }
 import ./job { Job }
 import ./report as reports { Report }
-import ./samples { GateChoice, generated_causes, generated_tree, holder, plan }
+import ./samples { GateChoice, generated_causes, generated_tree, holder, plan, ruling }
 import ./tree { Tree }
 import ../words { Name }
 
@@ -27,8 +27,6 @@ type Step =
 // Each cause's likelihood in tenths, in the order of `generated_causes`.
 type Tenths = Int where 1 <= it <= 10
 type Odds = [Tenths?; 5]
-
-const ruling = Ruling { by: "ann", at: Moment.epoch(), reason: "So ruled" }
 
 fn Proposal.job(self, number: Int) -> Job {
   causes = Set.of(@causes.map(cause => "{cause}")).keys().join(" ")

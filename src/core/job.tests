@@ -1,13 +1,9 @@
-import ./samples { findings, holder, plan }
+import ./samples { claimed, findings, holder, plan }
 
-fn claimed_job() -> Job {
-  var job = Job("swing", plan("hinge cable"))
-  job.assign(holder("bo"))
-  job
-}
+const swing = Job("swing", plan("hinge cable"))
 
 test "only its holder reports a test, and only once" {
-  var job = claimed_job()
+  var job = claimed(swing)
   found = findings("cable:unclear hinge:excluded")
   expect job.report("cy", Moment.epoch(), found) fails error.Error { code: "not_yours", .. }
   job.report("bo", Moment.epoch(), found)
@@ -17,7 +13,7 @@ test "only its holder reports a test, and only once" {
 }
 
 test "a result covers exactly the causes in the plan" {
-  var job = claimed_job()
+  var job = claimed(swing)
   found = findings(
     each(
       "",
@@ -31,7 +27,7 @@ test "a result covers exactly the causes in the plan" {
 }
 
 test "a plan can't change under its holder" {
-  var job = claimed_job()
+  var job = claimed(swing)
   expect job.amend(plan("hinge")) fails error.Error { code: "started", .. }
   job.release()
   job.amend(plan("hinge"))
@@ -39,7 +35,7 @@ test "a plan can't change under its holder" {
 }
 
 test "a write-off is the board member's result, and is unclear on each cause" {
-  var job = claimed_job()
+  var job = claimed(swing)
   now = Moment.epoch() + 1h
   job.write_off(holder("ann"), now, "No record")
   found = findings("hinge:unclear cable:unclear").map(bare => Finding { ..bare, note: "No record" })
@@ -52,8 +48,8 @@ test "a write-off is the board member's result, and is unclear on each cause" {
 }
 
 test "only a held test can be written off" {
-  swing = Job("swing", plan("hinge"))
-  var job = each(swing, samples.reported(swing, "hinge:confirmed"), samples.written_off(swing))
+  soak = Job("soak", plan("hinge"))
+  var job = each(soak, samples.reported(soak, "hinge:confirmed"), samples.written_off(soak))
   expect job.write_off(holder("ann"), Moment.epoch(), "Gone") fails error.Error {
     code: "not_claimed",
     ..,

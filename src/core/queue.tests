@@ -1,4 +1,4 @@
-import ./samples { claimed, holder, plan, reported }
+import ./samples { claimed, holder, plan, reported, ruling }
 
 fn queue_of(take jobs: List<Job>, open: Str) -> Queue {
   Queue(jobs, Set.of(open.words().map(word => "{word}")))
@@ -77,8 +77,6 @@ test "a job isn't handed over once its part is gone" {
   queue = queue_of([claimed(swing), samples.written_off(section)], each("cable", ""))
   expect queue.hand_over(0, next_shift) fails error.Error { code: "impossible", .. }
 }
-
-const ruling = Ruling { by: "ann", at: Moment.epoch(), reason: "It tells us more." }
 
 test "a teardown that has precedence is handed over, and keeps it" {
   var jobs: List<Job> = [section, crush]

@@ -35,11 +35,10 @@ pub fn findings(text: Str) -> List<Finding> {
   })
 }
 
+pub const ruling = Ruling { by: "ann", at: Moment.epoch(), reason: "So ruled" }
+
 pub fn estimate(likelihood: F64) -> Estimate {
-  Estimate {
-    likelihood: Likelihood.of(likelihood) else panic("not a likelihood"),
-    ruling: Ruling { by: "ann", at: Moment.epoch(), reason: "Life test data" },
-  }
+  Estimate { likelihood: Likelihood.of(likelihood) else panic("not a likelihood"), ruling }
 }
 
 // Reads estimates such as "hinge:0.01 cable:0.5".

@@ -43,6 +43,6 @@ test "a cause is disputed only while two standing findings conflict, and a gate 
 
   var conflict = findings("a:confirmed a:excluded")
   expect carry_upward(tree, conflict) == [:disputed, :unresolved]
-  conflict[0].set_aside = evidence.Ruling { by: "ann", at: Moment.epoch(), reason: "Noise" }
+  conflict[0].set_aside = samples.ruling
   expect carry_upward(tree, conflict) == [:excluded, :excluded]
 }
