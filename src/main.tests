@@ -5,15 +5,14 @@ import server/request_search
 import server/scenarios { anonymous }
 import server/two_worlds
 import ./core/samples
-import ./scene { Team, appointment, batch, drawing, sign_up, with_server }
+import ./scene { Team, appointment, batch, drawing, open_investigation, sign_up, with_server }
 
 // Makes an investigation that has passed through each kind of step.
 fn set_up_customer(name: Str) -> Customer {
   (chair, engineer, spare) = (sign_up(name), sign_up("{name}-engineer"), sign_up("{name}-spare"))
-  id = chair.post("/investigations", json.object().put("title", "{name}'s antenna").finish())
-    .text_at("id")
-  path = "/investigations/{id}"
-  expect chair.post("{path}/team", appointment("{name}-engineer", "engineer")).status() == 200
+  path = open_investigation(chair, "{name}'s antenna")
+  team = Team { path, ann: chair, bo: engineer, cy: spare }
+  team.appoint("{name}-engineer", "engineer")
   spare_id = chair.post("{path}/team", appointment("{name}-spare", "board")).text_at("id")
 
   expect chair.put("{path}/tree", drawing(samples.antenna).replace("About", name)).status() == 204
@@ -25,14 +24,14 @@ fn set_up_customer(name: Str) -> Customer {
   expect chair.patch("{path}/tests/fire", `{"destroys":["spare"]}`).status() == 200
   expect chair.post("{path}/tests/fire/precedence", `{"reason":"Sooner"}`).status() == 200
 
-  Team { path, ann: chair, bo: engineer, cy: spare }.run("telemetry", "primary:excluded")
+  team.run("telemetry", "primary:excluded")
   expect chair.post("{path}/tests/telemetry/set-aside", `{"cause":"primary","reason":"Noise"}`)
       .status()
     == 200
-  expect engineer.post("{path}/tests/photos/claim", "").status() == 200
+  team.take_on(engineer, "photos")
   expect engineer.delete("{path}/tests/photos/claim").status() == 200
-  expect engineer.post("{path}/tests/photos/claim", "").status() == 200
-  expect engineer.post("{path}/tests/photos/handover", scene.handover_to(name)).status() == 200
+  team.take_on(engineer, "photos")
+  expect team.hand_over(engineer, "photos", name).status() == 200
   order = json.object().put("reason", "Gone").put("holder", name).finish()
   expect chair.post("{path}/tests/photos/write-off", order).status() == 200
   expect engineer.post("{path}/queue/claim", "").status() == 200
@@ -60,14 +59,16 @@ test "an outsider can't tell what a test found, or that it was reported" with sc
   set_time_limit(5m)
 
   two_worlds.run(with_server, worlds => {
-    Team { path, bo, .. } = scene.antenna_team()
-    expect bo.post("{path}/tests/telemetry/claim", "").status() == 200
+    team = scene.antenna_team()
+    Team { path, bo, .. } = team
+    team.take_on(bo, "telemetry")
 
     // Eve chairs an investigation of her own, whose causes and tests have the same names.
     eve = sign_up("eve")
-    own = "/investigations/{eve.post("/investigations", `{"title":"Mine"}`).text_at("id")}"
-    expect eve.put("{own}/tree", drawing(samples.antenna)).status() == 204
-    expect eve.post("{own}/tests", batch(scene.antenna_tests)).status() == 201
+    own = open_investigation(eve, "Mine")
+    hers = Team { ..team, path: own, ann: eve }
+    hers.draw(samples.antenna)
+    hers.propose(scene.antenna_tests)
 
     _ = worlds.secretly(owner: bo, outsiders: [eve, anonymous()], () => {
       bo.post("{path}/tests/telemetry/result", scene.result_of("primary:excluded"))

@@ -1,14 +1,9 @@
 import tasks
 import server/scenarios { Reply, power_loss, start, wait }
-import ../scene { Team, appointment, batch, drawing, estimates_of, new_team, sign_up, with_server }
+import ../scene { Team, drawing, estimates_of, new_team, refusal, sign_up, two_ways, with_server }
 
-const two_ways = "stuck or hinge release; release and primary backup; hinge; primary; backup"
 const three_ways = two_ways.replace("or hinge release", "or hinge release cable") + "; cable"
 const usual = "hinge:0.01 primary:0.05 backup:0.05"
-
-fn Team.draw(self, drawn: Str) {
-  expect @ann.put("{@path}/tree", drawing(drawn)).status() == 204
-}
 
 fn two_ways_team() -> Team {
   team = new_team()
@@ -20,10 +15,6 @@ fn two_ways_team() -> Team {
   ])
 
   team
-}
-
-fn Team.estimate(self, given: Str) {
-  expect @ann.post("{@path}/estimates", estimates_of(given)).status() == 204
 }
 
 fn number_at(reply: Reply, path: Str) -> F64 {
@@ -46,7 +37,7 @@ test "an estimate replaces only its cause's, and says who gave it, when and why"
     Team { path, ann, bo, cy } = team
     expect bo.get("{path}/estimates").body == `{"estimates":[]}`
     team.estimate(usual)
-    expect ann.post("{path}/team", appointment("cy", "board")).status() == 200
+    team.appoint("cy", "board")
     wait(1h)
     revised = `{"reason":"Cold soak","estimates":[{"cause":"hinge","likelihood":2.5e-4}]}`
     expect cy.post("{path}/estimates", revised).status() == 204
@@ -82,8 +73,7 @@ test "a null or missing likelihood takes an estimate away, if there's one" with 
 test "a cause can be estimated once it's closed or moot, but not before it's drawn" with scenarios {
   with_server(() => {
     team = new_team()
-    early = team.ann.post("{team.path}/estimates", estimates_of(usual))
-    expect early.status() == 404 and early.text_at("error") == "no_tree"
+    expect refusal(team.ann.post("{team.path}/estimates", estimates_of(usual))) == "404 no_tree"
     expect team.estimates() == ""
 
     team.draw(two_ways)
@@ -110,7 +100,7 @@ test "only the board estimates, and a request with any flaw saves nothing" with 
 
     for unknown in ["release:0.1", "nothing:0.1", "nothing:null", "Primary:0.1"] {
       refused = ann.post(route, estimates_of("hinge:0.5 {unknown}"))
-      expect refused.status() == 400 and refused.text_at("error") == "unknown_cause"
+      expect refusal(refused) == "400 unknown_cause"
       expect refused.text_at("field") == "estimates[1].cause"
     }
 
@@ -118,8 +108,7 @@ test "only the board estimates, and a request with any flaw saves nothing" with 
       expect ann.post(route, valid.replace("Life test data", reason)).status() == 400
     }
 
-    not_his = bo.post(route, valid)
-    expect not_his.status() == 403 and not_his.text_at("error") == "board_only"
+    expect refusal(bo.post(route, valid)) == "403 board_only"
     eve = sign_up("eve")
     expect eve.post(route, valid).status() == 404 and eve.get(route).status() == 404
     expect team.estimates() == "backup:0.05 hinge:0.01 primary:0.05"
@@ -185,8 +174,6 @@ fn lists(reply: Reply, list: Str, field: Str, expected: [(Str, F64)]) -> Bool {
   }
 }
 
-fn Team.report(self) -> Reply { @bo.get("{@path}/report") }
-
 fn Team.explains(self, expected: [(Str, F64)]) -> Bool {
   lists(@report(), "explanations", "causes", expected)
 }
@@ -227,7 +214,7 @@ test "a confirmed cause weighs 1, until it's disputed" with scenarios {
     Team { path, ann, .. } = team
     team.estimate(usual)
     team.propose([`{"name":"recheck","title":"Read again","cost":1,"causes":["primary"]}`])
-    expect ann.post("{path}/tests/recheck/claim", "").status() == 200
+    team.take_on(ann, "recheck")
     team.run("telemetry", "primary:confirmed")
     expect team.explains([("[primary,backup]", 5.0 / 6.0), ("[hinge]", 1.0 / 6.0)])
     expect team.queues([("fire", 5.0 / 6.0), ("swing", 1.0 / 6.0)])

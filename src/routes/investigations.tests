@@ -1,6 +1,7 @@
 import server/scenarios { kill, start, wait }
 import ../scene {
-  Team, antenna_team, appointment, hinge_or_bolt_team, new_team, refusal, sign_up, with_server,
+  Team, antenna_team, appointment, hinge_or_bolt_team, new_team, open_investigation, refusal,
+  sign_up, with_server,
 }
 
 test "an investigation needs a title" with scenarios {
@@ -30,12 +31,13 @@ test "only the team sees an investigation" with scenarios {
 
 test "the board chooses the team, and can't be left empty" with scenarios {
   with_server(() => {
-    Team { path, ann, bo, .. } = new_team()
+    team = new_team()
+    Team { path, ann, bo, .. } = team
     expect bo.post("{path}/team", appointment("bo", "board")).status() == 403
     expect ann.post("{path}/team", appointment("nobody", "board")).status() == 400
     expect ann.post("{path}/team", appointment("ann", "engineer")).status() == 409
-    expect ann.post("{path}/team", appointment("bo", "board")).status() == 200
-    expect ann.post("{path}/team", appointment("ann", "engineer")).status() == 200
+    team.appoint("bo", "board")
+    team.appoint("ann", "engineer")
   })
 }
 
@@ -48,12 +50,11 @@ test "once someone is removed from any team, their retry gets already_done" with
     }
 
     eve = sign_up("eve")
-    own = "/investigations/{eve.post("/investigations", `{"title":"Mine"}`).text_at("id")}"
+    own = open_investigation(eve, "Mine")
     bo_id = eve.post("{own}/team", appointment("bo", "engineer")).text_at("id")
     expect eve.delete("{own}/team/{bo_id}").status() == 204
 
-    refused = retrying.post("{path}/queue/claim", "")
-    expect refused.status() == 409 and refused.text_at("error") == "already_done"
+    expect refusal(retrying.post("{path}/queue/claim", "")) == "409 already_done"
     expect bo.get("{path}/tests/telemetry").text_at("held_by") == "bo"
     expect bo.get("{path}/queue").int_at("tests.size") == 3
   })
@@ -69,12 +70,12 @@ test "an account that's named by an address joins a team, and is handed a test" 
     kill()
     start([])
     for at, name in ["DEE@lab.example", "jo@lab", "jo@"] {
-      expect ann.post("{path}/team", appointment(name, "engineer")).status() == 200
+      team.appoint(name, "engineer")
       expect accounts[at].get(path).status() == 200
     }
 
     team.propose([soak])
-    expect ann.post("{path}/tests/soak/claim", "").status() == 200
+    team.take_on(ann, "soak")
     handed = team.hand_over(ann, "soak", "dee@LAB.example")
     expect handed.status() == 200 and handed.text_at("held_by") == "dee@lab.example"
     wait(1h)

@@ -1,13 +1,14 @@
 import json
 import server/scenarios
 import ../core/samples { antenna }
-import ../scene { Team, antenna_team, batch, drawing, new_team, with_server }
+import ../scene { Team, antenna_team, batch, drawing, new_team, refusal, with_server }
 
 const shake = `{"name":"shake","title":"Shake it","cost":3,"causes":["cable"]}`
 
 test "the board proposes tests, all or none" with scenarios {
   with_server(() => {
-    Team { path, ann, bo, .. } = antenna_team()
+    team = antenna_team()
+    Team { path, ann, bo, .. } = team
     expect bo.post("{path}/tests", batch([shake])).status() == 403
     expect ann.post("{path}/tests", batch([shake, shake])).text_at("field") == "tests[1].name"
     for (good, bad) in [
@@ -20,14 +21,14 @@ test "the board proposes tests, all or none" with scenarios {
       expect ann.post("{path}/tests", batch([shake.replace(good, bad)])).status() == 400
     }
 
-    expect ann.post("{path}/tests", batch([shake])).status() == 201
+    team.propose([shake])
   })
 }
 
 test "the tree comes before the tests" with scenarios {
   with_server(() => {
     Team { path, ann, .. } = new_team()
-    expect ann.post("{path}/tests", batch([shake])).text_at("error") == "no_tree"
+    expect refusal(ann.post("{path}/tests", batch([shake]))) == "404 no_tree"
   })
 }
 
@@ -35,7 +36,7 @@ test "a cause stays in the tree while a test bears on it" with scenarios {
   with_server(() => {
     Team { path, ann, bo, .. } = antenna_team()
     without_cable = drawing(antenna.replace("cable", "blanket"))
-    expect ann.put("{path}/tree", without_cable).text_at("error") == "cause_in_use"
+    expect refusal(ann.put("{path}/tree", without_cable)) == "409 cause_in_use"
 
     expect bo.patch("{path}/tests/photos", `{"causes":["hinge"]}`).status() == 403
     expect ann.patch("{path}/tests/photos", `{"causes":["blanket"]}`).status() == 400
@@ -66,16 +67,16 @@ fn causes(count: Size) -> List<Text> { List.filled_by(count, i => "{i}".pad_star
 test "a change, which other writers wait for, is given plans up to the quotas and no more"
     with scenarios {
   with_server(() => {
-    Team { path, ann, .. } = new_team()
-    tree = drawing("top and {causes(999).join(" ")}; {causes(999).join("; ")}")
-    expect ann.put("{path}/tree", tree).status() == 204
+    team = new_team()
+    Team { path, ann, .. } = team
+    team.draw("top and {causes(999).join(" ")}; {causes(999).join("; ")}")
 
     (count, width) = each((1_000, 1), (1_000, 10), (20, 500))
     tests = List.filled_by(count, i => plan_with(width, "t{i}"))
     extra = plan_with(1, "extra")
     refused = ann.post("{path}/tests", batch([tests.join(","), extra]))
     expect refused.status() == 400 and refused.text_at("field") == "tests"
-    expect ann.post("{path}/tests", batch([tests.join(",")])).status() == 201
+    team.propose([tests.join(",")])
     expect ann.post("{path}/tests", batch([extra])).status() == 409
 
     expect ann.patch("{path}/tests/t0", plan_with(20_000)).status() == 413

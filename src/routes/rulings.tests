@@ -1,18 +1,15 @@
 import json
 import tasks
 import server/scenarios { kill, start, wait }
-import ../scene {
-  Team, antenna_team, appointment, batch, hinge_or_bolt_team, refusal, result_of, sign_up,
-  with_server,
-}
+import ../scene { Team, antenna_team, hinge_or_bolt_team, refusal, result_of, sign_up, with_server }
 
 test "setting a finding aside ends a conflict, and keeps the finding on record" with scenarios {
   with_server(() => {
     team = antenna_team()
     photos = "{team.path}/tests/photos"
     order = `{"cause":"cable","reason":"They show another unit."}`
-    expect team.cy.post("{photos}/claim", "").status() == 200
-    expect team.ann.post("{photos}/set-aside", order).text_at("error") == "no_finding"
+    team.take_on(team.cy, "photos")
+    expect refusal(team.ann.post("{photos}/set-aside", order)) == "409 no_finding"
 
     team.run("swing", "hinge:excluded cable:excluded")
     expect team.cy.post("{photos}/result", result_of("cable:confirmed")).json_at("open_causes")
@@ -23,7 +20,7 @@ test "setting a finding aside ends a conflict, and keeps the finding on record" 
     expect ruled.json_at("open_causes") == "[]"
     expect ruled.text_at("result.findings.0.outcome") == "confirmed"
     expect ruled.text_at("result.findings.0.set_aside.by") == "ann"
-    expect team.ann.post("{photos}/set-aside", order).text_at("error") == "no_finding"
+    expect refusal(team.ann.post("{photos}/set-aside", order)) == "409 no_finding"
   })
 }
 
@@ -54,10 +51,10 @@ test "precedence breaks a deadlock, and doesn't override a test outside it" with
   with_server(() => {
     team = antenna_team()
     precedence = "{team.path}/tests/section/precedence"
-    expect team.ann.post(precedence, choice).text_at("error") == "no_deadlock"
+    expect refusal(team.ann.post(precedence, choice)) == "409 no_deadlock"
 
-    expect team.ann.post("{team.path}/tests", batch([crush])).status() == 201
-    expect team.ann.get("{team.path}/report").json_at("deadlocks") == `[["crush","section"]]`
+    team.propose([crush])
+    expect team.report().json_at("deadlocks") == `[["crush","section"]]`
     expect team.bo.post(precedence, choice).status() == 403
     expect team.ann.post(precedence, choice).json_at("withheld_for") == `["swing"]`
 
@@ -77,7 +74,7 @@ test "amending either test ends a precedence" with scenarios {
   with_server(() => {
     team = antenna_team()
     team.run("swing", "hinge:unclear cable:unclear")
-    expect team.ann.post("{team.path}/tests", batch([crush])).status() == 201
+    team.propose([crush])
     for amended in ["crush", "section"] {
       expect team.ann.post("{team.path}/tests/section/precedence", choice).text_at("status")
         == "ready"
@@ -143,13 +140,12 @@ test "a precedence is on record, and covers no test that's proposed later" with 
   with_server(() => {
     team = antenna_team()
     team.run("swing", "hinge:unclear cable:unclear")
-    expect team.ann.post("{team.path}/tests", batch([crush])).status() == 201
+    team.propose([crush])
     ruled = team.ann.post("{team.path}/tests/section/precedence", choice)
     expect ruled.text_at("precedences.0.ruling.by") == "ann"
     expect ruled.text_at("precedences.0.ruling.reason") == "It tells us more."
 
-    expect team.ann.post("{team.path}/tests", batch([crush.replace("crush", "melt")])).status()
-      == 201
+    team.propose([crush.replace("crush", "melt")])
     expect team.ann.get("{team.path}/tests/section").json_at("withheld_for") == `["melt"]`
   })
 }
@@ -164,7 +160,7 @@ const ring = [
 test "once a ring has ended, the chosen test waits for its rival, and both are run" with scenarios {
   with_server(() => {
     team = antenna_team()
-    expect team.ann.post("{team.path}/tests", batch(ring)).status() == 201
+    team.propose(ring)
     expect team.ann.post("{team.path}/tests/one/precedence", choice).text_at("status") == "ready"
 
     if each("withdrawn", "amended") == "withdrawn" {
@@ -191,7 +187,7 @@ fn teardown_team() -> Team {
 
 // Returns the path of `section`.
 fn Team.claim_section(self) -> Text {
-  expect @bo.post("{@path}/tests/section/claim", "").text_at("status") == "claimed"
+  @take_on(@bo, "section")
   "{@path}/tests/section"
 }
 
@@ -218,9 +214,9 @@ test "a teardown that's written off has destroyed its part, and settles nothing"
 
     expect team.status("swing") == "impossible"
     expect team.cy.post("{team.path}/queue/claim", "").status() == 204
-    expect team.cy.post("{team.path}/tests/swing/claim", "").text_at("error") == "impossible"
+    expect refusal(team.cy.post("{team.path}/tests/swing/claim", "")) == "409 impossible"
 
-    report = team.ann.get("{team.path}/report")
+    report = team.report()
     expect report.text_at("conclusion") == "undecided" and report.int_at("explanations.size") == 2
     expect report.json_at("closed_branches") == "[]"
     expect report.text_at("open_causes.0.name") == "hinge"
@@ -243,7 +239,7 @@ test "a write-off is final, and outlasts a restart" with scenarios {
       team.bo.delete("{section}/claim"),
       team.ann.post("{section}/write-off", `{"reason":"Again"}`),
     ] {
-      expect late.status() == 409 and late.text_at("error") == "not_claimed"
+      expect refusal(late) == "409 not_claimed"
     }
 
     kill()
@@ -259,10 +255,9 @@ test "a release says that the parts are intact, and leaves nothing to write off"
     team.propose([swing])
     expect team.ann.delete("{section}/claim").status() == 200
     expect team.status("swing") == "ready" and team.status("section") == "withheld"
-    expect team.ann.get("{team.path}/report").json_at("evidence") == `{}`
+    expect team.report().json_at("evidence") == `{}`
 
-    refused = team.ann.post("{section}/write-off", no_record)
-    expect refused.status() == 409 and refused.text_at("error") == "not_claimed"
+    expect refusal(team.ann.post("{section}/write-off", no_record)) == "409 not_claimed"
   })
 }
 
@@ -273,7 +268,7 @@ test "a withdrawn test is written off after its holder has left, and reopens not
     Team { path, ann, .. } = team
     section = team.claim_section()
     team.propose([`{"name":"photo","title":"Look","cost":1,"causes":["hinge"]}`])
-    expect ann.post("{path}/tests/photo/claim", "").status() == 200
+    team.take_on(ann, "photo")
     reported = ann.post("{path}/tests/photo/result", result_of("hinge:excluded"))
     expect reported.status() == 200 and not reported.contains("written_off_from")
     expect team.status("section") == "withdrawn"
@@ -281,12 +276,11 @@ test "a withdrawn test is written off after its holder has left, and reopens not
     team.propose([
       `{"name":"fit","title":"Fit","cost":5,"causes":["bolt"],"needs_intact":["spare"]}`,
     ])
-    bo_id = ann.post("{path}/team", appointment("bo", "engineer")).text_at("id")
-    expect ann.delete("{path}/team/{bo_id}").status() == 204
+    team.dismiss("bo")
     expect ann.post("{section}/write-off", no_record).status() == 200
     expect team.status("fit") == "impossible"
 
-    report = ann.get("{path}/report")
+    report = team.report()
     expect report.text_at("closed_branches.0.name") == "hinge"
     expect report.text_at("closed_branches.0.verdict") == "excluded"
     expect report.int_at("evidence.hinge.size") == 2
@@ -304,10 +298,10 @@ test "a write-off leaves each cause open, and the parts that were only needed in
       `{"name":"scan","title":"Scan","cost":2,"causes":["hinge","bolt"],"needs_intact":["spare"]}`,
     ])
     expect team.status("section") == "withheld"
-    expect team.bo.post("{team.path}/tests/scan/claim", "").status() == 200
+    team.take_on(team.bo, "scan")
     expect team.ann.post("{team.path}/tests/scan/write-off", no_record).status() == 200
 
-    report = team.ann.get("{team.path}/report")
+    report = team.report()
     for at, cause in ["hinge", "bolt"] {
       expect report.int_at("evidence.{cause}.size") == 1
       expect report.text_at("evidence.{cause}.0.outcome") == "unclear"
@@ -325,8 +319,7 @@ test "only the board writes off, with a reason, and never in place of a result" 
     section = team.claim_section()
     write_off = "{section}/write-off"
     for engineer in [bo, cy] {
-      refused = engineer.post(write_off, no_record)
-      expect refused.status() == 403 and refused.text_at("error") == "board_only"
+      expect refusal(engineer.post(write_off, no_record)) == "403 board_only"
     }
 
     expect sign_up("eve").post(write_off, no_record).status() == 404
@@ -339,21 +332,20 @@ test "only the board writes off, with a reason, and never in place of a result" 
       expect ann.post(write_off, json.object().put("reason", reason).finish()).status() == 400
     }
 
-    not_hers = ann.post("{section}/result", result_of("hinge:unclear"))
-    expect not_hers.status() == 403 and not_hers.text_at("error") == "not_yours"
+    expect refusal(ann.post("{section}/result", result_of("hinge:unclear"))) == "403 not_yours"
 
-    expect bo.post("{section}/result", result_of("hinge:confirmed")).status() == 200
-    too_late = ann.post(write_off, no_record)
-    expect too_late.status() == 409 and too_late.text_at("error") == "not_claimed"
-    expect ann.get("{path}/report").text_at("conclusion") == "explained"
+    team.finish(bo, "section", "hinge:confirmed")
+    expect refusal(ann.post(write_off, no_record)) == "409 not_claimed"
+    expect team.report().text_at("conclusion") == "explained"
   })
 }
 
 test "the board can write off its own test, and a set-aside keeps whose it was" with scenarios {
   with_server(() => {
-    Team { path, ann, .. } = teardown_team()
+    team = teardown_team()
+    Team { path, ann, .. } = team
     section = "{path}/tests/section"
-    expect ann.post("{section}/claim", "").status() == 200
+    team.take_on(ann, "section")
     expect ann.post("{section}/write-off", no_record).status() == 200
     ruled = ann.post("{section}/set-aside", `{"cause":"hinge","reason":"It says nothing."}`)
     expect ruled.text_at("result.by") == "ann" and ruled.text_at("result.written_off_from") == "ann"
@@ -370,7 +362,7 @@ test "a write-off that names a former holder doesn't end their successor's test"
     Team { path, ann, bo, .. } = team
     team.propose([`{"name":"fire","title":"Fire","cost":9,"causes":["bolt"],"destroys":["spare"]}`])
     (fire, write_off) = ("{path}/tests/fire", "{path}/tests/fire/write-off")
-    expect bo.post("{fire}/claim", "").status() == 200
+    team.take_on(bo, "fire")
     handed = team.hand_over(bo, "fire", "cy")
     expect handed.text_at("held_by") == "cy"
 
@@ -379,11 +371,10 @@ test "a write-off that names a former holder doesn't end their successor's test"
     }
 
     expect ann.get(fire).body == handed.body
-    expect ann.get("{path}/report").json_at("evidence") == `{}`
+    expect team.report().json_at("evidence") == `{}`
     expect refusal(bo.post(write_off, write_off_from("bo"))) == "403 board_only"
 
-    cy_id = ann.post("{path}/team", appointment("cy", "engineer")).text_at("id")
-    expect ann.delete("{path}/team/{cy_id}").status() == 204
+    team.dismiss("cy")
     done = ann.post(write_off, write_off_from("CY"))
     expect done.status() == 200 and done.text_at("status") == "done"
     expect done.text_at("result.written_off_from") == "cy"
@@ -399,7 +390,7 @@ test "a write-off takes its holder's name in any case, whatever that name is lik
     section = team.claim_section()
     (name, sent) = each(("dee@lab.example", "Dee@LAB.example"), ("Jo@", "jO@"), ("Émile", "éMILE"))
     _ = sign_up(name)
-    expect team.ann.post("{team.path}/team", appointment(sent, "engineer")).status() == 200
+    team.appoint(sent, "engineer")
     expect team.hand_over(team.bo, "section", sent).status() == 200
     done = team.ann.post("{section}/write-off", write_off_from(sent))
     expect done.text_at("result.written_off_from") == name
@@ -451,6 +442,6 @@ test "whatever fails, an acknowledged write-off is kept, and a retry succeeds" w
     if reply.end is :status(200) { expect team.status("section") == "done" }
 
     expect ann.post(write_off, no_record).status() == 200
-    expect team.ann.get("{team.path}/report").int_at("evidence.hinge.size") == 1
+    expect team.report().int_at("evidence.hinge.size") == 1
   })
 }

@@ -2,17 +2,18 @@ import tasks
 import server/scenarios { Reply, kill, power_loss, start, wait }
 import ../core/samples { antenna }
 import ../scene {
-  Team, antenna_team, appointment, batch, drawing, estimates_of, hinge_or_bolt_team, new_team,
-  refusal, result_of, with_server,
+  Team, antenna_team, drawing, hinge_or_bolt_team, new_team, open_investigation, refusal,
+  with_server,
 }
 
 test "the board draws the tree, and the team reads it" with scenarios {
   with_server(() => {
-    Team { path, ann, bo, .. } = new_team()
+    team = new_team()
+    Team { path, ann, bo, .. } = team
     expect bo.get("{path}/tree").status() == 404
     expect bo.put("{path}/tree", drawing(antenna)).status() == 403
     expect ann.put("{path}/tree", drawing("top or a; a or b")).text_at("field") == "nodes[1]"
-    expect ann.put("{path}/tree", drawing(antenna)).status() == 204
+    team.draw(antenna)
 
     shown = bo.get("{path}/tree")
     expect shown.text_at("nodes.0.name") == "stuck" and shown.text_at("nodes.0.kind") == "or"
@@ -22,13 +23,14 @@ test "the board draws the tree, and the team reads it" with scenarios {
 
 test "the board can put back the tree that it's shown" with scenarios {
   with_server(() => {
-    Team { path, ann, .. } = new_team()
+    team = new_team()
+    Team { path, ann, .. } = team
 
     // Each `either` is already met by its `needed`, but doubles the combinations if it goes first.
     inputs = List.filled_by(14, i => "needed{i} either{i}").join(" ")
     pairs = List.filled_by(14, i => "b{i}; a{i}; either{i} or a{i} b{i}; needed{i} and a{i}")
-    expect ann.put("{path}/tree", drawing("{pairs.join("; ")}; top and {inputs}")).status() == 204
-    expect ann.get("{path}/report").int_at("explanation_count") == 1
+    team.draw("{pairs.join("; ")}; top and {inputs}")
+    expect team.report().int_at("explanation_count") == 1
     expect ann.put("{path}/tree", ann.get("{path}/tree").body).status() == 204
   })
 }
@@ -37,19 +39,17 @@ test "a stale copy of the tree is refused, and deletes nothing" with scenarios {
   with_server(() => {
     team = hinge_or_bolt_team()
     Team { path, ann, bo, .. } = team
-    expect ann.post("{path}/team", appointment("bo", "board")).status() == 200
+    team.appoint("bo", "board")
     fetched = bo.get("{path}/tree")
-    with_ice = drawing("stuck or hinge bolt ice; hinge; bolt; ice")
-    expect ann.put("{path}/tree", with_ice).status() == 204
-    expect ann.post("{path}/estimates", estimates_of("ice:0.9")).status() == 204
+    team.draw("stuck or hinge bolt ice; hinge; bolt; ice")
+    team.estimate("ice:0.9")
     pages = ["tree", "estimates", "report"].map(page => "{path}/{page}")
     shown = pages.map(page => ann.get(page).body)
 
     stale = fetched.body.replace("About hinge", "Hinge seized")
-    refused = bo.put("{path}/tree", stale)
-    expect refused.status() == 409 and refused.text_at("error") == "tree_changed"
+    expect refusal(bo.put("{path}/tree", stale)) == "409 tree_changed"
     expect pages.map(page => ann.get(page).body) == shown
-    expect ann.get("{path}/report").int_at("explanation_count") == 3
+    expect team.report().int_at("explanation_count") == 3
 
     team.propose([`{"name":"thaw","title":"Thaw it","cost":1,"causes":["ice"]}`])
     expect refusal(bo.put("{path}/tree", stale)) == "409 tree_changed"
@@ -69,7 +69,7 @@ test "a version outlasts other changes and a restart, and only one redrawing get
     team = hinge_or_bolt_team()
     Team { path, ann, .. } = team
     fetched = ann.get("{path}/tree")
-    expect ann.post("{path}/estimates", estimates_of("hinge:0.5")).status() == 204
+    team.estimate("hinge:0.5")
     team.propose([`{"name":"soak","title":"Soak it","cost":1,"causes":["hinge"]}`])
     expect ann.put("{path}/tree", fetched.body).status() == 204
     kill()
@@ -97,8 +97,7 @@ test "any version is refused before a tree is drawn, and any other once it is" w
     expect refusal(bo.put("{path}/tree", blank)) == "403 board_only"
     expect ann.put("{path}/tree", fetched.body.replace(version, "null")).status() == 204
 
-    id = ann.post("/investigations", `{"title":"Boom"}`).text_at("id")
-    undrawn = "/investigations/{id}/tree"
+    undrawn = "{open_investigation(ann, "Boom")}/tree"
     for body in [fetched.body, blank] {
       expect refusal(ann.put(undrawn, body)) == "409 tree_changed"
     }
@@ -138,8 +137,9 @@ test "a copy replaces the tree just when it was made from the nodes that are the
   steps: [(Bool, Editing); 12],
 ) with scenarios {
   with_server(() => {
-    Team { path, ann, bo, .. } = hinge_or_bolt_team()
-    expect ann.post("{path}/team", appointment("bo", "board")).status() == 200
+    team = hinge_or_bolt_team()
+    Team { path, ann, bo, .. } = team
+    team.appoint("bo", "board")
     board = [ann, bo]
     var copies = board.map(member => member.get("{path}/tree"))
     for (is_bo, step) in steps {
@@ -170,7 +170,7 @@ test "the report has the surviving explanations, and the evidence for what's clo
     team.run("telemetry", "primary:excluded")
     team.run("swing", "hinge:unclear cable:confirmed")
 
-    shown = team.ann.get("{team.path}/report")
+    shown = team.report()
     expect shown.text_at("conclusion") == "explained"
     expect shown.json_at("explanations")
       == `[{"causes":["cable"],"unconfirmed":[],"share":0.5},`
@@ -204,13 +204,12 @@ test "the report has the surviving explanations, and the evidence for what's clo
 test "a conflict brings an explanation back, and shows both findings" with scenarios {
   with_server(() => {
     team = antenna_team()
-    expect team.cy.post("{team.path}/tests/photos/claim", "").status() == 200
+    team.take_on(team.cy, "photos")
     team.run("swing", "hinge:excluded cable:excluded")
     team.run("telemetry", "primary:excluded")
-    expect team.cy.post("{team.path}/tests/photos/result", result_of("cable:confirmed")).status()
-      == 200
+    team.finish(team.cy, "photos", "cable:confirmed")
 
-    shown = team.ann.get("{team.path}/report")
+    shown = team.report()
     expect shown.json_at("explanations")
       == `[{"causes":["cable"],"unconfirmed":["cable"],"share":1}]`
     expect shown.text_at("open_causes.0.verdict") == "disputed"
@@ -224,20 +223,20 @@ test "when everything is ruled out, the board can add a cause and keep the evide
     team = antenna_team()
     team.run("swing", "hinge:excluded cable:excluded")
     team.run("telemetry", "primary:excluded")
-    expect team.ann.get("{team.path}/report").text_at("conclusion") == "unexplained"
+    expect team.report().text_at("conclusion") == "unexplained"
 
-    expect team.ann.put("{team.path}/tree", drawing("all or stuck ice; ice; {antenna}")).status()
-      == 204
-    shown = team.ann.get("{team.path}/report")
+    team.draw("all or stuck ice; ice; {antenna}")
+    shown = team.report()
     expect shown.text_at("conclusion") == "undecided" and shown.int_at("explanation_count") == 1
   })
 }
 
 test "the evidence has each finding as it was sent, even once it's set aside" with scenarios {
   with_server(() => {
-    Team { path, ann, bo, cy } = antenna_team()
-    expect cy.post("{path}/tests/photos/claim", "").status() == 200
-    expect bo.post("{path}/tests/swing/claim", "").status() == 200
+    team = antenna_team()
+    Team { path, ann, bo, cy } = team
+    team.take_on(cy, "photos")
+    team.take_on(bo, "swing")
 
     // Each step has its own hour, so that no time can be mistaken for another.
     wait(1h)
@@ -257,7 +256,7 @@ test "the evidence has each finding as it was sent, even once it's set aside" wi
 
     power_loss()
     start([])
-    shown = ann.get("{path}/report")
+    shown = team.report()
     expect findings_on(shown, "hinge") == ["swing | unclear |  | bo | 2027-03-01T10"]
     expect findings_on(shown, "cable") == [
       "photos | confirmed | A loop shows. | cy | 2027-03-01T11",
@@ -285,18 +284,17 @@ test "a cause's tests left include the held and the withheld, and none that can'
   with_server(() => {
     team = antenna_team()
     tests_left = "open_causes.0.tests_left"
-    expect team.cy.post("{team.path}/tests/swing/claim", "").status() == 200
-    shown = team.ann.get("{team.path}/report")
+    team.take_on(team.cy, "swing")
+    shown = team.report()
     expect shown.text_at("open_causes.0.name") == "hinge"
     expect shown.json_at(tests_left) == `["section","swing"]`
 
-    found = result_of("hinge:unclear cable:unclear")
-    expect team.cy.post("{team.path}/tests/swing/result", found).status() == 200
+    team.finish(team.cy, "swing", "hinge:unclear cable:unclear")
     team.run("section", "hinge:unclear")
     again =
       `{"name":"again","title":"Swing it","cost":6,"causes":["hinge"],"needs_intact":["spare"]}`
-    expect team.ann.post("{team.path}/tests", batch([again])).status() == 201
+    team.propose([again])
     expect team.status("again") == "impossible"
-    expect team.ann.get("{team.path}/report").json_at(tests_left) == "[]"
+    expect team.report().json_at(tests_left) == "[]"
   })
 }

@@ -1,8 +1,8 @@
 import tasks
 import server/scenarios { kill, start, wait }
 import ../scene {
-  Team, antenna_team, appointment, batch, drawing, hinge_or_bolt_team, new_team, refusal, result_of,
-  sign_up, with_server,
+  Team, antenna_team, hinge_or_bolt_team, new_team, open_investigation, refusal, result_of, sign_up,
+  two_ways, with_server,
 }
 
 test "the queue has the ready tests in order, and a withheld one says what it waits for"
@@ -31,7 +31,7 @@ test "an engineer is shown the plan as it was proposed, and who holds it" with s
     ]
 
     proposal = "\{" + plan.map(((field, value)) => "\"{field}\":{value}").join(",") + "}"
-    expect team.ann.post("{team.path}/tests", batch([proposal])).status() == 201
+    team.propose([proposal])
     team.run("photos", "cable:excluded")
     wait(1h)
     shown = team.cy.post("{team.path}/tests/pry/claim", "")
@@ -50,12 +50,12 @@ test "an engineer is shown the plan as it was proposed, and who holds it" with s
 test "tests that tie go by name, in whatever order they were proposed" with scenarios {
   with_server(() => {
     team = new_team()
-    expect team.ann.put("{team.path}/tree", drawing("hinge")).status() == 204
+    team.draw("hinge")
     tests = ["b", "a-2", "c", "a", "a-10"].map(name => {
       `{"name":"NAME","title":"Look","cost":3,"causes":["hinge"]}`.replace("NAME", name)
     })
 
-    expect team.ann.post("{team.path}/tests", batch(tests)).status() == 201
+    team.propose(tests)
     expect team.queue() == "a a-10 a-2 b c"
     expect team.bo.post("{team.path}/queue/claim", "").text_at("name") == "a"
   })
@@ -65,8 +65,8 @@ test "a finding withdraws the tests that no longer matter, and frees a teardown"
   with_server(() => {
     team = antenna_team()
     team.run("telemetry", "primary:excluded")
-    expect team.cy.post("{team.path}/tests/fire/claim", "").text_at("error") == "withdrawn"
-    expect team.cy.post("{team.path}/tests/section/claim", "").text_at("error") == "withheld"
+    expect refusal(team.cy.post("{team.path}/tests/fire/claim", "")) == "409 withdrawn"
+    expect refusal(team.cy.post("{team.path}/tests/section/claim", "")) == "409 withheld"
 
     team.run("swing", "hinge:unclear cable:excluded")
     expect team.queue() == "section"
@@ -79,13 +79,12 @@ test "a late result that conflicts brings withdrawn tests back" with scenarios {
   with_server(() => {
     team = antenna_team()
     replay = `{"name":"replay","title":"Replay the command","cost":5,"causes":["primary"]}`
-    expect team.ann.post("{team.path}/tests", batch([replay])).status() == 201
-    expect team.cy.post("{team.path}/tests/replay/claim", "").status() == 200
+    team.propose([replay])
+    team.take_on(team.cy, "replay")
     team.run("telemetry", "primary:excluded")
     expect team.status("replay") == "withdrawn" and team.status("fire") == "withdrawn"
 
-    expect team.cy.post("{team.path}/tests/replay/result", result_of("primary:confirmed")).status()
-      == 200
+    team.finish(team.cy, "replay", "primary:confirmed")
     expect team.status("fire") == "ready"
   })
 }
@@ -96,7 +95,7 @@ test "a claim is its holder's, until they or the board release it" with scenario
     (claim_path, result_path) = ("{path}/tests/photos/claim", "{path}/tests/photos/result")
     for releaser in [bo, ann] {
       expect bo.post(claim_path, "").text_at("held_by") == "bo"
-      expect cy.post(claim_path, "").text_at("error") == "claimed"
+      expect refusal(cy.post(claim_path, "")) == "409 claimed"
       expect cy.delete(claim_path).status() == 403
       expect ann.post(result_path, result_of("cable:excluded")).status() == 403
       expect releaser.delete(claim_path).text_at("status") == "ready"
@@ -131,7 +130,7 @@ test "a result that races the board's release is either kept or refused" with sc
   with_server(() => {
     team = antenna_team()
     photos = "{team.path}/tests/photos"
-    expect team.bo.post("{photos}/claim", "").status() == 200
+    team.take_on(team.bo, "photos")
     replies = simulate(only: [], () => tasks.map_index(2, i => {
       if i == 0 {
         team.bo.post("{photos}/result", result_of("cable:excluded"))
@@ -148,7 +147,7 @@ test "a result that races the board's release is either kept or refused" with sc
 test "whatever fails, an acknowledged result is kept, and a retry succeeds" with scenarios {
   with_server(() => {
     team = antenna_team()
-    expect team.bo.post("{team.path}/tests/telemetry/claim", "").status() == 200
+    team.take_on(team.bo, "telemetry")
     bo = team.bo.with_header("idempotency-key", "once")
     (result_path, body) = ("{team.path}/tests/telemetry/result", result_of("primary:excluded"))
 
@@ -163,16 +162,14 @@ test "whatever fails, an acknowledged result is kept, and a retry succeeds" with
 // Bo has held the soak for an hour.
 fn soak_team() -> Team {
   team = new_team()
-  tree = drawing("stuck or hinge release; release and primary backup; hinge; primary; backup")
-  expect team.ann.put("{team.path}/tree", tree).status() == 204
-  tests = batch([
+  team.draw(two_ways)
+  team.propose([
     `{"name":"soak","title":"Soak it","cost":1,"causes":["hinge"],"needs_intact":["spare"]}`,
     `{"name":"telemetry","title":"Read the currents","cost":2,"causes":["primary"]}`,
     `{"name":"fire","title":"Fire a bolt","cost":9,"causes":["backup"],"destroys":["bolt"]}`,
   ])
 
-  expect team.ann.post("{team.path}/tests", tests).status() == 201
-  expect team.bo.post("{team.path}/tests/soak/claim", "").status() == 200
+  team.take_on(team.bo, "soak")
   wait(1h)
   team
 }
@@ -209,7 +206,7 @@ test "a handover makes someone else the holder, and outlasts a restart" with sce
 
     done = cy.post("{soak}/result", result_of("hinge:excluded"))
     expect done.status() == 200 and done.text_at("result.by") == "cy"
-    expect ann.get("{path}/report").text_at("evidence.hinge.0.by") == "cy"
+    expect team.report().text_at("evidence.hinge.0.by") == "cy"
   })
 }
 
@@ -217,8 +214,7 @@ test "the board hands over a test whose holder has left the team" with scenarios
   with_server(() => {
     team = soak_team()
     Team { path, ann, bo, cy } = team
-    bo_id = ann.post("{path}/team", appointment("bo", "engineer")).text_at("id")
-    expect ann.delete("{path}/team/{bo_id}").status() == 204
+    team.dismiss("bo")
     expect team.hand_over(bo, "soak", "cy").status() == 404
     expect refusal(team.hand_over(ann, "soak", "bo")) == "400 not_on_team"
 
@@ -235,7 +231,7 @@ test "a handover that's refused, or that names the holder, changes nothing" with
     team = soak_team()
     Team { path, ann, bo, cy } = team
     (soak, eve) = ("{path}/tests/soak", sign_up("eve"))
-    expect eve.post("/investigations", `{"title":"Mine"}`).status() == 201
+    _ = open_investigation(eve, "Mine")
     held = ann.get(soak)
     expect held.text_at("held_by") == "bo"
       and held.text_at("held_since").starts_with("2027-03-01T09")
@@ -263,7 +259,7 @@ test "a handover that's refused, or that names the holder, changes nothing" with
     }
 
     expect team.hand_over(ann, "nothing", "cy").status() == 404
-    expect bo.post("{soak}/result", result_of("hinge:unclear")).status() == 200
+    team.finish(bo, "soak", "hinge:unclear")
     expect refusal(team.hand_over(ann, "soak", "cy")) == "409 not_claimed"
   })
 }
@@ -281,7 +277,7 @@ test "a write-off after a handover names the new holder" with scenarios {
   with_server(() => {
     team = soak_team()
     Team { path, ann, cy, .. } = team
-    expect cy.post("{path}/tests/fire/claim", "").status() == 200
+    team.take_on(cy, "fire")
     expect team.hand_over(cy, "fire", "bo").status() == 200
     for name in ["soak", "fire"] {
       expect ann.get("{path}/tests/{name}").text_at("held_by") == "bo"
@@ -296,9 +292,9 @@ test "a withdrawn test is handed over, and its new holder reports it" with scena
   with_server(() => {
     team = soak_team()
     Team { path, bo, cy, .. } = team
-    expect bo.post("{path}/tests/telemetry/claim", "").status() == 200
-    expect cy.post("{path}/tests/fire/claim", "").status() == 200
-    expect cy.post("{path}/tests/fire/result", result_of("backup:excluded")).status() == 200
+    team.take_on(bo, "telemetry")
+    team.take_on(cy, "fire")
+    team.finish(cy, "fire", "backup:excluded")
 
     handed = team.hand_over(bo, "telemetry", "cy")
     expect handed.text_at("status") == "withdrawn" and handed.text_at("held_by") == "cy"
@@ -312,9 +308,9 @@ test "a teardown isn't handed over until the test that needs its part is out of 
   with_server(() => {
     team = soak_team()
     Team { path, ann, bo, cy } = team
-    expect cy.post("{path}/tests/fire/claim", "").status() == 200
+    team.take_on(cy, "fire")
     scan = `{"name":"scan","title":"Scan","cost":1,"causes":["hinge"],"needs_intact":["bolt"]}`
-    expect ann.post("{path}/tests", batch([scan])).status() == 201
+    team.propose([scan])
     held = ann.get("{path}/tests/fire").body
     for sender in [ann, cy] {
       expect refusal(team.hand_over(sender, "fire", "bo")) == "409 withheld"
@@ -322,7 +318,7 @@ test "a teardown isn't handed over until the test that needs its part is out of 
 
     expect team.hand_over(cy, "fire", "cy").body == held
 
-    expect bo.post("{path}/tests/soak/result", result_of("hinge:excluded")).status() == 200
+    team.finish(bo, "soak", "hinge:excluded")
     expect team.hand_over(cy, "fire", "bo").text_at("held_by") == "bo"
   })
 }
@@ -339,8 +335,8 @@ test "a withdrawn teardown says whose part it would spoil, for as long as it's h
       `{"name":"swing","title":"Swing","cost":5,"causes":["bolt"],"needs_intact":["spare"]}`,
       `{"name":"read","title":"Read","cost":1,"causes":["hinge"]}`,
     ])
-    expect cy.post("{path}/tests/read/claim", "").status() == 200
-    expect cy.post("{path}/tests/read/result", result_of("hinge:excluded")).status() == 200
+    team.take_on(cy, "read")
+    team.finish(cy, "read", "hinge:excluded")
 
     held = bo.get(cut)
     expect held.text_at("status") == "withdrawn" and held.json_at("withheld_for") == `["swing"]`
