@@ -5,7 +5,7 @@ import server/request_search
 import server/scenarios { anonymous }
 import server/two_worlds
 import ./core/samples
-import ./scene { Team, appointment, batch, drawing, open_investigation, sign_up, with_server }
+import ./scene { Team, appointment, drawing, open_investigation, sign_up, with_server }
 
 // Makes an investigation that has passed through each kind of step.
 fn set_up_customer(name: Str) -> Customer {
@@ -17,8 +17,7 @@ fn set_up_customer(name: Str) -> Customer {
 
   expect chair.put("{path}/tree", drawing(samples.antenna).replace("About", name)).status() == 204
   expect chair.put("{path}/tree", chair.get("{path}/tree").body).status() == 204
-  tests = batch(scene.antenna_tests).replace(`"title":"`, `"title":"` + "{name}: ")
-  expect chair.post("{path}/tests", tests).status() == 201
+  team.propose(scene.antenna_tests.map(test => test.replace("About", "{name}:")))
   estimates = scene.estimates_of("hinge:0.01 cable:0.02").replace("Life", name)
   expect chair.post("{path}/estimates", estimates).status() == 204
   expect chair.patch("{path}/tests/fire", `{"destroys":["spare"]}`).status() == 200

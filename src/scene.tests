@@ -28,8 +28,22 @@ pub fn appointment(name: Str, role: Str) -> Text {
 
 pub fn drawing(text: Str) -> Text { json.object().put("nodes", samples.sketch(text)).finish() }
 
-// Each of `tests` is a JSON object.
-pub fn batch(tests: [Str]) -> Text { `{"tests":[` + tests.join(",") + "]}" }
+// Each list is of names with spaces between them. Nothing is checked, so that it can be flawed.
+pub fn proposal(
+  name: Str,
+  causes: Str,
+  cost: Int = 1,
+  needs_intact: Str = "",
+  destroys: Str = "",
+) -> Text {
+  var body = json.object().put("name", name).put("title", "About {name}").put("cost", cost)
+  body = body.put("causes", causes.words().list())
+  if needs_intact != "" { body = body.put("needs_intact", needs_intact.words().list()) }
+  if destroys != "" { body = body.put("destroys", destroys.words().list()) }
+  body.finish()
+}
+
+pub fn batch(tests: [Text]) -> Text { `{"tests":[` + tests.join(",") + "]}" }
 
 // Takes findings such as "hinge:excluded cable:unclear".
 pub fn result_of(found: Str) -> Text {
@@ -65,7 +79,7 @@ pub fn Team.draw(self, drawn: Str) {
   expect @ann.put("{@path}/tree", drawing(drawn)).status() == 204
 }
 
-pub fn Team.propose(self, tests: [Str]) {
+pub fn Team.propose(self, tests: [Text]) {
   expect @ann.post("{@path}/tests", batch(tests)).status() == 201
 }
 
@@ -114,11 +128,11 @@ pub fn new_team() -> Team {
 }
 
 pub const antenna_tests = [
-  `{"name":"telemetry","title":"Read the currents","cost":2,"causes":["primary"]}`,
-  `{"name":"photos","title":"Review the photos","cost":4,"causes":["cable"]}`,
-  `{"name":"section","title":"Cut it open","cost":1,"causes":["hinge"],"destroys":["spare"]}`,
-  `{"name":"swing","title":"Swing it","cost":6,"causes":["hinge","cable"],"needs_intact":["spare"]}`,
-  `{"name":"fire","title":"Fire a bolt","cost":9,"causes":["backup"],"destroys":["bolt"]}`,
+  proposal("telemetry", "primary", cost: 2),
+  proposal("photos", "cable", cost: 4),
+  proposal("section", "hinge", destroys: "spare"),
+  proposal("swing", "hinge cable", cost: 6, needs_intact: "spare"),
+  proposal("fire", "backup", cost: 9, destroys: "bolt"),
 ]
 
 // A team whose board has drawn the antenna's tree and proposed its tests.

@@ -1,6 +1,8 @@
 import tasks
 import server/scenarios { Reply, power_loss, start, wait }
-import ../scene { Team, drawing, estimates_of, new_team, refusal, sign_up, two_ways, with_server }
+import ../scene {
+  Team, drawing, estimates_of, new_team, proposal, refusal, sign_up, two_ways, with_server,
+}
 
 const three_ways = two_ways.replace("or hinge release", "or hinge release cable") + "; cable"
 const usual = "hinge:0.01 primary:0.05 backup:0.05"
@@ -9,9 +11,9 @@ fn two_ways_team() -> Team {
   team = new_team()
   team.draw(two_ways)
   team.propose([
-    `{"name":"swing","title":"Swing it","cost":6,"causes":["hinge"],"needs_intact":["spare"]}`,
-    `{"name":"telemetry","title":"Read the currents","cost":2,"causes":["primary"]}`,
-    `{"name":"fire","title":"Fire a bolt","cost":9,"causes":["backup"]}`,
+    proposal("swing", "hinge", cost: 6, needs_intact: "spare"),
+    proposal("telemetry", "primary", cost: 2),
+    proposal("fire", "backup", cost: 9),
   ])
 
   team
@@ -77,7 +79,7 @@ test "a cause can be estimated once it's closed or moot, but not before it's dra
     expect team.estimates() == ""
 
     team.draw(two_ways)
-    team.propose([`{"name":"telemetry","title":"Read","cost":2,"causes":["primary"]}`])
+    team.propose([proposal("telemetry", "primary", cost: 2)])
     team.run("telemetry", "primary:excluded")
     team.estimate(usual)
     expect team.estimates() == "backup:0.05 hinge:0.01 primary:0.05"
@@ -213,7 +215,7 @@ test "a confirmed cause weighs 1, until it's disputed" with scenarios {
     team = two_ways_team()
     Team { path, ann, .. } = team
     team.estimate(usual)
-    team.propose([`{"name":"recheck","title":"Read again","cost":1,"causes":["primary"]}`])
+    team.propose([proposal("recheck", "primary")])
     team.take_on(ann, "recheck")
     team.run("telemetry", "primary:confirmed")
     expect team.explains([("[primary,backup]", 5.0 / 6.0), ("[hinge]", 1.0 / 6.0)])
@@ -237,9 +239,7 @@ test "a cause with no estimate weighs 1" with scenarios {
   with_server(() => {
     team = two_ways_team()
     team.estimate("hinge:2.5e-1")
-    team.propose([
-      `{"name":"survey","title":"Look","cost":4,"causes":["hinge","primary","backup"]}`,
-    ])
+    team.propose([proposal("survey", "hinge primary backup", cost: 4)])
     expect team.queues([("telemetry", 0.8), ("survey", 1.0), ("fire", 0.8), ("swing", 0.2)])
     expect team.explains([("[primary,backup]", 0.8), ("[hinge]", 0.2)])
     expect team.report().json_at("unestimated_causes") == `["primary","backup"]`
@@ -254,9 +254,7 @@ test "the least likelihood rules nothing out, and the greatest confirms nothing"
   with_server(() => {
     team = two_ways_team()
     team.estimate("hinge:0.000000001 primary:1 backup:1")
-    team.propose([
-      `{"name":"section","title":"Cut it open","cost":1,"causes":["primary"],"destroys":["spare"]}`,
-    ])
+    team.propose([proposal("section", "primary", destroys: "spare")])
     (likely, unlikely) = (1.0 / 1.000000001, 1e-9 / 1.000000001)
     expect team.explains([("[primary,backup]", likely), ("[hinge]", unlikely)])
     expect team.report().text_at("conclusion") == "undecided"

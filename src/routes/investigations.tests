@@ -1,7 +1,7 @@
 import server/scenarios { kill, start, wait }
 import ../scene {
-  Team, antenna_team, appointment, hinge_or_bolt_team, new_team, open_investigation, refusal,
-  sign_up, with_server,
+  Team, antenna_team, appointment, hinge_or_bolt_team, new_team, open_investigation, proposal,
+  refusal, sign_up, with_server,
 }
 
 test "an investigation needs a title" with scenarios {
@@ -60,8 +60,6 @@ test "once someone is removed from any team, their retry gets already_done" with
   })
 }
 
-const soak = `{"name":"soak","title":"Soak it","cost":1,"causes":["hinge"]}`
-
 test "an account that's named by an address joins a team, and is handed a test" with scenarios {
   with_server(() => {
     team = hinge_or_bolt_team()
@@ -74,7 +72,7 @@ test "an account that's named by an address joins a team, and is handed a test" 
       expect accounts[at].get(path).status() == 200
     }
 
-    team.propose([soak])
+    team.propose([proposal("soak", "hinge")])
     team.take_on(ann, "soak")
     handed = team.hand_over(ann, "soak", "dee@LAB.example")
     expect handed.status() == 200 and handed.text_at("held_by") == "dee@lab.example"

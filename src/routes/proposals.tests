@@ -1,9 +1,9 @@
 import json
 import server/scenarios
 import ../core/samples { antenna }
-import ../scene { Team, antenna_team, batch, drawing, new_team, refusal, with_server }
+import ../scene { Team, antenna_team, batch, drawing, new_team, proposal, refusal, with_server }
 
-const shake = `{"name":"shake","title":"Shake it","cost":3,"causes":["cable"]}`
+const shake = proposal("shake", "cable", cost: 3)
 
 test "the board proposes tests, all or none" with scenarios {
   with_server(() => {
@@ -11,14 +11,14 @@ test "the board proposes tests, all or none" with scenarios {
     Team { path, ann, bo, .. } = team
     expect bo.post("{path}/tests", batch([shake])).status() == 403
     expect ann.post("{path}/tests", batch([shake, shake])).text_at("field") == "tests[1].name"
-    for (good, bad) in [
-      ("3", "0"),
-      (`"cable"`, ""),
-      ("cable", "release"),
-      ("cable", `cable","cable`),
-      ("shake", "Shake"),
+    for flawed in [
+      proposal("shake", "cable", cost: 0),
+      proposal("shake", ""),
+      proposal("shake", "release"),
+      proposal("shake", "cable cable"),
+      proposal("Shake", "cable"),
     ] {
-      expect ann.post("{path}/tests", batch([shake.replace(good, bad)])).status() == 400
+      expect ann.post("{path}/tests", batch([flawed])).status() == 400
     }
 
     team.propose([shake])
@@ -50,16 +50,14 @@ test "a cause stays in the tree while a test bears on it" with scenarios {
 test "a batch that could never fit is refused as it's read" with scenarios {
   with_server(() => {
     Team { path, ann, .. } = antenna_team()
-    tests = List.filled_by(1_001, i => shake.replace("shake", "t{i}"))
-    refused = ann.post("{path}/tests", batch(tests.map(test => test[..])))
+    tests = List.filled_by(1_001, i => proposal("t{i}", "cable"))
+    refused = ann.post("{path}/tests", batch(tests))
     expect refused.status() == 400 and refused.text_at("field") == "tests"
   })
 }
 
-// Returns a plan with this many causes, and a name if it's for a proposal.
-fn plan_with(count: Size, name: Str? = none) -> Text {
-  plan = json.object().put("title", "Look").put("cost", 1).put("causes", causes(count))
-  if name is some(given) { plan.put("name", given).finish() } else { plan.finish() }
+fn plan_with(count: Size) -> Text {
+  json.object().put("title", "Look").put("cost", 1).put("causes", causes(count)).finish()
 }
 
 fn causes(count: Size) -> List<Text> { List.filled_by(count, i => "{i}".pad_start(64, 'c')) }
@@ -72,11 +70,11 @@ test "a change, which other writers wait for, is given plans up to the quotas an
     team.draw("top and {causes(999).join(" ")}; {causes(999).join("; ")}")
 
     (count, width) = each((1_000, 1), (1_000, 10), (20, 500))
-    tests = List.filled_by(count, i => plan_with(width, "t{i}"))
-    extra = plan_with(1, "extra")
-    refused = ann.post("{path}/tests", batch([tests.join(","), extra]))
+    tests = List.filled_by(count, i => proposal("t{i}", causes(width).join(" ")))
+    extra = proposal("extra", causes(1)[0])
+    refused = ann.post("{path}/tests", batch(tests + [extra]))
     expect refused.status() == 400 and refused.text_at("field") == "tests"
-    team.propose([tests.join(",")])
+    team.propose(tests)
     expect ann.post("{path}/tests", batch([extra])).status() == 409
 
     expect ann.patch("{path}/tests/t0", plan_with(20_000)).status() == 413

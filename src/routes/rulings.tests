@@ -1,7 +1,9 @@
 import json
 import tasks
 import server/scenarios { kill, start, wait }
-import ../scene { Team, antenna_team, hinge_or_bolt_team, refusal, result_of, sign_up, with_server }
+import ../scene {
+  Team, antenna_team, hinge_or_bolt_team, proposal, refusal, result_of, sign_up, with_server,
+}
 
 test "setting a finding aside ends a conflict, and keeps the finding on record" with scenarios {
   with_server(() => {
@@ -44,7 +46,7 @@ test "setting one finding aside leaves the test's others standing" with scenario
   })
 }
 
-const crush = `{"name":"crush","title":"Crush it","cost":5,"causes":["hinge"],"destroys":["spare"]}`
+const crush = proposal("crush", "hinge", cost: 5, destroys: "spare")
 const choice = `{"reason":"It tells us more."}`
 
 test "precedence breaks a deadlock, and doesn't override a test outside it" with scenarios {
@@ -87,7 +89,7 @@ test "amending either test ends a precedence" with scenarios {
 test "any real change ends a precedence, even one to a title or an order" with scenarios {
   with_server(() => {
     team = teardown_team()
-    team.propose([crush.replace(`["hinge"]`, `["hinge","bolt"]`)])
+    team.propose([proposal("crush", "hinge bolt", cost: 5, destroys: "spare")])
     section = "{team.path}/tests/section"
     expect team.ann.post("{section}/precedence", choice).text_at("status") == "ready"
     patch = each(
@@ -107,8 +109,8 @@ test "an amendment that changes nothing keeps every precedence" with scenarios {
     team = hinge_or_bolt_team()
     Team { path, ann, bo, .. } = team
     team.propose([
-      `{"name":"x","title":"Cut","cost":1,"causes":["hinge"],"destroys":["spare"]}`,
-      `{"name":"y","title":"Fire","cost":1,"causes":["bolt"],"destroys":["spare"]}`,
+      proposal("x", "hinge", destroys: "spare"),
+      proposal("y", "bolt", destroys: "spare"),
     ])
     (x, y) = ("{path}/tests/x", "{path}/tests/y")
     expect ann.post("{x}/precedence", choice).status() == 200
@@ -118,9 +120,13 @@ test "an amendment that changes nothing keeps every precedence" with scenarios {
     held = bo.post("{x}/claim", "")
     expect held.text_at("status") == "claimed" and held.json_at("withheld_for") == "[]"
     expect held.json_at("precedences.0.over") == `["y"]`
-    for patch in [`{}`, `{"cost":1}`, `{"title":"Fire","needs_intact":[],"destroys":["spare"]}`] {
+    for patch in [
+      `{}`,
+      `{"cost":1}`,
+      `{"title":"About y","needs_intact":[],"destroys":["spare"]}`,
+    ] {
       amended = ann.patch(y, patch)
-      expect amended.status() == 200 and amended.text_at("title") == "Fire"
+      expect amended.status() == 200 and amended.text_at("title") == "About y"
       expect ann.get(x).body == held.body
     }
 
@@ -145,16 +151,16 @@ test "a precedence is on record, and covers no test that's proposed later" with 
     expect ruled.text_at("precedences.0.ruling.by") == "ann"
     expect ruled.text_at("precedences.0.ruling.reason") == "It tells us more."
 
-    team.propose([crush.replace("crush", "melt")])
+    team.propose([proposal("melt", "hinge", cost: 5, destroys: "spare")])
     expect team.ann.get("{team.path}/tests/section").json_at("withheld_for") == `["melt"]`
   })
 }
 
 // Each destroys the part that the next one needs.
 const ring = [
-  `{"name":"one","title":"1","cost":1,"causes":["hinge"],"needs_intact":["a"],"destroys":["b"]}`,
-  `{"name":"two","title":"2","cost":2,"causes":["hinge"],"needs_intact":["b"],"destroys":["c"]}`,
-  `{"name":"three","title":"3","cost":3,"causes":["cable"],"needs_intact":["c"],"destroys":["a"]}`,
+  proposal("one", "hinge", needs_intact: "a", destroys: "b"),
+  proposal("two", "hinge", cost: 2, needs_intact: "b", destroys: "c"),
+  proposal("three", "cable", cost: 3, needs_intact: "c", destroys: "a"),
 ]
 
 test "once a ring has ended, the chosen test waits for its rival, and both are run" with scenarios {
@@ -179,9 +185,7 @@ test "once a ring has ended, the chosen test waits for its rival, and both are r
 // The fault is the hinge or the bolt, and the only test so far would destroy the spare.
 fn teardown_team() -> Team {
   team = hinge_or_bolt_team()
-  team.propose([
-    `{"name":"section","title":"Cut","cost":1,"causes":["hinge"],"destroys":["spare"]}`,
-  ])
+  team.propose([proposal("section", "hinge", destroys: "spare")])
   team
 }
 
@@ -191,8 +195,7 @@ fn Team.claim_section(self) -> Text {
   "{@path}/tests/section"
 }
 
-const swing =
-  `{"name":"swing","title":"Swing","cost":5,"causes":["hinge"],"needs_intact":["spare"]}`
+const swing = proposal("swing", "hinge", cost: 5, needs_intact: "spare")
 
 const no_record = `{"reason":"Cut open, no record"}`
 
@@ -267,15 +270,13 @@ test "a withdrawn test is written off after its holder has left, and reopens not
     team = teardown_team()
     Team { path, ann, .. } = team
     section = team.claim_section()
-    team.propose([`{"name":"photo","title":"Look","cost":1,"causes":["hinge"]}`])
+    team.propose([proposal("photo", "hinge")])
     team.take_on(ann, "photo")
     reported = ann.post("{path}/tests/photo/result", result_of("hinge:excluded"))
     expect reported.status() == 200 and not reported.contains("written_off_from")
     expect team.status("section") == "withdrawn"
 
-    team.propose([
-      `{"name":"fit","title":"Fit","cost":5,"causes":["bolt"],"needs_intact":["spare"]}`,
-    ])
+    team.propose([proposal("fit", "bolt", cost: 5, needs_intact: "spare")])
     team.dismiss("bo")
     expect ann.post("{section}/write-off", no_record).status() == 200
     expect team.status("fit") == "impossible"
@@ -294,9 +295,7 @@ test "a write-off leaves each cause open, and the parts that were only needed in
     with scenarios {
   with_server(() => {
     team = teardown_team()
-    team.propose([
-      `{"name":"scan","title":"Scan","cost":2,"causes":["hinge","bolt"],"needs_intact":["spare"]}`,
-    ])
+    team.propose([proposal("scan", "hinge bolt", cost: 2, needs_intact: "spare")])
     expect team.status("section") == "withheld"
     team.take_on(team.bo, "scan")
     expect team.ann.post("{team.path}/tests/scan/write-off", no_record).status() == 200
@@ -360,7 +359,7 @@ test "a write-off that names a former holder doesn't end their successor's test"
   with_server(() => {
     team = hinge_or_bolt_team()
     Team { path, ann, bo, .. } = team
-    team.propose([`{"name":"fire","title":"Fire","cost":9,"causes":["bolt"],"destroys":["spare"]}`])
+    team.propose([proposal("fire", "bolt", cost: 9, destroys: "spare")])
     (fire, write_off) = ("{path}/tests/fire", "{path}/tests/fire/write-off")
     team.take_on(bo, "fire")
     handed = team.hand_over(bo, "fire", "cy")

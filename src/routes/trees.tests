@@ -2,7 +2,7 @@ import tasks
 import server/scenarios { Reply, kill, power_loss, start, wait }
 import ../core/samples { antenna }
 import ../scene {
-  Team, antenna_team, drawing, hinge_or_bolt_team, new_team, open_investigation, refusal,
+  Team, antenna_team, drawing, hinge_or_bolt_team, new_team, open_investigation, proposal, refusal,
   with_server,
 }
 
@@ -51,7 +51,7 @@ test "a stale copy of the tree is refused, and deletes nothing" with scenarios {
     expect pages.map(page => ann.get(page).body) == shown
     expect team.report().int_at("explanation_count") == 3
 
-    team.propose([`{"name":"thaw","title":"Thaw it","cost":1,"causes":["ice"]}`])
+    team.propose([proposal("thaw", "ice")])
     expect refusal(bo.put("{path}/tree", stale)) == "409 tree_changed"
 
     fresh = bo.get("{path}/tree")
@@ -70,7 +70,7 @@ test "a version outlasts other changes and a restart, and only one redrawing get
     Team { path, ann, .. } = team
     fetched = ann.get("{path}/tree")
     team.estimate("hinge:0.5")
-    team.propose([`{"name":"soak","title":"Soak it","cost":1,"causes":["hinge"]}`])
+    team.propose([proposal("soak", "hinge")])
     expect ann.put("{path}/tree", fetched.body).status() == 204
     kill()
     start([])
@@ -291,9 +291,7 @@ test "a cause's tests left include the held and the withheld, and none that can'
 
     team.finish(team.cy, "swing", "hinge:unclear cable:unclear")
     team.run("section", "hinge:unclear")
-    again =
-      `{"name":"again","title":"Swing it","cost":6,"causes":["hinge"],"needs_intact":["spare"]}`
-    team.propose([again])
+    team.propose([proposal("again", "hinge", cost: 6, needs_intact: "spare")])
     expect team.status("again") == "impossible"
     expect team.report().json_at(tests_left) == "[]"
   })

@@ -1,8 +1,8 @@
 import tasks
 import server/scenarios { kill, start, wait }
 import ../scene {
-  Team, antenna_team, hinge_or_bolt_team, new_team, open_investigation, refusal, result_of, sign_up,
-  two_ways, with_server,
+  Team, antenna_team, hinge_or_bolt_team, new_team, open_investigation, proposal, refusal,
+  result_of, sign_up, two_ways, with_server,
 }
 
 test "the queue has the ready tests in order, and a withheld one says what it waits for"
@@ -30,8 +30,8 @@ test "an engineer is shown the plan as it was proposed, and who holds it" with s
       ("destroys", `["cover","seal"]`),
     ]
 
-    proposal = "\{" + plan.map(((field, value)) => "\"{field}\":{value}").join(",") + "}"
-    team.propose([proposal])
+    pry = "\{" + plan.map(((field, value)) => "\"{field}\":{value}").join(",") + "}"
+    team.propose([pry])
     team.run("photos", "cable:excluded")
     wait(1h)
     shown = team.cy.post("{team.path}/tests/pry/claim", "")
@@ -51,11 +51,7 @@ test "tests that tie go by name, in whatever order they were proposed" with scen
   with_server(() => {
     team = new_team()
     team.draw("hinge")
-    tests = ["b", "a-2", "c", "a", "a-10"].map(name => {
-      `{"name":"NAME","title":"Look","cost":3,"causes":["hinge"]}`.replace("NAME", name)
-    })
-
-    team.propose(tests)
+    team.propose(["b", "a-2", "c", "a", "a-10"].map(name => proposal(name, "hinge", cost: 3)))
     expect team.queue() == "a a-10 a-2 b c"
     expect team.bo.post("{team.path}/queue/claim", "").text_at("name") == "a"
   })
@@ -78,8 +74,7 @@ test "a finding withdraws the tests that no longer matter, and frees a teardown"
 test "a late result that conflicts brings withdrawn tests back" with scenarios {
   with_server(() => {
     team = antenna_team()
-    replay = `{"name":"replay","title":"Replay the command","cost":5,"causes":["primary"]}`
-    team.propose([replay])
+    team.propose([proposal("replay", "primary", cost: 5)])
     team.take_on(team.cy, "replay")
     team.run("telemetry", "primary:excluded")
     expect team.status("replay") == "withdrawn" and team.status("fire") == "withdrawn"
@@ -164,9 +159,9 @@ fn soak_team() -> Team {
   team = new_team()
   team.draw(two_ways)
   team.propose([
-    `{"name":"soak","title":"Soak it","cost":1,"causes":["hinge"],"needs_intact":["spare"]}`,
-    `{"name":"telemetry","title":"Read the currents","cost":2,"causes":["primary"]}`,
-    `{"name":"fire","title":"Fire a bolt","cost":9,"causes":["backup"],"destroys":["bolt"]}`,
+    proposal("soak", "hinge", needs_intact: "spare"),
+    proposal("telemetry", "primary", cost: 2),
+    proposal("fire", "backup", cost: 9, destroys: "bolt"),
   ])
 
   team.take_on(team.bo, "soak")
@@ -309,8 +304,7 @@ test "a teardown isn't handed over until the test that needs its part is out of 
     team = soak_team()
     Team { path, ann, bo, cy } = team
     team.take_on(cy, "fire")
-    scan = `{"name":"scan","title":"Scan","cost":1,"causes":["hinge"],"needs_intact":["bolt"]}`
-    team.propose([scan])
+    team.propose([proposal("scan", "hinge", needs_intact: "bolt")])
     held = ann.get("{path}/tests/fire").body
     for sender in [ann, cy] {
       expect refusal(team.hand_over(sender, "fire", "bo")) == "409 withheld"
@@ -329,11 +323,11 @@ test "a withdrawn teardown says whose part it would spoil, for as long as it's h
     team = hinge_or_bolt_team()
     Team { path, bo, cy, .. } = team
     cut = "{path}/tests/cut"
-    team.propose([`{"name":"cut","title":"Cut","cost":1,"causes":["hinge"],"destroys":["spare"]}`])
+    team.propose([proposal("cut", "hinge", destroys: "spare")])
     expect bo.post("{cut}/claim", "").json_at("withheld_for") == "[]"
     team.propose([
-      `{"name":"swing","title":"Swing","cost":5,"causes":["bolt"],"needs_intact":["spare"]}`,
-      `{"name":"read","title":"Read","cost":1,"causes":["hinge"]}`,
+      proposal("swing", "bolt", cost: 5, needs_intact: "spare"),
+      proposal("read", "hinge"),
     ])
     team.take_on(cy, "read")
     team.finish(cy, "read", "hinge:excluded")
