@@ -150,5 +150,12 @@ pub fn hinge_or_bolt_team() -> Team {
   team
 }
 
+// The fault is the hinge or the bolt, and the only test so far would destroy the spare.
+pub fn teardown_team() -> Team {
+  team = hinge_or_bolt_team()
+  team.propose([proposal("section", "hinge", destroys: "spare")])
+  team
+}
+
 // The antenna without its cable.
 pub const two_ways = "stuck or hinge release; release and primary backup; hinge; primary; backup"

@@ -1,192 +1,9 @@
+// Ending a held test without its holder's result. The route is in rulings.stet.
 import json
 import tasks
 import server/scenarios { kill, start, wait }
 import ../scene {
-  Team, antenna_team, hinge_or_bolt_team, proposal, refusal, result_of, sign_up, with_server,
-}
-
-test "setting a finding aside ends a conflict, and keeps the finding on record" with scenarios {
-  with_server(() => {
-    team = antenna_team()
-    photos = "{team.path}/tests/photos"
-    order = `{"cause":"cable","reason":"They show another unit."}`
-    team.take_on(team.cy, "photos")
-    expect refusal(team.ann.post("{photos}/set-aside", order)) == "409 no_finding"
-
-    team.run("swing", "hinge:excluded cable:excluded")
-    expect team.cy.post("{photos}/result", result_of("cable:confirmed")).json_at("open_causes")
-      == `["cable"]`
-
-    expect team.cy.post("{photos}/set-aside", order).status() == 403
-    ruled = team.ann.post("{photos}/set-aside", order)
-    expect ruled.json_at("open_causes") == "[]"
-    expect ruled.text_at("result.findings.0.outcome") == "confirmed"
-    expect ruled.text_at("result.findings.0.set_aside.by") == "ann"
-    expect refusal(team.ann.post("{photos}/set-aside", order)) == "409 no_finding"
-  })
-}
-
-test "setting aside the only finding reopens its branch" with scenarios {
-  with_server(() => {
-    team = antenna_team()
-    team.run("telemetry", "primary:excluded")
-    order = `{"cause":"primary","reason":"The sensor was off."}`
-    expect team.ann.post("{team.path}/tests/telemetry/set-aside", order).status() == 200
-    expect team.status("fire") == "ready"
-  })
-}
-
-test "setting one finding aside leaves the test's others standing" with scenarios {
-  with_server(() => {
-    team = antenna_team()
-    team.run("swing", "hinge:excluded cable:excluded")
-    order = `{"cause":"cable","reason":"It wasn't fitted."}`
-    expect team.ann.post("{team.path}/tests/swing/set-aside", order).json_at("open_causes")
-      == `["cable"]`
-  })
-}
-
-const crush = proposal("crush", "hinge", cost: 5, destroys: "spare")
-const choice = `{"reason":"It tells us more."}`
-
-test "precedence breaks a deadlock, and doesn't override a test outside it" with scenarios {
-  with_server(() => {
-    team = antenna_team()
-    precedence = "{team.path}/tests/section/precedence"
-    expect refusal(team.ann.post(precedence, choice)) == "409 no_deadlock"
-
-    team.propose([crush])
-    expect team.report().json_at("deadlocks") == `[["crush","section"]]`
-    expect team.bo.post(precedence, choice).status() == 403
-    expect team.ann.post(precedence, choice).json_at("withheld_for") == `["swing"]`
-
-    team.run("swing", "hinge:unclear cable:unclear")
-    expect team.status("crush") == "withheld"
-    team.run("section", "hinge:unclear")
-    expect team.status("crush") == "impossible"
-
-    // Another spare turns up.
-    expect team.ann.patch("{team.path}/tests/crush", `{"destroys":["spare-2"]}`).status() == 200
-    expect team.status("crush") == "ready"
-    expect team.ann.get("{team.path}/tests/section").json_at("precedences.0.over") == `["crush"]`
-  })
-}
-
-test "amending either test ends a precedence" with scenarios {
-  with_server(() => {
-    team = antenna_team()
-    team.run("swing", "hinge:unclear cable:unclear")
-    team.propose([crush])
-    for amended in ["crush", "section"] {
-      expect team.ann.post("{team.path}/tests/section/precedence", choice).text_at("status")
-        == "ready"
-      expect team.ann.patch("{team.path}/tests/{amended}", `{"cost":7}`).status() == 200
-      expect team.status("section") == "withheld"
-    }
-  })
-}
-
-test "any real change ends a precedence, even one to a title or an order" with scenarios {
-  with_server(() => {
-    team = teardown_team()
-    team.propose([proposal("crush", "hinge bolt", cost: 5, destroys: "spare")])
-    section = "{team.path}/tests/section"
-    expect team.ann.post("{section}/precedence", choice).text_at("status") == "ready"
-    patch = each(
-      `{"title":"Crush it flat"}`,
-      `{"causes":["bolt","hinge"]}`,
-      `{"needs_intact":["spare"]}`,
-      `{"destroys":["spare","jig"]}`,
-    )
-
-    expect team.ann.patch("{team.path}/tests/crush", patch).status() == 200
-    expect team.ann.get(section).json_at("precedences") == "[]"
-  })
-}
-
-test "an amendment that changes nothing keeps every precedence" with scenarios {
-  with_server(() => {
-    team = hinge_or_bolt_team()
-    Team { path, ann, bo, .. } = team
-    team.propose([
-      proposal("x", "hinge", destroys: "spare"),
-      proposal("y", "bolt", destroys: "spare"),
-    ])
-    (x, y) = ("{path}/tests/x", "{path}/tests/y")
-    expect ann.post("{x}/precedence", choice).status() == 200
-    expect ann.patch(x, `{}`).status() == 200
-    expect team.status("x") == "ready"
-
-    held = bo.post("{x}/claim", "")
-    expect held.text_at("status") == "claimed" and held.json_at("withheld_for") == "[]"
-    expect held.json_at("precedences.0.over") == `["y"]`
-    for patch in [
-      `{}`,
-      `{"cost":1}`,
-      `{"title":"About y","needs_intact":[],"destroys":["spare"]}`,
-    ] {
-      amended = ann.patch(y, patch)
-      expect amended.status() == 200 and amended.text_at("title") == "About y"
-      expect ann.get(x).body == held.body
-    }
-
-    expect team.hand_over(bo, "x", "cy").status() == 200
-    expect refusal(ann.patch(x, `{}`)) == "409 started"
-    expect refusal(ann.patch(y, `{"causes":["ice"]}`)) == "400 unknown_cause"
-    expect team.status("x") == "claimed"
-
-    expect ann.patch(y, `{"cost":7}`).status() == 200
-    shown = ann.get(x)
-    expect shown.text_at("status") == "withheld" and shown.json_at("withheld_for") == `["y"]`
-    expect shown.json_at("precedences") == "[]"
-  })
-}
-
-test "a precedence is on record, and covers no test that's proposed later" with scenarios {
-  with_server(() => {
-    team = antenna_team()
-    team.run("swing", "hinge:unclear cable:unclear")
-    team.propose([crush])
-    ruled = team.ann.post("{team.path}/tests/section/precedence", choice)
-    expect ruled.text_at("precedences.0.ruling.by") == "ann"
-    expect ruled.text_at("precedences.0.ruling.reason") == "It tells us more."
-
-    team.propose([proposal("melt", "hinge", cost: 5, destroys: "spare")])
-    expect team.ann.get("{team.path}/tests/section").json_at("withheld_for") == `["melt"]`
-  })
-}
-
-// Each destroys the part that the next one needs.
-const ring = [
-  proposal("one", "hinge", needs_intact: "a", destroys: "b"),
-  proposal("two", "hinge", cost: 2, needs_intact: "b", destroys: "c"),
-  proposal("three", "cable", cost: 3, needs_intact: "c", destroys: "a"),
-]
-
-test "once a ring has ended, the chosen test waits for its rival, and both are run" with scenarios {
-  with_server(() => {
-    team = antenna_team()
-    team.propose(ring)
-    expect team.ann.post("{team.path}/tests/one/precedence", choice).text_at("status") == "ready"
-
-    if each("withdrawn", "amended") == "withdrawn" {
-      team.run("photos", "cable:excluded")
-    } else {
-      expect team.ann.patch("{team.path}/tests/three", `{"needs_intact":[]}`).status() == 200
-    }
-
-    expect team.cy.post("{team.path}/tests/one/claim", "").status() == 409
-    expect team.cy.get("{team.path}/tests/one").json_at("withheld_for") == `["two"]`
-    team.run("two", "hinge:unclear")
-    team.run("one", "hinge:unclear")
-  })
-}
-
-// The fault is the hinge or the bolt, and the only test so far would destroy the spare.
-fn teardown_team() -> Team {
-  team = hinge_or_bolt_team()
-  team.propose([proposal("section", "hinge", destroys: "spare")])
-  team
+  Team, hinge_or_bolt_team, proposal, refusal, result_of, sign_up, teardown_team, with_server,
 }
 
 // Returns the path of `section`.
