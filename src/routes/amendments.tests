@@ -2,7 +2,7 @@
 import server/scenarios
 import ./precedences { choice, crush }
 import ../scene {
-  Team, antenna_team, hinge_or_bolt_team, proposal, refusal, teardown_team, with_server,
+  Team, antenna_team, hinge_or_bolt_team, new_team, proposal, refusal, teardown_team, with_server,
 }
 
 test "amending either test ends a precedence" with scenarios {
@@ -72,5 +72,28 @@ test "an amendment that changes nothing keeps every precedence" with scenarios {
     shown = ann.get(x)
     expect shown.text_at("status") == "withheld" and shown.json_at("withheld_for") == `["y"]`
     expect shown.json_at("precedences") == "[]"
+  })
+}
+
+test "a test of a cause that's in no explanation withholds another, until it's amended"
+    with scenarios {
+  with_server(() => {
+    team = new_team()
+    Team { path, ann, .. } = team
+    team.draw("stuck or hinge both; both and hinge bolt; hinge; bolt")
+    team.propose([
+      proposal("look", "bolt", cost: 1_000, needs_intact: "spare"),
+      proposal("cut", "hinge", destroys: "spare"),
+    ])
+
+    queue = ann.get("{path}/queue")
+    expect team.queue() == "look"
+    expect queue.int_at("tests.0.could_rule_out") == 0 and queue.json_at("tests.0.share") == "0"
+    expect team.status("cut") == "withheld"
+    expect ann.get("{path}/tests/cut").json_at("withheld_for") == `["look"]`
+    expect refusal(ann.post("{path}/tests/cut/precedence", choice)) == "409 no_deadlock"
+
+    expect ann.patch("{path}/tests/look", `{"needs_intact":[]}`).status() == 200
+    expect team.queue() == "cut look"
   })
 }

@@ -255,3 +255,42 @@ test "whatever fails, a test keeps a holder, and a retry of its handover succeed
     expect team.ann.get(soak).text_at("held_by") == "cy"
   })
 }
+
+test "a retried claim gets its first reply, though the test has been handed on" with scenarios {
+  with_server(() => {
+    team = hinge_or_bolt_team()
+    Team { path, ann, bo, .. } = team
+    team.propose([proposal("soak", "hinge"), proposal("fire", "bolt", cost: 9)])
+    retrying = bo.with_header("idempotency-key", "once")
+    first = retrying.post("{path}/queue/claim", "")
+    expect first.text_at("name") == "soak" and first.text_at("held_by") == "bo"
+    expect not first.header_text.lower_ascii().contains("x-already-done")
+    expect team.hand_over(ann, "soak", "cy").status() == 200
+
+    again = retrying.post("{path}/queue/claim", "")
+    expect again.status() == 200 and again.body == first.body
+    expect again.header("x-already-done") == "1"
+    expect ann.get("{path}/tests/soak").text_at("held_by") == "cy" and team.queue() == "fire"
+  })
+}
+
+test "the board's release, and a write-off with a null holder, act on whoever holds the test"
+    with scenarios {
+  with_server(() => {
+    team = hinge_or_bolt_team()
+    Team { path, ann, bo, cy } = team
+    fire = "{path}/tests/fire"
+    team.propose([proposal("fire", "bolt", cost: 9, destroys: "spare")])
+    team.take_on(bo, "fire")
+    expect team.hand_over(bo, "fire", "cy").status() == 200
+
+    released = ann.delete("{fire}/claim")
+    expect released.status() == 200 and released.text_at("status") == "ready"
+    expect refusal(cy.post("{fire}/result", result_of("bolt:excluded"))) == "409 not_claimed"
+
+    team.take_on(cy, "fire")
+    done = ann.post("{fire}/write-off", `{"reason":"No record","holder":null}`)
+    expect done.status() == 200 and done.text_at("status") == "done"
+    expect done.text_at("result.written_off_from") == "cy"
+  })
+}

@@ -87,3 +87,31 @@ test "an account that's named by an address joins a team, and is handed a test" 
     expect refusal(team.hand_over(ann, "soak", "eve@lab.example")) == "400 not_on_team"
   })
 }
+
+fn titles_in(page: scenarios.Reply) -> Text {
+  count = page.int_at("investigations.size")
+  List.filled_by(count, at => page.text_at("investigations.{at}.title")).join(" ")
+}
+
+test "the list comes in pages, and a damaged `from` starts it again" with scenarios {
+  with_server(() => {
+    fay = sign_up("fay")
+    for title in ["One", "Two", "Three"] { _ = open_investigation(fay, title) }
+    first = fay.get("/investigations?limit=2")
+    expect titles_in(first) == "One Two"
+
+    last = fay.get("/investigations?limit=2&from={first.text_at("next")}")
+    expect titles_in(last) == "Three" and not last.body.contains(`"next"`)
+    expect fay.get("/investigations?limit=2&from=zz").body == first.body
+  })
+}
+
+test "a page of the list or of a report has 1 to 200 items" with scenarios {
+  with_server(() => {
+    Team { path, ann, .. } = hinge_or_bolt_team()
+    for route in ["/investigations", "{path}/report"] {
+      for limit in [0, 201] { expect ann.get("{route}?limit={limit}").status() == 400 }
+      for limit in [1, 200] { expect ann.get("{route}?limit={limit}").status() == 200 }
+    }
+  })
+}

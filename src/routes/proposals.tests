@@ -1,7 +1,9 @@
 import json
 import server/scenarios
 import ../core/samples { antenna }
-import ../scene { Team, antenna_team, batch, drawing, new_team, proposal, refusal, with_server }
+import ../scene {
+  Team, antenna_team, batch, drawing, hinge_or_bolt_team, new_team, proposal, refusal, with_server,
+}
 
 const shake = proposal("shake", "cable", cost: 3)
 
@@ -80,5 +82,37 @@ test "a change, which other writers wait for, is given plans up to the quotas an
     expect ann.patch("{path}/tests/t0", plan_with(20_000)).status() == 413
     expect ann.patch("{path}/tests/t0", plan_with(999)).status()
       == if count * width < 10_000 { 200 } else { 409 }
+  })
+}
+
+fn parts(count: Size) -> Text { List.filled_by(count, i => "part-{i}").join(" ") }
+
+fn result_noting(note: Str) -> Text {
+  `{"findings":[{"cause":"hinge","outcome":"unclear","note":` + json.quote(note) + "}]}"
+}
+
+test "a plan's parts and cost, and a finding's note, go up to their limits and no further"
+    with scenarios {
+  with_server(() => {
+    team = hinge_or_bolt_team()
+    Team { path, ann, bo, .. } = team
+    most = 1_000_000_000_000
+    for flawed in [
+      proposal("big", "hinge", needs_intact: parts(21)),
+      proposal("big", "hinge", destroys: parts(21)),
+      proposal("big", "hinge", destroys: "spare spare"),
+      proposal("big", "hinge", cost: most + 1),
+    ] {
+      expect ann.post("{path}/tests", batch([flawed])).status() == 400
+    }
+
+    team.propose([proposal("big", "hinge", most, parts(20), parts(20))])
+    team.take_on(bo, "big")
+
+    // Each é takes two bytes.
+    big = "{path}/tests/big"
+    expect bo.post("{big}/result", result_noting("é".repeat(501))).status() == 400
+    expect ann.get(big).text_at("held_by") == "bo"
+    expect bo.post("{big}/result", result_noting("é".repeat(500))).status() == 200
   })
 }

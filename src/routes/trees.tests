@@ -107,6 +107,23 @@ test "any version is refused before a tree is drawn, and any other once it is" w
   })
 }
 
+test "a tested cause can't become a gate, but can go beside finer causes" with scenarios {
+  with_server(() => {
+    team = hinge_or_bolt_team()
+    team.propose([proposal("soak", "hinge")])
+    team.run("soak", "hinge:unclear")
+    evidence = team.report().json_at("evidence")
+    split = drawing("stuck or hinge bolt; hinge or ice weld; ice; weld; bolt")
+    expect refusal(team.ann.put("{team.path}/tree", split)) == "409 cause_in_use"
+
+    team.draw("stuck or joint bolt; joint or hinge ice weld; hinge; ice; weld; bolt")
+    report = team.report()
+    expect report.int_at("explanations.size") == 4 and report.json_at("evidence") == evidence
+    expect report.text_at("evidence.hinge.0.test") == "soak"
+    expect report.text_at("evidence.hinge.0.outcome") == "unclear"
+  })
+}
+
 type Revision = resend | retitle | reorder_nodes | reorder_inputs | switch_gate | add_cause
 type Editing = fetch | send(Revision)
 
