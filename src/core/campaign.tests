@@ -5,6 +5,7 @@ import ./estimate { Estimate }
 import ./evidence { Finding, Outcome }
 import ./inquiry { Inquiry }
 import ./job { Job }
+import ./ranking { best_first }
 import ./report as reports { Report }
 import ./samples { GateChoice, generated_causes, generated_tree, holder, plan, ruling }
 import ./tree { Tree }
@@ -58,7 +59,7 @@ fn hand_over(tree: Tree, edit jobs: List<Job>, at: Size, odds: Odds) {
   expect jobs[at].progress == :claimed(successor)
 
   now = Inquiry(tree, jobs)
-  expect now.verdicts == was.verdicts and now.ranking(estimates) == was.ranking(estimates)
+  expect now.verdicts == was.verdicts and best_first(now, estimates) == best_first(was, estimates)
   expect Report(now, estimates, 0, 200) == Report(was, estimates, 0, 200)
   for other in 0..jobs.size { expect now.queue.status(other) == was.queue.status(other) }
 }
@@ -67,7 +68,7 @@ fn hand_over(tree: Tree, edit jobs: List<Job>, at: Size, odds: Odds) {
 fn take_step(tree: Tree, edit jobs: List<Job>, at: Size, step: Step, odds: Odds) {
   inquiry = Inquiry(tree, jobs)
   match step {
-    :take_best => if inquiry.ranking(estimates_for(odds)).first() is some(best) {
+    :take_best => if best_first(inquiry, estimates_for(odds)).first() is some(best) {
       jobs[best.at] = inquiry.queue.hand_out(best.at, holder("bo"))
     }
     :take_named => jobs[at] = inquiry.queue.hand_out(at, holder("bo"))
@@ -198,7 +199,8 @@ fn compare_shares_with_model(tree: Tree, jobs: List<Job>, odds: Odds) {
   expect shown.unestimated_causes
     == plain.open_causes.map(cause => cause.name).filter(cause => not estimates.has(cause))
 
-  (ranked, unweighted) = (inquiry.ranking(estimates), inquiry.ranking(Map()).map(it => it.at))
+  (ranked, unweighted) =
+    (best_first(inquiry, estimates), best_first(inquiry, Map()).map(it => it.at))
   expect ranked.map(it => it.at).sorted() == unweighted.sorted()
   weights = ranked.map(it => weight_with_any(weighed, inquiry.queue.open_causes_of(jobs[it.at])))
   for at, prospect in ranked {
@@ -253,7 +255,7 @@ test "an investigation agrees with the model, and can always be finished" (
   loop {
     inquiry = Inquiry(tree, jobs)
     held = jobs.find_where(job => job.progress is :claimed(_))
-    if (held else inquiry.ranking(estimates_for(odds)).first()?.at) is some(at) {
+    if (held else best_first(inquiry, estimates_for(odds)).first()?.at) is some(at) {
       take_step(tree, edit jobs, at, :report(:unclear), odds)
     } else if inquiry.queue.deadlocks().find_where(deadlock => deadlock is not none) is some(at) {
       take_step(tree, edit jobs, at, :give_precedence, odds)

@@ -7,7 +7,7 @@ import ./grounds { grounds, rests_on }
 import ./inquiry { Inquiry }
 import ./job { Job, TestResult }
 import ./queue { Queue }
-import ./shares { Weighing, Weighted, rank }
+import ./shares { Weighing, Weighted, rank, weigh }
 import ./verdicts { Verdict }
 import ../words { Name }
 
@@ -70,15 +70,15 @@ pub fn Report.new(
   claim result.explanation_count == inquiry.survivors().size
   claim result.explanations.size == min(limit, max(result.explanation_count - offset, 0))
   claim every at, shown in result.explanations {
-    weighed = likeliest_first(inquiry, inquiry.weigh(estimates))[offset + at]
+    weighed = likeliest_first(inquiry, weigh(inquiry, estimates))[offset + at]
     shown.describes(inquiry, weighed.causes)
-      and identical(shown.share, inquiry.weigh(estimates).share_of(weighed.weight))
+      and identical(shown.share, weigh(inquiry, estimates).share_of(weighed.weight))
   }
 
   claim has_closed_branches(result.closed_branches, inquiry)
   claim has_open_causes(result.open_causes, inquiry)
   claim every cause in result.open_causes {
-    cause.is_weighed(inquiry, estimates, inquiry.weigh(estimates))
+    cause.is_weighed(inquiry, estimates, weigh(inquiry, estimates))
   }
 
   claim result.unestimated_causes
@@ -86,7 +86,7 @@ pub fn Report.new(
   claim has_moot_causes(result.moot_causes, inquiry)
   claim has_all_evidence(result.evidence, inquiry.queue.jobs)
 
-  weighing = inquiry.weigh(estimates)
+  weighing = weigh(inquiry, estimates)
   surviving = likeliest_first(inquiry, weighing)
   page = surviving[min(offset, surviving.size)..].first_items(limit)
   open = open_causes(inquiry, estimates, weighing)

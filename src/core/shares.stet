@@ -1,6 +1,7 @@
 // Weighs explanations by the likelihoods of their causes, and works out their shares of the whole.
 import bitset { BitSet }
-import ./estimate { Likelihood }
+import ./estimate { Estimate, Likelihood }
+import ./inquiry { Inquiry }
 
 // Floats lose their precision near 1e-308, so a share that's below this is given as 0.
 const least_share = 1e-200
@@ -24,6 +25,23 @@ pub spec fn Weighing.is_even(self) -> Bool {
 
 pub spec fn are_all_none(factors: [Likelihood?]) -> Bool {
   every factor in factors { factor is none }
+}
+
+// Estimates are passed in, and are no part of an Inquiry, so no verdict or status can rest on one.
+pub fn weigh(inquiry: Inquiry, estimates: Map<Text, Estimate>) -> Weighing {
+  claim result.covers(inquiry.survivors())
+  claim if estimates.is_empty() { result.is_even() }
+
+  factors = List<Likelihood?>.filled_by(inquiry.tree.nodes.size, at => {
+    // A cause with no estimate counts as certain too, so that it isn't overlooked.
+    if inquiry.verdicts[at] is :confirmed {
+      none
+    } else {
+      estimates.get(inquiry.tree.nodes[at].name)?.likelihood
+    }
+  })
+
+  Weighing(inquiry.surviving_explanations(), factors)
 }
 
 // `factors` has what each node multiplies a weight by, if anything.

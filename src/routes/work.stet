@@ -6,6 +6,7 @@ import server/verbs { Verbs }
 import ../access { Viewer }
 import ../core/evidence { Finding, Outcome }
 import ../core/job { Job }
+import ../core/ranking { best_first }
 import ../state { database, State }
 import ../words { Name, Note }
 import ./views { TestDetails, TestSummary }
@@ -34,7 +35,7 @@ fn show_queue(caller: SignedIn<Text>, request: Request, id: Str) -> Ranking {
   database.read(request, state => {
     viewer = access.viewer_for(state, caller, id)
     inquiry = viewer.inquiry(state)
-    tests = inquiry.ranking(viewer.estimates(state)).map(prospect => RankedTest {
+    tests = best_first(inquiry, viewer.estimates(state)).map(prospect => RankedTest {
       summary: format.Flat { value: views.summary(inquiry.queue, prospect.at) },
       could_rule_out: prospect.could_rule_out,
       share: prospect.share,
@@ -67,7 +68,7 @@ fn claim_best(caller: SignedIn<Text>, request: Request, id: Str) -> Response {
   database.write(request, caller, (state, tx) => {
     viewer = access.writer_for(state, tx, id)
     inquiry = viewer.inquiry(state)
-    best = inquiry.ranking(viewer.estimates(state)).first() else return http.empty(204)
+    best = best_first(inquiry, viewer.estimates(state)).first() else return http.empty(204)
     views.save_and_show(edit state, viewer, inquiry.queue.hand_out(best.at, viewer.as_holder(tx)))
   })
 }

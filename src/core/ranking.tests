@@ -1,8 +1,9 @@
 import ./samples { antenna, plan, reported, sketch }
+import ./tree { Tree }
 
 fn ranked(drawn: Str, take jobs: List<Job>, estimated: Str = "") -> Text {
   inquiry = Inquiry(Tree(sketch(drawn)), jobs)
-  inquiry.ranking(samples.estimates(estimated))
+  best_first(inquiry, samples.estimates(estimated))
     .map(prospect => inquiry.queue.jobs[prospect.at].name)
     .join(" ")
 }
