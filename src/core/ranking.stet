@@ -3,7 +3,7 @@ import bitset { BitSet }
 import ./estimate { Estimate }
 import ./inquiry { Inquiry, handover_changes_only_the_holder }
 import ./job { Cost, Job }
-import ./shares { Tally, Weighing, rank, weigh }
+import ./shares { Tally, Weighing, descending_key, weigh }
 import ../words { Name }
 
 // What there is to gain from the ready job at position `at`. `could_rule_out` counts the surviving
@@ -57,7 +57,8 @@ fn sort_unweighted(edit prospects: List<Prospect>) {
 
 // The largest share per unit of cost comes first, and ties go as they would with no estimates.
 spec fn is_ranked_before(first: Prospect, second: Prospect) -> Bool {
-  lead = rank(second.share / F64(second.cost)) - rank(first.share / F64(first.cost))
+  lead =
+    descending_key(second.share / F64(second.cost)) - descending_key(first.share / F64(first.cost))
   if lead != 0 { lead > 0 } else { goes_before(first, second) }
 }
 
@@ -123,7 +124,10 @@ pub fn best_first(inquiry: Inquiry, estimates: Map<Text, Estimate>) -> List<Pros
   sort_unweighted(edit prospects)
 
   // With no estimates, that's already the order of their shares, and no rounding may disturb it.
-  if not estimates.is_empty() { prospects.sort_by_int(it => rank(it.share / F64(it.cost))) }
+  if not estimates.is_empty() {
+    prospects.sort_by_int(it => descending_key(it.share / F64(it.cost)))
+  }
+
   prospects
 }
 

@@ -7,7 +7,7 @@ import ./grounds { grounds, rests_on }
 import ./inquiry { Inquiry }
 import ./job { Job, TestResult }
 import ./queue { Queue }
-import ./shares { Weighing, Weighted, rank, weigh }
+import ./shares { Weighing, Weighted, descending_key, weigh }
 import ./verdicts { Verdict }
 import ../words { Name }
 
@@ -120,14 +120,15 @@ fn likeliest_first(inquiry: Inquiry, weighing: Weighing) -> List<Weighted> {
   claim is_permutation(result, weighing.explanations)
   claim every j in 0..result.size {
     every i in 0..j {
-      rank(weighing.share_of(result[i].weight)) <= rank(weighing.share_of(result[j].weight))
+      descending_key(weighing.share_of(result[i].weight))
+        <= descending_key(weighing.share_of(result[j].weight))
     }
   }
 
   claim if weighing.is_even() { identical(result, best_supported_first(inquiry, weighing)) }
 
   var surviving = best_supported_first(inquiry, weighing)
-  surviving.sort_by_int(it => rank(weighing.share_of(it.weight)))
+  surviving.sort_by_int(it => descending_key(weighing.share_of(it.weight)))
   surviving
 }
 

@@ -3,7 +3,9 @@ import bitset { BitSet }
 import ./estimate { Estimate, Likelihood }
 import ./inquiry { Inquiry }
 
-// Floats lose their precision near 1e-308, so a share that's below this is given as 0.
+// A share that's below this is given as 0. README.md promises every share from 1e-100 up, and this
+// is far below that, so that rounding can't turn one of those into 0. It's also far above 1e-308,
+// where floats lose their precision, so a share can still be divided by the largest cost.
 const least_share = 1e-200
 
 // Weights only matter in proportion to each other, so they're scaled to make the largest about 1.
@@ -114,6 +116,7 @@ pub fn Weighing.tally(self, is_counted: fn(BitSet) -> Bool) -> Tally {
   Tally { count, share: @share_of(weight) }
 }
 
-// Sorts the largest figure first. It rounds to about two parts in ten billion, so that figures such
-// as 0.1 * 0.1 and 0.01 tie, though their floats differ in the last place.
-pub fn rank(figure: F64) -> Int { -Int((figure.bits() + (1 << 19)) >> 20) }
+// Returns a sort key that's smaller for a larger figure, which can't be negative. It's rounded to
+// about two parts in ten billion, so that figures such as 0.1 * 0.1 and 0.01 tie, though their
+// floats differ in the last place.
+pub fn descending_key(figure: F64) -> Int { -Int((figure.bits() + (1 << 19)) >> 20) }

@@ -64,12 +64,12 @@ test "an unlikely explanation has its exact share or 0, and is still counted" {
 }
 
 test "figures that differ only by rounding tie" {
-  expect 0.1 * 0.1 != 0.01 and rank(0.1 * 0.1) == rank(0.01)
-  expect rank(0.1 + 0.2) == rank(0.3)
-  expect rank(0.5.nextafter(0.0)) == rank(0.5)
+  expect 0.1 * 0.1 != 0.01 and descending_key(0.1 * 0.1) == descending_key(0.01)
+  expect descending_key(0.1 + 0.2) == descending_key(0.3)
+  expect descending_key(0.5.nextafter(0.0)) == descending_key(0.5)
 }
 
 test "figures that differ by one part in a billion don't" (digits: u32, zeros: u8) {
   figure = (1.0 + F64(digits)) / 10.0.powi(10 + Int(zeros))
-  expect rank(figure * (1.0 + 5e-10)) < rank(figure) < rank(0.0)
+  expect descending_key(figure * (1.0 + 5e-10)) < descending_key(figure) < descending_key(0.0)
 }
