@@ -78,7 +78,9 @@ pub fn Job.findings(self) -> List<Finding> {
   if @progress is :reported(reported) { reported.findings } else { [] }
 }
 
-pub fn Job.amend(edit self, take plan: Plan) {
+// Returns whether the plan changed.
+pub fn Job.amend(edit self, take plan: Plan) -> Bool {
+  claim if succeeds { result == (old plan != old @plan) }
   claim if fails or old plan == old @plan {
     identical(self, old self)
   } else {
@@ -89,9 +91,10 @@ pub fn Job.amend(edit self, take plan: Plan) {
     fail error.conflict("A test can't be amended once it's claimed.", code: "started")
   }
 
-  if plan == @plan { return }
+  if plan == @plan { return false }
   @plan = plan
   @precedences = []
+  true
 }
 
 // Only the queue calls this, since it knows whether the job may be handed out.

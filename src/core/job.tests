@@ -30,7 +30,7 @@ test "a plan can't change under its holder" {
   var job = claimed(swing)
   expect job.amend(plan("hinge")) fails error.Error { code: "started", .. }
   job.release()
-  job.amend(plan("hinge"))
+  expect job.amend(plan("hinge"))
   expect job.plan == plan("hinge")
 }
 

@@ -73,15 +73,15 @@ fn amend(
   database.write(request, caller, (state, tx) => {
     viewer = access.board_member_for(state, tx, id)
     var job = viewer.job(state, name)
-    earlier = job.plan
-    job.amend(patch.applied_to(earlier))
-    if job.plan == earlier { return http.json_of(200, job.plan) }
+    is_changed = job.amend(patch.applied_to(job.plan))
+    if is_changed {
+      check_causes(job.plan, viewer.tree(state).cause_positions(), "causes")
+      viewer.save(edit state, job)
 
-    check_causes(job.plan, viewer.tree(state).cause_positions(), "causes")
-    viewer.save(edit state, job)
+      // A precedence was a choice between the plans as they were.
+      viewer.end_precedences_over(edit state, job.name)
+    }
 
-    // A precedence was a choice between the plans as they were.
-    viewer.end_precedences_over(edit state, job.name)
     http.json_of(200, job.plan)
   })
 }
