@@ -95,12 +95,11 @@ fn refusal(admit: fn() -> Viewer fails error.Error) -> error.Error? {
 
 // The board may release or hand over anyone's claim, as when its holder has left.
 pub fn Viewer.permit_holder_or_board(self, tx: Tx, holder: Holder) {
-  if holder.id != tx.user_id and @seat.role is not :board {
-    fail error.forbidden("Someone else holds that test.", code: "not_yours")
-  }
+  if @seat.role is not :board { holder.check_is(tx.user_id) }
 }
 
-pub fn Viewer.as_holder(self, tx: Tx) -> Holder {
+// Returns who is acting and when, which is what a claim or a write-off is recorded under.
+pub fn Viewer.signature(self, tx: Tx) -> Holder {
   Holder { id: tx.user_id, name: @seat.name, since: tx.now }
 }
 

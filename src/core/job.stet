@@ -39,6 +39,13 @@ pub spec fn Plan.requires(self, part: Name) -> Bool {
 
 pub data Holder { id: Text, name: Text, since: Moment }
 
+// Fails unless that member is the holder.
+pub fn Holder.check_is(self, member_id: Str) {
+  if @id != member_id {
+    fail error.forbidden("Someone else holds that test.", code: "not_yours")
+  }
+}
+
 // `by` is whoever entered it. That's the job's holder, or the board member who wrote the job off.
 pub data TestResult {
   by: Holder,
@@ -154,9 +161,7 @@ pub fn Job.report(edit self, engineer_id: Str, now: Moment, take findings: List<
   }
 
   holder = @holder()
-  if holder.id != engineer_id {
-    fail error.forbidden("Someone else holds that test.", code: "not_yours")
-  }
+  holder.check_is(engineer_id)
 
   covered = Set.of(findings.map(finding => finding.cause))
   error.check(

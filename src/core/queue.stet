@@ -315,11 +315,19 @@ pub fn Queue.hand_over(self, at: Size, take successor: Holder) -> Job {
   if job.holder().id == successor.id { return job }
 
   // This can't go by the job's status, since `withdrawn` hides both of these.
-  if not @blockers[at].is_empty() { fail handover_refusal(:withheld, "withheld") }
-  if requires_any(job, @destroyed) { fail handover_refusal(:impossible, "impossible") }
+  if not @blockers[at].is_empty() { fail handover_refusal(:withheld) }
+  if requires_any(job, @destroyed) { fail handover_refusal(:impossible) }
 
   job.reassign(successor)
   job
+}
+
+fn handover_refusal(reason: Status) -> error.Error {
+  require reason is :withheld | :impossible
+
+  // `hand_over` has a claim about the code, and the prover can't read one that's interpolated.
+  code: error.Sentence = if reason is :withheld { "withheld" } else { "impossible" }
+  error.conflict("That test can't be handed over. {reason.meaning}", code: code)
 }
 
 pub proof fn holder_changes_no_status(was: Queue, now: Queue, at: Size, job: Job) {
@@ -338,10 +346,6 @@ pub proof fn holder_changes_no_status(was: Queue, now: Queue, at: Size, job: Job
   }
 
   same_waits_lead_alike(was.unruled_waits, now.unruled_waits)
-}
-
-fn handover_refusal(reason: Status, code: error.Sentence) -> error.Error {
-  error.conflict("That test can't be handed over. {reason.meaning}", code: code)
 }
 
 pub fn Queue.position_of(self, name: Str) -> Size {

@@ -78,7 +78,7 @@ pub fn write_off(
       fail error.conflict("Someone else holds that test.", code: "other_holder")
     }
 
-    job.write_off(viewer.as_holder(tx), tx.now, order.reason)
+    job.write_off(viewer.signature(tx), tx.now, order.reason)
     views.save_and_show(edit state, viewer, job)
   })
 }

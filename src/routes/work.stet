@@ -69,7 +69,7 @@ fn claim_best(caller: SignedIn<Text>, request: Request, id: Str) -> Response {
     viewer = access.writer_for(state, tx, id)
     inquiry = viewer.inquiry(state)
     best = best_first(inquiry, viewer.estimates(state)).first() else return http.empty(204)
-    views.save_and_show(edit state, viewer, inquiry.queue.hand_out(best.at, viewer.as_holder(tx)))
+    views.save_and_show(edit state, viewer, inquiry.queue.hand_out(best.at, viewer.signature(tx)))
   })
 }
 
@@ -79,7 +79,7 @@ fn claim_named(caller: SignedIn<Text>, request: Request, id: Str, name: Str) -> 
   database.write(request, caller, (state, tx) => {
     viewer = access.writer_for(state, tx, id)
     queue = viewer.inquiry(state).queue
-    job = queue.hand_out(queue.position_of(name), viewer.as_holder(tx))
+    job = queue.hand_out(queue.position_of(name), viewer.signature(tx))
     views.save_and_show(edit state, viewer, job)
   })
 }
