@@ -15,6 +15,7 @@ import ./core/queue
 import ./routes/accounts
 import ./routes/investigations
 import ./routes/trees
+import ./routes/reports
 import ./routes/proposals
 import ./routes/work
 import ./routes/rulings
@@ -44,6 +45,7 @@ fn add_routes(edit router: http.Router<Text>) {
   accounts.add_routes(edit router)
   investigations.add_routes(edit router)
   trees.add_routes(edit router)
+  reports.add_routes(edit router)
   proposals.add_routes(edit router)
   work.add_routes(edit router)
   rulings.add_routes(edit router)

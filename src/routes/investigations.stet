@@ -7,6 +7,7 @@ import server/verbs { Verbs }
 import ../access
 import ../state { database, Investigation, Role, Seat }
 import ../words { Title }
+import ./paging { PageSize }
 
 pub fn add_routes(edit router: http.Router<Text>) {
   router.write("POST /investigations", open)
@@ -30,7 +31,6 @@ fn open(caller: SignedIn<Text>, request: Request, new: NewInvestigation) -> Resp
   })
 }
 
-type PageSize = Int where 1 <= it <= 200
 data Wanted is http.Query { from: Text = "", limit: PageSize = 50 }
 data Listing is Json { investigations: List<Summary>, next: Text? }
 

@@ -1,17 +1,15 @@
-// Drawing the fault tree, and reporting on it.
+// Drawing the fault tree, and showing it.
 import error
 import json { Json }
 import server/http { Request, Response, SignedIn }
 import server/private_rows { Private }
 import server/verbs { Verbs }
 import ../access
-import ../core/report { Report }
 import ../core/tree { DrawnNode, Tree }
 import ../state { database, State }
 
 pub fn add_routes(edit router: http.Router<Text>) {
   router.read("GET /investigations/:id/tree", show)
-  router.read("GET /investigations/:id/report", show_report)
 
   // Finding the explanations of the largest tree takes about half a second.
   router.with(http.Options { max_body: 2 << 20, cpu: 5s }, group => {
@@ -66,18 +64,5 @@ fn draw(caller: SignedIn<Text>, request: Request, id: Str, drawing: Drawing) -> 
 
     drawn.save(edit state, id)
     http.empty(204)
-  })
-}
-
-type PageSize = Int where 1 <= it <= 200
-data Wanted is http.Query { offset: Size = 0, limit: PageSize = 200 }
-
-fn show_report(caller: SignedIn<Text>, request: Request, id: Str, wanted: Wanted) -> Response {
-  database.read(request, state => {
-    viewer = access.viewer_for(state, caller, id)
-    report = Report(viewer.inquiry(state), viewer.estimates(state), wanted.offset, wanted.limit)
-
-    // The largest report takes more time to encode than a request may use outside a read.
-    http.json_of(200, report)
   })
 }
