@@ -4,7 +4,7 @@ import json { Json }
 import server/http { Request, Response, SignedIn }
 import server/private_rows { Private }
 import server/verbs { Verbs }
-import ../access
+import ../access { Viewer }
 import ../core/tree { DrawnNode, Tree }
 import ../state { database, State }
 
@@ -17,15 +17,17 @@ pub fn add_routes(edit router: http.Router<Text>) {
   })
 }
 
-// `version` is that of the tree that the nodes were copied from.
-data Drawing is Json { nodes: List<DrawnNode>, version: Text? }
+data ShownTree is Json { nodes: List<DrawnNode>, version: Text }
 
-fn show(caller: SignedIn<Text>, request: Request, id: Str) -> Drawing {
+fn show(caller: SignedIn<Text>, request: Request, id: Str) -> ShownTree {
   database.read(request, state => {
     tree = access.viewer_for(state, caller, id).tree(state)
-    Drawing { nodes: tree.drawing(), version: tree.version() }
+    ShownTree { nodes: tree.drawing(), version: tree.version() }
   })
 }
+
+// `version` is that of the tree that the nodes were copied from, if the sender wants it checked.
+data Drawing is Json { nodes: List<DrawnNode>, version: Text? }
 
 // Carries what `Tree.new` guarantees into the change that saves the tree.
 type SoundTree { tree: Tree }
@@ -45,24 +47,33 @@ fn draw(caller: SignedIn<Text>, request: Request, id: Str, drawing: Drawing) -> 
   drawn = request.compute(() => SoundTree { tree: Tree(drawing.nodes) })
   database.write(request, caller, (state, tx) => {
     viewer = access.board_member_for(state, tx, id)
-    if drawing.version is some(version)
-        and not (state.trees.has(id) and viewer.tree(state).version() == version) {
-      fail error.conflict("That isn't the tree's present version.", code: "tree_changed")
-    }
-
-    kept = drawn.tree.cause_positions()
-    if not viewer.jobs(state).all(job => job.plan.causes.all(cause => kept.has(cause))) {
-      fail error.conflict(
-        "Each cause that a test bears on has to stay a cause.",
-        code: "cause_in_use",
-      )
-    }
-
-    for cause in viewer.estimates(state).keys() {
-      if not kept.has(cause) { viewer.set_estimate(edit state, cause, none) }
-    }
-
+    if drawing.version is some(version) { check_version(state, viewer, id, version) }
+    causes = drawn.tree.cause_positions()
+    check_tested_causes_stay(state, viewer, causes)
+    drop_other_estimates(edit state, viewer, causes)
     drawn.save(edit state, id)
     http.empty(204)
   })
+}
+
+fn check_version(state: State, viewer: Viewer, id: Str, version: Str) {
+  if not state.trees.has(id) or viewer.tree(state).version() != version {
+    fail error.conflict("That isn't the tree's present version.", code: "tree_changed")
+  }
+}
+
+// Findings go by their causes' names, so they would be lost with the cause.
+fn check_tested_causes_stay(state: State, viewer: Viewer, kept: Map<Text, Size>) {
+  if not viewer.jobs(state).all(job => job.plan.causes.all(cause => kept.has(cause))) {
+    fail error.conflict(
+      "Each cause that a test bears on has to stay a cause.",
+      code: "cause_in_use",
+    )
+  }
+}
+
+fn drop_other_estimates(edit state: State, viewer: Viewer, kept: Map<Text, Size>) {
+  for cause in viewer.estimates(state).keys() {
+    if not kept.has(cause) { viewer.set_estimate(edit state, cause, none) }
+  }
 }
