@@ -7,7 +7,7 @@ import ./queue { Queue, holder_changes_no_status }
 import ./tree { Tree }
 import ./verdicts {
   Verdict, are_open, carry_upward, follow_from, is_possible_world, led_to_fault, real_cause_is_live,
-  open_causes, added_unclear_findings_change_nothing, verdicts_are_true,
+  open_causes, unclear_results_change_nothing, verdicts_are_true,
 }
 
 pub type Inquiry {
@@ -122,7 +122,7 @@ pub proof fn write_off_changes_no_verdict(was: Inquiry, now: Inquiry, at: Size, 
 
   earlier = all_findings(was.queue.jobs)
   later = all_findings(now.queue.jobs)
-  added_unclear_findings_change_nothing(
+  unclear_results_change_nothing(
     was.tree, earlier, later, was.verdicts, now.verdicts, was.verdicts.size,
   )
 }
@@ -142,7 +142,7 @@ pub proof fn handover_changes_only_the_holder(was: Inquiry, now: Inquiry, at: Si
 
   earlier = all_findings(was.queue.jobs)
   later = all_findings(now.queue.jobs)
-  added_unclear_findings_change_nothing(
+  unclear_results_change_nothing(
     was.tree, earlier, later, was.verdicts, now.verdicts, was.verdicts.size,
   )
   holder_changes_no_status(was.queue, now.queue, at, job)

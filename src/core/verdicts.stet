@@ -106,25 +106,9 @@ pub proof fn verdicts_are_true(
   }
 }
 
-// Each node has the verdict that it would have if no unclear result had ever come in.
+// An unclear result closes no branch, and reopens none. If the `later` findings only add unclear
+// ones to the `earlier`, each node keeps its verdict.
 pub proof fn unclear_results_change_nothing(
-  tree: Tree,
-  findings: [Finding],
-  verdicts: [Verdict],
-  without: [Verdict],
-  count: Size,
-) {
-  require follow_from(tree, findings, verdicts)
-  require follow_from(tree, findings.filter(finding => finding.outcome is not :unclear), without)
-  require count <= verdicts.size
-  claim every at in 0..count { verdicts[at] == without[at] }
-
-  if count > 0 {
-    unclear_results_change_nothing(tree, findings, verdicts, without, count - 1)
-  }
-}
-
-pub proof fn added_unclear_findings_change_nothing(
   tree: Tree,
   earlier: [Finding],
   later: [Finding],
@@ -139,7 +123,7 @@ pub proof fn added_unclear_findings_change_nothing(
   claim every at in 0..count { now[at] == was[at] }
 
   if count > 0 {
-    added_unclear_findings_change_nothing(tree, earlier, later, was, now, count - 1)
+    unclear_results_change_nothing(tree, earlier, later, was, now, count - 1)
   }
 }
 
